@@ -1,0 +1,8 @@
+// Places on the Earth.
+import json { Json }
+
+pub type Latitude = F64 where -90.0 <= it <= 90.0
+pub type Longitude = F64 where -180.0 <= it <= 180.0
+
+// In degrees north and east.
+pub data Place is Json { latitude: Latitude, longitude: Longitude }

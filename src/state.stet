@@ -1,0 +1,47 @@
+// The stored data, and the rules that every change to it has to follow.
+import server/saved_state { Tx }
+import server/store
+import ./geography { Place }
+
+const max_venues_per_manager = 100
+
+pub type Name = Text
+  where not it.is_blank() and it.char_count() <= 120, "must have 1 to 120 characters"
+
+// Every member may see every venue.
+pub data Venue { manager: Text, name: Name, place: Place }
+
+pub data VenueIndexes { manager: store.Index<Text> }
+
+pub VenueIndexes is store.Indexes<Text, Venue> {
+  fn add_keys(edit self, _id: Text, venue: Venue) { @manager.add(venue.manager) }
+}
+
+pub type State {
+  pub venues: store.Table<Text, Venue, store.InMemory, VenueIndexes> = store.Table(),
+}
+
+pub State is store.Tables
+
+pub const database = saved_state.Database<State>.new()
+
+pub State is saved_state.Stored {
+  keeps_members = true
+
+  // This runs after every change, whichever route made it. If a rule is broken, nothing is saved.
+  fn rules(before: State, after: State, edit tx: Tx) {
+    State { venues } = after
+
+    // Confirmed shows depend on where their venues are.
+    venues_are_fixed = venues.all_old_rows(before.venues, _ => false)
+      and venues.all_new_values(before.venues, venue => venue.manager, id => id == tx.user_id)
+    kept_venues = tx.keeps_rule("a venue keeps its place, and whoever added it", venues_are_fixed)
+    proved require kept_venues
+
+    tx.guard_rule(
+      "a manager has at most 100 venues",
+      venues.count_by(it => it.manager, tx.user_id) <= max_venues_per_manager,
+      message: "You have too many venues.",
+    )
+  }
+}

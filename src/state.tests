@@ -1,0 +1,37 @@
+// These tests break each rule in `State.rules` on purpose. The routes never do, so nothing else
+// would notice if a rule were weakened or removed.
+
+// Returns whether the rules let `user_id` make this edit to `before`.
+fn is_allowed(before: State, user_id: Str, make_edit: fn(edit State)) -> Bool {
+  var after = copy before, tx = saved_state.fake_tx(user_id, Moment.epoch())
+  make_edit(edit after)
+  saved_state.run_rules(before, after, edit tx)
+  tx.broken_rule is none
+}
+
+fn venue_of(manager: Str, latitude: geography.Latitude = 0.0) -> Venue {
+  Venue { manager, name: "Arena", place: Place { latitude, longitude: 0.0 } }
+}
+
+// Meg manages the arena.
+fn with_arena() -> State {
+  var state = State {}
+  state.venues.put("arena", venue_of("meg"))
+  state
+}
+
+test "a venue keeps its place, and whoever added it" {
+  before = with_arena()
+  expect is_allowed(before, "bo", state => state.venues.put("bowl", venue_of("bo")))
+  expect not is_allowed(before, "bo", state => state.venues.put("bowl", venue_of("meg")))
+  expect not is_allowed(before, "bo", state => state.venues.put("arena", venue_of("bo")))
+  expect not is_allowed(before, "meg", state => state.venues.put("arena", venue_of("meg", 1.0)))
+  expect not is_allowed(before, "meg", state => state.venues.remove("arena"))
+}
+
+test "a manager has at most 100 venues" {
+  count = each(100, 101)
+  expect (count == 100) == is_allowed(State {}, "meg", state => {
+    for i in 0..count { state.venues.put("{i}", venue_of("meg")) }
+  })
+}
