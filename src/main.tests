@@ -1,5 +1,6 @@
 // These tests run the real server on a simulated network, disk and clock. Each begins on
 // 2027-03-01.
+import json
 import server/access_test { Customer }
 import server/request_search
 import server/scenarios { Reply, TestClient, anonymous, as_user }
@@ -37,16 +38,67 @@ test "a venue needs a manager, a name and a place on the Earth" {
   })
 }
 
+fn offer(manager: TestClient, venue: Str, from: Str, through: Str) -> Reply {
+  period = json.object().put("from", from).put("through", through).finish()
+  manager.post("/venues/{venue}/free-days", period)
+}
+
+fn withdraw(manager: TestClient, venue: Str, from: Str, through: Str) -> Reply {
+  manager.delete("/venues/{venue}/free-days?from={from}&through={through}")
+}
+
+const june = "from=2027-06-01&through=2027-06-30"
+
+fn free_in_june(client: TestClient, venue: Str) -> Reply {
+  client.get("/venues/{venue}/free-days?{june}")
+}
+
+test "a manager offers and withdraws days, which any member can see" {
+  with_server(() => {
+    (meg, bo) = (sign_up("meg"), sign_up("bo"))
+    arena = post_venue(meg, "Arena", 0).text_at("id")
+    expect bo.get("/venues").text_at("venues.0.id") == arena
+    expect offer(meg, arena, "2027-05-30", "2027-06-04").status() == 204
+    expect withdraw(meg, arena, "2027-06-02", "2027-06-03").status() == 204
+    expect offer(bo, arena, "2027-06-10", "2027-06-10").status() == 403
+    expect withdraw(bo, arena, "2027-06-01", "2027-06-01").status() == 403
+    expect free_in_june(bo, arena).json_at("free_days") == `["2027-06-01","2027-06-04"]`
+    expect free_in_june(bo, "nowhere").status() == 404
+  })
+}
+
+test "free days come in periods of up to a year, from today to five years ahead" {
+  with_server(() => {
+    meg = sign_up("meg")
+    arena = post_venue(meg, "Arena", 0).text_at("id")
+    expect offer(meg, arena, "2027-03-01", "2028-02-29").status() == 204
+    expect offer(meg, arena, "2027-03-01", "2028-03-01").status() == 400
+    expect offer(meg, arena, "2027-06-02", "2027-06-01").status() == 400
+    expect offer(meg, arena, "2027-02-28", "2027-03-01").status() == 400
+    expect offer(meg, arena, "2032-03-01", "2032-03-01").status() == 204
+    expect offer(meg, arena, "9999-12-31", "9999-12-31").status() == 400
+  })
+}
+
 // ## Every route
 
 fn set_up_customer(name: Str) -> Customer {
   (owner, spare) = (sign_up(name), log_in(name))
+  venue = post_venue(owner, "{name} arena", 0).text_at("id")
+  expect offer(owner, venue, "2027-06-01", "2027-06-30").status() == 204
+  expect withdraw(owner, venue, "2027-06-30", "2027-06-30").status() == 204
+  expect free_in_june(owner, venue).status() == 200
   Customer { people: [owner], leavers: [(spare, spare.new_request("POST", "/logout", ""))] }
 }
 
 test "each route keeps customers apart" {
   set_time_limit(5m)
-  access_test.run(with_server, set_up_customer)
+
+  // Venues and their free days are there for every promoter to see.
+  access_test.run(with_server, set_up_customer, [
+    :shared("GET /venues"),
+    :shared("GET /venues/:id/free-days"),
+  ])
 }
 
 test "no sequence of requests breaks a rule" (seed: request_search.Seed) {

@@ -1,6 +1,7 @@
 // The stored data, and the rules that every change to it has to follow.
 import server/saved_state { Tx }
 import server/store
+import ./dates { Day }
 import ./geography { Place }
 
 const max_venues_per_manager = 100
@@ -17,8 +18,12 @@ pub VenueIndexes is store.Indexes<Text, Venue> {
   fn add_keys(edit self, _id: Text, venue: Venue) { @manager.add(venue.manager) }
 }
 
+// A day that a venue's manager has offered. Any other day has no row.
+pub type Slot = free
+
 pub type State {
   pub venues: store.Table<Text, Venue, store.InMemory, VenueIndexes> = store.Table(),
+  pub slots: store.Table<(Text, Day), Slot> = store.Table(),  // by venue and day
 }
 
 pub State is store.Tables
@@ -30,13 +35,20 @@ pub State is saved_state.Stored {
 
   // This runs after every change, whichever route made it. If a rule is broken, nothing is saved.
   fn rules(before: State, after: State, edit tx: Tx) {
-    State { venues } = after
+    State { venues, slots } = after
 
     // Confirmed shows depend on where their venues are.
     venues_are_fixed = venues.all_old_rows(before.venues, _ => false)
       and venues.all_new_values(before.venues, venue => venue.manager, id => id == tx.user_id)
     kept_venues = tx.keeps_rule("a venue keeps its place, and whoever added it", venues_are_fixed)
     proved require kept_venues
+
+    offered_by_manager = slots.all_changes(before.slots, ((venue_id, _), _, _) => {
+      venues.get(venue_id)?.manager == tx.user_id
+    })
+
+    kept_offers = tx.keeps_rule("only its manager offers a venue's days", offered_by_manager)
+    proved require kept_offers
 
     tx.guard_rule(
       "a manager has at most 100 venues",

@@ -35,3 +35,13 @@ test "a manager has at most 100 venues" {
     for i in 0..count { state.venues.put("{i}", venue_of("meg")) }
   })
 }
+
+test "only its manager offers a venue's days" {
+  var before = with_arena()
+  before.slots.put(("arena", 1), :free)
+  user_id = each("meg", "bo")
+  is_manager = user_id == "meg"
+  expect is_allowed(before, user_id, state => state.slots.put(("arena", 2), :free)) == is_manager
+  expect is_allowed(before, user_id, state => state.slots.remove(("arena", 1))) == is_manager
+  expect not is_allowed(before, user_id, state => state.slots.put(("nowhere", 2), :free))
+}

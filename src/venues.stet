@@ -1,11 +1,24 @@
-// The routes for venues.
+// The routes for venues and their calendars.
+import error
 import json { Json }
+import time { Date }
 import server/http { Created, Reply, Request, Response, SignedIn }
 import server/verbs { Verbs }
+import ./access
+import ./dates { Period, PeriodQuery }
 import ./geography { Place }
 import ./state { database, Name, Venue }
 
-pub fn add_routes(edit router: http.Router<Text>) { router.write("POST /venues", create) }
+// About five years. This limits how many days a manager can store.
+const max_days_ahead = 1_830
+
+pub fn add_routes(edit router: http.Router<Text>) {
+  router.write("POST /venues", create)
+  router.read("GET /venues", list)
+  router.write("POST /venues/:id/free-days", offer_days)
+  router.write("DELETE /venues/:id/free-days", withdraw_days)
+  router.read("GET /venues/:id/free-days", list_free_days)
+}
 
 data NewVenue is Json { name: Name, place: Place }
 data VenueView is Json { id: Text, name: Text, place: Place }
@@ -20,5 +33,61 @@ fn create(caller: SignedIn<Text>, request: Request, new: NewVenue) -> Response {
     venue = Venue { manager: tx.user_id, name: new.name, place: new.place }
     state.venues.insert(id, venue)
     Created(view(id, venue)).respond()
+  })
+}
+
+data VenueQuery is http.Query { cursor: Text = "" }
+data VenueList is Json { venues: List<VenueView>, next: Text? }
+
+fn list(_: SignedIn<Text>, request: Request, query: VenueQuery) -> VenueList {
+  database.read(request, state => {
+    page = state.venues.all().page(query.cursor, 100, (id, venue) => view(id, venue))
+    VenueList { venues: page.items, next: page.next }
+  })
+}
+
+fn offer_days(caller: SignedIn<Text>, request: Request, id: Str, period: Period) -> Response {
+  (first, last) = period.days()
+  database.write(request, caller, (state, tx) => {
+    access.check_manages(state, access.writer_for(tx), id)
+    today = dates.day_of(tx.now)
+    if first < today or last > today + max_days_ahead {
+      fail error.bad_request("Free days go from today to five years ahead.", code: "bad_period")
+    }
+
+    for day in first..=last {
+      if not state.slots.has((id, day)) { state.slots.insert((id, day), :free) }
+    }
+
+    http.empty(204)
+  })
+}
+
+fn withdraw_days(
+  caller: SignedIn<Text>,
+  request: Request,
+  id: Str,
+  period: PeriodQuery,
+) -> Response {
+  (first, last) = period.days()
+  database.write(request, caller, (state, tx) => {
+    access.check_manages(state, access.writer_for(tx), id)
+    for day in first..=last { state.slots.remove((id, day)) }
+    http.empty(204)
+  })
+}
+
+data FreeDays is Json { free_days: List<Date> }
+
+fn list_free_days(_: SignedIn<Text>, request: Request, id: Str, period: PeriodQuery) -> FreeDays {
+  (first, last) = period.days()
+  database.read(request, state => {
+    _ = error.found(state.venues.get(id))
+    var free_days = List<Date>()
+    for day in first..=last {
+      if state.slots.get((id, day)) is some(:free) { free_days.push(dates.date_of(day)) }
+    }
+
+    FreeDays { free_days }
   })
 }

@@ -1,0 +1,36 @@
+// Clients send and get dates. Everything else counts whole days.
+import error
+import json { Json }
+import time { Date }
+import server/http
+
+// Days since 1970-01-01.
+pub type Day = Int
+
+pub fn day_of(now: Moment) -> Day { time.date(now).day_number() }
+
+pub fn date_of(day: Day) -> Date { Date.from_day_number(day) }
+
+const max_period_days = 366
+
+// Both ends are included.
+pub data Period is Json { from: Date, through: Date }
+
+// The same in a query string.
+pub data PeriodQuery is http.Query { from: Date, through: Date }
+
+pub fn PeriodQuery.days(self) -> (Day, Day) { Period { from: @from, through: @through }.days() }
+
+// Returns the first day and the last, or fails if a request mayn't cover this period.
+pub fn Period.days(self) -> (Day, Day) {
+  (first, last) = (@from.day_number(), @through.day_number())
+  if first > last {
+    fail error.bad_request("`from` is after `through`.", code: "bad_period")
+  }
+
+  if last - first >= max_period_days {
+    fail error.bad_request("A period has at most {max_period_days} days.", code: "bad_period")
+  }
+
+  (first, last)
+}
