@@ -1,0 +1,100 @@
+// Where one convoy goes, and when.
+import ./dates { Day }
+import ./fleet { Convoy, Fleet, Site }
+
+pub data Show { site: Site, day: Day }
+
+// A convoy's time at one venue, which may be for several shows. It includes both days.
+pub data Stay { site: Site, first_day: Day, last_day: Day } where first_day <= last_day
+
+// The convoy is on the road from `sets_out` until the day before its stay.
+pub data Visit { sets_out: Day, stay: Stay } where sets_out <= stay.first_day
+
+// Between visits, a convoy waits on its trucks near the last venue. It sets out as late as it can,
+// which leaves its plans open for as long as possible.
+pub type Itinerary { pub readonly visits: List<Visit> = [] }
+  claim every later in 0..@visits.size {
+    every earlier in 0..later { @visits[earlier].stay.last_day < @visits[later].sets_out }
+  }
+
+pub proof fn is_never_in_two_places(itinerary: Itinerary, a: Size, b: Size, day: Day) {
+  require a < itinerary.visits.size, b < itinerary.visits.size
+  require itinerary.visits[a].sets_out <= day <= itinerary.visits[a].stay.last_day
+  require itinerary.visits[b].sets_out <= day <= itinerary.visits[b].stay.last_day
+  claim a == b
+}
+
+// Whether this stay has the convoy at the show's venue for all of the days that the show needs it.
+pub spec fn Stay.serves(self, fleet: Fleet, convoy: Convoy, show: Show) -> Bool {
+  @site.id == show.site.id and match convoy {
+    :stage => @first_day + fleet.build_days + fleet.sound_setup_days <= show.day
+      and show.day + fleet.dismantle_days <= @last_day
+    :sound => @first_day + fleet.sound_setup_days <= show.day <= @last_day
+    :band => @first_day <= show.day <= @last_day
+  }
+}
+
+// Whether the convoy has time for each trip, starting with the one from the depot.
+pub spec fn Itinerary.can_be_driven(self, fleet: Fleet, convoy: Convoy) -> Bool {
+  every i in 0..@visits.size {
+    from = if i == 0 { fleet.home() } else { @visits[i - 1].stay.site }
+    @visits[i].sets_out + fleet.travel_days(convoy, from, @visits[i].stay.site)
+      <= @visits[i].stay.first_day
+  }
+}
+
+// Returns the shortest stays that serve these shows, in the order of the shows. If there's no time
+// to take everything down and put it up again between two shows at a venue, they share a stay.
+pub fn stays_for(fleet: Fleet, convoy: Convoy, shows: [Show]) -> List<Stay> {
+  claim every show in shows {
+    any stay in result { stay.serves(fleet, convoy, show) }
+  }
+
+  var stays = List<Stay>()
+  for done, show in shows {
+    invariant every earlier in shows[..done] {
+      any stay in stays { stay.serves(fleet, convoy, earlier) }
+    }
+
+    first_day = show.day - fleet.days_before(convoy)
+    last_day = show.day + fleet.days_after(convoy)
+    match stays.find_last_where(
+      stay => stay.last_day >= first_day and stay.site.id == show.site.id
+    ) {
+      some(at) => stays[at] = stays[at].widened(first_day, last_day)
+      none => stays.push(Stay { site: show.site, first_day, last_day })
+    }
+  }
+
+  stays
+}
+
+fn Stay.widened(self, first_day: Day, last_day: Day) -> Stay {
+  Stay { site: @site, first_day: min(@first_day, first_day), last_day: max(@last_day, last_day) }
+}
+
+// Returns the day to set out on for `stay`, from the `previous` one or else from the depot. Returns
+// none if the convoy is still busy on that day.
+pub fn departure(fleet: Fleet, convoy: Convoy, previous: read Stay?, stay: Stay) -> Day? {
+  before = previous else return stay.first_day - fleet.travel_days(convoy, fleet.home(), stay.site)
+  if before.last_day >= stay.first_day { return none }
+  sets_out = stay.first_day - fleet.travel_days(convoy, before.site, stay.site)
+  if before.last_day < sets_out { sets_out } else { none }
+}
+
+// Takes one convoy through these stays, or returns none if it can't reach one of them in time.
+pub fn route(fleet: Fleet, convoy: Convoy, stays: [Stay]) -> Itinerary? {
+  claim if result is some(itinerary) {
+    itinerary.can_be_driven(fleet, convoy)
+      and itinerary.visits.size == stays.size
+      and every i in 0..stays.size { identical(itinerary.visits[i].stay, stays[i]) }
+  }
+
+  var visits = List<Visit>()
+  for i, stay in stays {
+    sets_out = try departure(fleet, convoy, stays.get(i - 1), stay)
+    visits.push(Visit { sets_out, stay })
+  }
+
+  Itinerary { visits }
+}
