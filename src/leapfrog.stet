@@ -1,0 +1,125 @@
+// Chooses which stage goes to each stay.
+//
+// Every stay takes its stage from a *source*, which is a stage at the depot or an earlier stay, and
+// no source can be used twice. That's a bipartite matching, so searching for augmenting paths finds
+// a choice whenever there is one. Sending the first stage that's free wouldn't.
+import ./dates { Day }
+import ./fleet { Fleet }
+import ./itinerary { Itinerary, Stay, Visit }
+
+pub type Shortfall = stage_under_way | no_stage
+
+// The stages at the depot are numbered first, and then the stays.
+type Source = Size
+
+type Matching {
+  fleet: read Fleet,
+  stays: [Stay],
+  today: Day,
+  source_of: List<Source?>,  // by stay
+  next_stay: List<Size?>,    // by source
+  is_spent: List<Bool>,      // by source: its stage has set out, and can't be sent elsewhere
+}
+
+// Returns a stage for each of the stays, which are in order of their first days. It starts from the
+// stages' `current` itineraries, and changes those only to make room.
+pub fn assign(fleet: Fleet, stays: [Stay], current: [Itinerary], today: Day) -> List<Size> {
+  sources = fleet.stages + stays.size
+  var matching = Matching {
+    fleet,
+    stays,
+    today,
+    source_of: List.filled(stays.size, none),
+    next_stay: List.filled(sources, none),
+    is_spent: List.filled(sources, false),
+  }
+
+  for stage, planned in current { matching.keep(stage, planned.visits) }
+  for stay in 0..stays.size {
+    if matching.source_of[stay] is none and not matching.make_room(stay) { fail Shortfall.no_stage }
+  }
+
+  matching.stages()
+}
+
+fn Matching.departure(self, source: Source, stay: Size) -> Day? {
+  itinerary.departure(@fleet, :stage, @stays.get(source - @fleet.stages), @stays[stay])
+}
+
+fn Matching.link(edit self, source: Source, stay: Size) {
+  @source_of[stay] = source
+  @next_stay[source] = stay
+}
+
+// Keeps a stage on each of its visits that's still wanted, and that it can still reach.
+fn Matching.keep(edit self, stage: Size, visits: [Visit]) {
+  var source: Source = stage
+  for visit in visits {
+    is_under_way = visit.sets_out <= @today
+    if @stay_of(visit) is some(stay)
+        and @departure(source, stay) is some(sets_out)
+        and (sets_out == visit.sets_out or (not is_under_way and sets_out > @today)) {
+      @link(source, stay)
+      @is_spent[source] = is_under_way
+      source = @fleet.stages + stay
+    } else if is_under_way {
+      fail Shortfall.stage_under_way
+    }
+  }
+}
+
+// A tour has one show a day, so no two stays begin on the same day.
+fn Matching.stay_of(self, visit: Visit) -> Size? {
+  at = @stays.partition_point(stay => stay.first_day < visit.stay.first_day)
+  if @stays.get(at)?.first_day == visit.stay.first_day { at } else { none }
+}
+
+// Finds a source for a stay that has none. It may take one from a second stay, if that can have
+// another, and so on. The search is breadth first, so that it changes as few hauls as it can.
+fn Matching.make_room(edit self, new_stay: Size) -> Bool {
+  var wanted_by: List<Size?> = List.filled(@next_stay.size, none), waiting = Deque<Size>()
+  waiting.push_back(new_stay)
+  while waiting.pop_front() is some(stay) {
+    var unused = List<(Source, Day)>()
+    for source in 0..@fleet.stages + stay {
+      if @is_spent[source] or wanted_by[source] is not none { continue }
+      sets_out = @departure(source, stay) else continue
+      if sets_out <= @today { continue }
+      wanted_by[source] = stay
+      match @next_stay[source] {
+        some(other) => waiting.push_back(other)
+        none => unused.push((source, sets_out))
+      }
+    }
+
+    // The stage that can set out last has the shortest haul.
+    if unused.min_by(((_, sets_out)) => -sets_out) is some((nearest, _)) {
+      @hand_over(nearest, wanted_by)
+      return true
+    }
+  }
+
+  false
+}
+
+// Gives `first` to the stay that wants it, then that stay's old source to the one that wants that,
+// and so on back to the stay that had none.
+fn Matching.hand_over(edit self, first: Source, wanted_by: [Size?]) {
+  var source = first
+  loop {
+    stay = wanted_by[source] else panic("the search came through this source")
+    given_up = @source_of[stay]
+    @link(source, stay)
+    source = given_up else return
+  }
+}
+
+fn Matching.stages(self) -> List<Size> {
+  var stages = List<Size>()
+  for chosen in @source_of {
+    source = chosen else panic("every stay has a source")
+    stages.push(if source < @fleet.stages { source } else { stages[source - @fleet.stages] })
+  }
+
+  stages
+}
