@@ -17,6 +17,8 @@ pub type Itinerary { pub readonly visits: List<Visit> = [] }
     every earlier in 0..later { @visits[earlier].stay.last_day < @visits[later].sets_out }
   }
 
+pub fn Itinerary.idle() -> Itinerary { Itinerary {} }
+
 pub proof fn is_never_in_two_places(itinerary: Itinerary, a: Size, b: Size, day: Day) {
   require a < itinerary.visits.size, b < itinerary.visits.size
   require itinerary.visits[a].sets_out <= day <= itinerary.visits[a].stay.last_day
@@ -32,6 +34,10 @@ pub spec fn Stay.serves(self, fleet: Fleet, convoy: Convoy, show: Show) -> Bool 
     :sound => @first_day + fleet.sound_setup_days <= show.day <= @last_day
     :band => @first_day <= show.day <= @last_day
   }
+}
+
+pub spec fn Itinerary.serves(self, fleet: Fleet, convoy: Convoy, show: Show) -> Bool {
+  any visit in @visits { visit.stay.serves(fleet, convoy, show) }
 }
 
 // Whether the convoy has time for each trip, starting with the one from the depot.
@@ -97,4 +103,25 @@ pub fn route(fleet: Fleet, convoy: Convoy, stays: [Stay]) -> Itinerary? {
   }
 
   Itinerary { visits }
+}
+
+// What can no longer be changed about a visit that the convoy has set out on.
+pub data PastVisit {
+  venue_id: Text,
+  sets_out: Day,
+  arrives: Day,
+  last_show: Day?,  // Until the day after it, a stay can still be made longer or shorter.
+}
+
+pub fn Itinerary.past(self, fleet: Fleet, convoy: Convoy, today: Day) -> List<PastVisit> {
+  @visits.filter_map(visit => {
+    if visit.sets_out > today { return none }
+    last_show = visit.stay.last_day - fleet.days_after(convoy)
+    PastVisit {
+      venue_id: visit.stay.site.id,
+      sets_out: visit.sets_out,
+      arrives: visit.stay.first_day,
+      last_show: if last_show < today { last_show } else { none },
+    }
+  })
 }

@@ -1,0 +1,119 @@
+// A tour's confirmed shows, and the itineraries that get everything to them. Only this module can
+// make a Plan.
+import ./dates { Day }
+import ./fleet { Convoy, Fleet }
+import ./itinerary { Itinerary, Show, Stay }
+import ./leapfrog
+
+const max_shows = 500
+
+pub type Refusal =
+  | date_taken
+  | too_many_shows
+  | too_late
+  | band_cannot_arrive
+  | sound_cannot_arrive
+  | no_stage
+
+pub type Plan {
+  pub readonly fleet: Fleet,
+  pub readonly shows: List<Show>,  // in order of their days
+  pub readonly stages: List<Itinerary>,
+  pub readonly sound: Itinerary,
+  pub readonly band: Itinerary,
+}
+  claim @stages.size == @fleet.stages
+  claim every show in @shows {
+    (any stage in @stages { stage.serves(@fleet, :stage, show) })
+      and @sound.serves(@fleet, :sound, show)
+      and @band.serves(@fleet, :band, show)
+  }
+
+pub spec fn Plan.can_be_driven(self) -> Bool {
+  (every stage in @stages { stage.can_be_driven(@fleet, :stage) })
+    and @sound.can_be_driven(@fleet, :sound)
+    and @band.can_be_driven(@fleet, :band)
+}
+
+pub fn Plan.new(fleet: Fleet) -> Plan {
+  claim result.shows.is_empty() and result.can_be_driven()
+
+  idle = Itinerary.idle()
+  Plan { fleet, shows: [], stages: List.filled(fleet.stages, idle), sound: idle, band: idle }
+}
+
+// Returns the plan with one more show, or fails with a Refusal.
+pub fn Plan.with_show(self, show: Show, today: Day) -> Plan {
+  claim if succeeds { result.can_be_driven() and result.keeps_past(self, today) }
+  claim if succeeds { is_permutation(result.shows, @shows + [show]) }
+
+  if show.day <= today { fail Refusal.too_late }
+  if @shows.any(other => other.day == show.day) { fail Refusal.date_taken }
+  if @shows.size >= max_shows { fail Refusal.too_many_shows }
+  var shows = copy @shows
+  shows.insert(shows.count(other => other.day < show.day), show)
+  @replanned(@fleet, shows, today)
+}
+
+// Whether every convoy does just what it did in `earlier`, up to the end of today.
+pub fn Plan.keeps_past(self, earlier: Plan, today: Day) -> Bool {
+  @stages.map(stage => stage.past(@fleet, :stage, today))
+      == earlier.stages.map(stage => stage.past(@fleet, :stage, today))
+    and @sound.past(@fleet, :sound, today) == earlier.sound.past(@fleet, :sound, today)
+    and @band.past(@fleet, :band, today) == earlier.band.past(@fleet, :band, today)
+}
+
+// Every change to a plan is made here.
+fn Plan.replanned(self, fleet: Fleet, take shows: List<Show>, today: Day) -> Plan {
+  claim if succeeds { result.can_be_driven() and result.keeps_past(self, today) }
+  claim if succeeds { identical(result.shows, shows) }
+
+  band = follow(fleet, :band, shows) else fail Refusal.band_cannot_arrive
+  sound = follow(fleet, :sound, shows) else fail Refusal.sound_cannot_arrive
+  stays = itinerary.stays_for(fleet, :stage, shows)
+  chosen = leapfrog.assign(fleet, stays, @stages, today) catch shortfall {
+    fail match shortfall {
+      :stage_under_way => Refusal.too_late
+      :no_stage => Refusal.no_stage
+    }
+  }
+
+  plan = Plan { fleet, shows, stages: route_stages(fleet, stays, chosen), sound, band }
+  if not plan.keeps_past(self, today) { fail Refusal.too_late }
+  plan
+}
+
+// Takes one convoy to every show.
+fn follow(fleet: Fleet, convoy: Convoy, shows: [Show]) -> Itinerary? {
+  claim if result is some(found) {
+    found.can_be_driven(fleet, convoy) and every show in shows { found.serves(fleet, convoy, show) }
+  }
+
+  itinerary.route(fleet, convoy, itinerary.stays_for(fleet, convoy, shows))
+}
+
+// Sends each stay's `chosen` stage to it. The choice isn't trusted, since `route` tests each haul.
+fn route_stages(fleet: Fleet, stays: [Stay], chosen: [Size]) -> List<Itinerary> {
+  claim result.size == fleet.stages
+  claim every stage in result { stage.can_be_driven(fleet, :stage) }
+  claim every stay in stays {
+    any stage in result {
+      any visit in stage.visits { identical(visit.stay, stay) }
+    }
+  }
+
+  var stays_of = List.filled(fleet.stages, List<Stay>())
+  for done, stay in stays {
+    invariant every i in 0..done {
+      i < chosen.size
+        and chosen[i] < stays_of.size
+        and any own in stays_of[chosen[i]] { identical(own, stays[i]) }
+    }
+
+    stays_of[chosen[done]].push(stay)
+  }
+
+  stays_of.map(own => {
+    itinerary.route(fleet, :stage, own) else panic("a stage is only chosen if it can arrive")
+  })
+}
