@@ -47,3 +47,10 @@ test "a stage that has set out isn't sent elsewhere" {
   expect stages_for(1, [(1, 40)], current, today: 17) == [0]
   expect stages_for(1, [(1, 40)], current, today: 18) fails Shortfall.stage_under_way
 }
+
+test "a stage that has set out isn't called back, even if another could take its place" {
+  current: List<List<(Int, Day)>> = [[(9, 30)], [(8, 20)]]  // The first sets out on day 18.
+  shows = [(8, 20), (0, 24), (9, 30)]
+  expect stages_for(2, shows, current, today: 17) == [1, 0, 1]
+  expect stages_for(2, shows, current, today: 18) fails Shortfall.no_stage
+}

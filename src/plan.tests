@@ -1,4 +1,6 @@
-import ./fleet { StageCount }
+import random
+import ./fleet { Site, StageCount }
+import ./model { Booking, Diary }
 import ./samples { fleet_of, site }
 
 fn show(longitude: Int, day: Day) -> Show { Show { site: site(longitude), day } }
@@ -35,4 +37,71 @@ test "a night can be added to a stage that's up, until it starts to come down" {
 test "a tour has at most 500 shows" {
   plan = planned(2, List.filled_by(500, i => show(i % 3, 10 + 4 * i)))
   expect plan.with_show(show(0, 3_000), 0) fails Refusal.too_many_shows
+}
+
+// ## Against the model
+
+fn bookings_of(shows: [Show]) -> List<Booking> {
+  shows
+    .map(next => {
+      Booking { longitude: longitude_of(next.site), day: next.day }
+    })
+    .sorted_by(booking => booking.day)
+}
+
+fn longitude_of(venue: Site) -> Int { venue.place.longitude.to_int() else panic("it's a number") }
+
+// Returns the model's diaries for the stages that the plan has chosen, and expects the plan's
+// itineraries to fill the same days.
+fn checked_diaries(plan: Plan) -> List<Diary> {
+  stage_of = plan.shows.map(next => {
+    plan.stages.find_where(stage => stage.visits.any(visit => {
+      visit.stay.site == next.site and visit.stay.first_day <= next.day <= visit.stay.last_day
+    })) else panic("a show has no stage")
+  })
+
+  diaries = model.diaries(plan.fleet.stages, bookings_of(plan.shows), stage_of)
+    else panic("the plan can't be played")
+
+  for i, convoy in plan.stages + [plan.sound, plan.band] {
+    expect diaries[i].size == convoy.visits.sum(visit => visit.stay.last_day - visit.sets_out + 1)
+    for visit in convoy.visits {
+      at = longitude_of(visit.stay.site)
+      for day in visit.sets_out..visit.stay.first_day {
+        expect diaries[i].get(day) == :driving_to(at)
+      }
+
+      for day in visit.stay.first_day..=visit.stay.last_day {
+        expect diaries[i].get(day) == :working_at(at) or diaries[i].get(day) == :dismantling_at(at)
+      }
+    }
+  }
+
+  diaries
+}
+
+// Expects the planner's `answer` to a request for these shows to be the model's.
+fn expect_agreement(plan: Plan, today: Day, wanted: [Show], answer: Plan?) {
+  so_far = checked_diaries(plan)
+  expect (answer is not none) == model.can_play(bookings_of(wanted), so_far, today)
+  if answer is some(changed) {
+    expect bookings_of(changed.shows) == bookings_of(wanted)
+    expect model.agree_until(today, so_far, checked_diaries(changed))
+  }
+}
+
+type FewStages = Int where 1 <= it <= 3
+
+test "as the days pass, a show is confirmed exactly when it can be played" (
+  stages: FewStages,
+  seed: u64,
+) {
+  var rng = random.new(seed), plan = Plan(fleet_of(stages)), today = 0
+  for _ in 0..70 {
+    today += rng.below(2)
+    next = show(3 * rng.below(5) - 6, today + 1 + rng.below(1 + rng.below(30)))
+    answer = some(plan.with_show(next, today)) catch _ { none }
+    expect_agreement(plan, today, plan.shows + [next], answer)
+    if answer is some(changed) { plan = changed }
+  }
 }
