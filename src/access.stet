@@ -1,17 +1,36 @@
 // Who may do what. Handlers don't test the caller themselves.
 import error
-import server/private_rows { Reader }
+import server/http
+import server/private_rows { Private, Reader }
 import server/saved_state { Tx }
-import ./state { State }
+import ./state { State, Tour, TourKey }
 
 // Who is asking. The field is private, so that handlers can't read a row themselves.
 pub check Viewer { reader: Reader }
+
+pub fn viewer_for(caller: http.SignedIn<Text>) -> Viewer {
+  claim result.reader.owner == caller.id
+
+  Viewer { reader: private_rows.read_as(caller.id) }
+}
 
 // Who a change is for, which a handler can't set.
 pub fn writer_for(tx: Tx) -> Viewer {
   claim result.reader.owner == tx.user_id
 
   Viewer { reader: private_rows.read_as(tx.user_id) }
+}
+
+pub fn Viewer.id(self) -> Str { @reader.owner }
+
+// The key of one of the viewer's tours.
+pub fn Viewer.key(self, tour_id: Str) -> TourKey { (@id(), tour_id) }
+
+// Returns none if the viewer may not see this tour.
+pub fn read_tour(viewer: Viewer, stored: Private<Tour>) -> Tour? {
+  claim (result is not none) == (stored.owner == viewer.reader.owner)
+
+  stored.read(viewer.reader)
 }
 
 pub fn check_manages(state: State, viewer: Viewer, venue_id: Str) {

@@ -1,4 +1,5 @@
 // Where one convoy goes, and when.
+import server/store
 import ./dates { Day }
 import ./fleet { Convoy, Fleet, Site }
 
@@ -13,9 +14,12 @@ pub data Visit { sets_out: Day, stay: Stay } where sets_out <= stay.first_day
 // Between visits, a convoy waits on its trucks near the last venue. It sets out as late as it can,
 // which leaves its plans open for as long as possible.
 pub type Itinerary { pub readonly visits: List<Visit> = [] }
+  // allow(slow-guard): a tour has at most 500 shows, and only the store reads this.
   claim every later in 0..@visits.size {
     every earlier in 0..later { @visits[earlier].stay.last_day < @visits[later].sets_out }
   }
+
+pub Itinerary is store.Row
 
 pub fn Itinerary.idle() -> Itinerary { Itinerary {} }
 

@@ -4,6 +4,8 @@ import json
 import server/access_test { Customer }
 import server/request_search
 import server/scenarios { Reply, TestClient, anonymous, as_user }
+import ./fleet { StageCount }
+import ./samples { fleet_of }
 
 with scenarios
 
@@ -80,6 +82,27 @@ test "free days come in periods of up to a year, from today to five years ahead"
   })
 }
 
+// ## Tours
+
+fn tour_json(name: Str, stages: StageCount) -> Text {
+  json.object().put("name", name).put("fleet", fleet_of(stages)).finish()
+}
+
+fn add_tour(promoter: TestClient, name: Str, stages: StageCount) -> Text {
+  promoter.post("/tours", tour_json(name, stages)).text_at("id")
+}
+
+test "a tour needs a stage, and only its promoter lists it" {
+  with_server(() => {
+    (ann, bo) = (sign_up("ann"), sign_up("bo"))
+    no_stages = tour_json("Steel", 2).replace(`"stages":2`, `"stages":0`)
+    expect ann.post("/tours", no_stages).text_at("field") == "fleet.stages"
+    tour = add_tour(ann, "Steel", 2)
+    expect ann.get("/tours").text_at("tours.0.id") == tour
+    expect bo.get("/tours").int_at("tours.size") == 0
+  })
+}
+
 // ## Every route
 
 fn set_up_customer(name: Str) -> Customer {
@@ -88,6 +111,7 @@ fn set_up_customer(name: Str) -> Customer {
   expect offer(owner, venue, "2027-06-01", "2027-06-30").status() == 204
   expect withdraw(owner, venue, "2027-06-30", "2027-06-30").status() == 204
   expect free_in_june(owner, venue).status() == 200
+  _ = add_tour(owner, "{name} tour", 2)
   Customer { people: [owner], leavers: [(spare, spare.new_request("POST", "/logout", ""))] }
 }
 

@@ -1,5 +1,6 @@
 // A tour's confirmed shows, and the itineraries that get everything to them. Only this module can
 // make a Plan.
+import server/store
 import ./dates { Day }
 import ./fleet { Convoy, Fleet }
 import ./itinerary { Itinerary, Show, Stay }
@@ -23,11 +24,14 @@ pub type Plan {
   pub readonly band: Itinerary,
 }
   claim @stages.size == @fleet.stages
+  // allow(slow-guard): a tour has at most 500 shows, and only the store reads this.
   claim every show in @shows {
     (any stage in @stages { stage.serves(@fleet, :stage, show) })
       and @sound.serves(@fleet, :sound, show)
       and @band.serves(@fleet, :band, show)
   }
+
+pub Plan is store.Row
 
 pub spec fn Plan.can_be_driven(self) -> Bool {
   (every stage in @stages { stage.can_be_driven(@fleet, :stage) })

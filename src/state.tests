@@ -1,5 +1,6 @@
 // These tests break each rule in `State.rules` on purpose. The routes never do, so nothing else
 // would notice if a rule were weakened or removed.
+import ./samples { fleet_of }
 
 // Returns whether the rules let `user_id` make this edit to `before`.
 fn is_allowed(before: State, user_id: Str, make_edit: fn(edit State)) -> Bool {
@@ -44,4 +45,21 @@ test "only its manager offers a venue's days" {
   expect is_allowed(before, user_id, state => state.slots.put(("arena", 2), :free)) == is_manager
   expect is_allowed(before, user_id, state => state.slots.remove(("arena", 1))) == is_manager
   expect not is_allowed(before, user_id, state => state.slots.put(("nowhere", 2), :free))
+}
+
+fn new_tour(promoter: Str) -> Private<Tour> {
+  Private(promoter, Tour { name: "Tour", plan: Plan(fleet_of(1)) })
+}
+
+test "only its promoter changes a tour, and it stays theirs" {
+  expect is_allowed(State {}, "ann", state => state.tours.put(("ann", "t"), new_tour("ann")))
+  expect not is_allowed(State {}, "ann", state => state.tours.put(("ann", "t"), new_tour("bo")))
+  expect not is_allowed(State {}, "bo", state => state.tours.put(("ann", "t"), new_tour("bo")))
+}
+
+test "a promoter has at most 1,000 tours" {
+  count = each(1_000, 1_001)
+  expect (count == 1_000) == is_allowed(State {}, "ann", state => {
+    for i in 0..count { state.tours.put(("ann", "{i}"), new_tour("ann")) }
+  })
 }
