@@ -33,6 +33,11 @@ pub fn read_tour(viewer: Viewer, stored: Private<Tour>) -> Tour? {
   stored.read(viewer.reader)
 }
 
+// Someone else's tour gets 404, as if it didn't exist.
+pub fn tour(state: State, viewer: Viewer, id: Str) -> Tour {
+  error.found(read_tour(viewer, error.found(state.tours.get(viewer.key(id)))))
+}
+
 pub fn check_manages(state: State, viewer: Viewer, venue_id: Str) {
   if error.found(state.venues.get(venue_id)).manager != viewer.reader.owner {
     fail error.forbidden("Only the venue's manager can do that.", code: "not_manager")

@@ -30,6 +30,46 @@ pub proof fn is_never_in_two_places(itinerary: Itinerary, a: Size, b: Size, day:
   claim a == b
 }
 
+pub fn Stay.includes(self, venue_id: Str, day: Day) -> Bool {
+  @first_day <= day <= @last_day and @site.id == venue_id
+}
+
+pub fn Itinerary.stay_at(self, venue_id: Str, day: Day) -> Stay? {
+  @visits.first_where(visit => visit.stay.includes(venue_id, day))?.stay
+}
+
+// Adds each day of each stay, with its venue's id.
+pub fn Itinerary.add_days_to(self, edit days: Set<(Text, Day)>) {
+  claim every known: (Text, Day) {
+    days.has(known)
+      == ((old days).has(known) or any visit in @visits { visit.stay.includes(known.0, known.1) })
+  }
+
+  for done, visit in @visits {
+    invariant every known: (Text, Day) {
+      days.has(known)
+        == ((old days).has(known)
+          or any earlier in @visits[..done] { earlier.stay.includes(known.0, known.1) })
+    }
+
+    visit.stay.add_days_to(edit days)
+  }
+}
+
+fn Stay.add_days_to(self, edit days: Set<(Text, Day)>) {
+  claim every known: (Text, Day) {
+    days.has(known) == ((old days).has(known) or @includes(known.0, known.1))
+  }
+
+  for day in @first_day..@last_day + 1 {
+    invariant every known: (Text, Day) {
+      days.has(known) == ((old days).has(known) or (known.1 < day and @includes(known.0, known.1)))
+    }
+
+    days.add((@site.id, day))
+  }
+}
+
 // Whether this stay has the convoy at the show's venue for all of the days that the show needs it.
 pub spec fn Stay.serves(self, fleet: Fleet, convoy: Convoy, show: Show) -> Bool {
   @site.id == show.site.id and match convoy {

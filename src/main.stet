@@ -12,17 +12,23 @@ import server/private_rows
 import server/saved_state
 import ./access
 import ./accounts
+import ./shows
 import ./state { database }
 import ./tours
 import ./venues
 
 // A tour that isn't on sale yet is a secret, so a saved one can only be read through access.stet.
-claim never uses private_rows.read_as except [access.viewer_for, access.writer_for]
+claim never uses private_rows.read_as except [
+  access.viewer_for,
+  access.writer_for,
+  state.State.rules,
+]
 
 fn add_routes(edit router: http.Router<Text>) {
   accounts.add_routes(edit router)
   venues.add_routes(edit router)
   tours.add_routes(edit router)
+  shows.add_routes(edit router)
   router.health("/healthz", () => true)
 }
 

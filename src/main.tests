@@ -1,9 +1,10 @@
 // These tests run the real server on a simulated network, disk and clock. Each begins on
 // 2027-03-01.
 import json
+import tasks
 import server/access_test { Customer }
 import server/request_search
-import server/scenarios { Reply, TestClient, anonymous, as_user }
+import server/scenarios { Reply, TestClient, anonymous, as_user, kill, start }
 import ./fleet { StageCount }
 import ./samples { fleet_of }
 
@@ -103,6 +104,109 @@ test "a tour needs a stage, and only its promoter lists it" {
   })
 }
 
+// ## Shows
+
+// Adds a venue that's free for all of June.
+fn add_venue(manager: TestClient, name: Str, longitude: Int) -> Text {
+  venue = post_venue(manager, name, longitude).text_at("id")
+  expect offer(manager, venue, "2027-06-01", "2027-06-30").status() == 204
+  venue
+}
+
+fn book(promoter: TestClient, tour: Str, venue: Str, day_in_june: Int) -> Reply {
+  show = json.object().put("venue", venue).put("date", "2027-06-{day_in_june.zero_pad(2)}")
+  promoter.post("/tours/{tour}/shows", show.finish())
+}
+
+test "a show gets a stage, and holds its venue from first delivery to final removal" {
+  with_server(() => {
+    (meg, ann) = (sign_up("meg"), sign_up("ann"))
+    (arena, bowl) = (add_venue(meg, "Arena", 1), add_venue(meg, "Bowl", 3))
+    tour = add_tour(ann, "Steel", 2)
+    first = book(ann, tour, arena, 10)
+    expect first.status() == 201 and first.int_at("stage") == 1
+    expect first.text_at("held_from") == "2027-06-07"
+      and first.text_at("held_through") == "2027-06-11"
+    expect book(ann, tour, bowl, 12).text_at("error") == "sound_cannot_arrive"
+    expect book(ann, tour, bowl, 13).int_at("stage") == 2
+    expect book(ann, tour, arena, 16).int_at("stage") == 1
+    expect book(ann, tour, add_venue(meg, "Dome", 5), 20).int_at("stage") == 2
+    expect book(ann, tour, add_venue(meg, "Field", -7), 28).text_at("error") == "no_stage"
+
+    kill()
+    start([])
+    expect ann.get("/tours/{tour}/shows").int_at("shows.size") == 4
+    expect free_in_june(meg, arena).int_at("free_days.size") == 20
+  })
+}
+
+test "a venue has to be free for the building and the dismantling, and stays held" {
+  with_server(() => {
+    (meg, ann, bo) = (sign_up("meg"), sign_up("ann"), sign_up("bo"))
+    arena = add_venue(meg, "Arena", 1)
+    (anns, bos) = (add_tour(ann, "Steel", 1), add_tour(bo, "Iron", 1))
+    for day in [3, 30] {
+      expect book(ann, anns, arena, day).text_at("error") == "venue_unavailable"
+    }
+
+    expect book(ann, anns, "nowhere", 10).text_at("field") == "venue"
+    expect book(bo, anns, arena, 10).status() == 404
+    expect book(ann, anns, arena, 10).status() == 201
+
+    // The manager can neither take a held day back nor offer it again.
+    expect withdraw(meg, arena, "2027-06-01", "2027-06-07").text_at("error") == "day_held"
+    expect offer(meg, arena, "2027-06-07", "2027-06-30").status() == 204
+    expect free_in_june(meg, arena).int_at("free_days.size") == 25
+    for day in [6, 14] {
+      expect book(bo, bos, arena, day).text_at("error") == "venue_unavailable"
+    }
+
+    for day in [5, 15] { expect book(bo, bos, arena, day).status() == 201 }
+  })
+}
+
+test "of two tours and a manager who all want a day at once, just one gets it" {
+  with_server(() => {
+    (meg, ann, bo) = (sign_up("meg"), sign_up("ann"), sign_up("bo"))
+    arena = add_venue(meg, "Arena", 1)
+    (anns, bos) = (add_tour(ann, "Steel", 1), add_tour(bo, "Iron", 1))
+    statuses = simulate(only: [], () => tasks.map_index(3, i => match i {
+      0 => book(ann, anns, arena, 10).status()
+      1 => book(bo, bos, arena, 14).status()
+      else => withdraw(meg, arena, "2027-06-11", "2027-06-11").status()
+    }))
+
+    expect statuses.sorted() == [201, 409, 409] or statuses == [409, 409, 204]
+  })
+}
+
+test "two shows that are requested at once can't share the only stage" {
+  with_server(() => {
+    ann = sign_up("ann")
+    venues = [add_venue(ann, "Arena", 1), add_venue(ann, "Bowl", 3)]
+    tour = add_tour(ann, "Steel", 1)
+    statuses = simulate(only: [], () => {
+      tasks.map_index(2, i => book(ann, tour, venues[i], 10 + 4 * i).status())
+    })
+
+    expect statuses.sorted() == [201, 409]
+  })
+}
+
+test "whatever fails, a confirmed show is kept with its holds, and a retry confirms it once" {
+  with_server(() => {
+    ann = sign_up("ann")
+    (arena, tour) = (add_venue(ann, "Arena", 1), add_tour(ann, "Steel", 1))
+    keyed = ann.with_header("idempotency-key", "k")
+    reply = simulate(() => book(keyed, tour, arena, 10))
+    shows = ann.get("/tours/{tour}/shows").int_at("shows.size")
+    if reply.end is :status(201) { expect shows == 1 }
+    expect free_in_june(ann, arena).int_at("free_days.size") == 30 - 5 * shows
+    expect book(keyed, tour, arena, 10).status() == 201
+    expect ann.get("/tours/{tour}/shows").int_at("shows.size") == 1
+  })
+}
+
 // ## Every route
 
 fn set_up_customer(name: Str) -> Customer {
@@ -111,7 +215,8 @@ fn set_up_customer(name: Str) -> Customer {
   expect offer(owner, venue, "2027-06-01", "2027-06-30").status() == 204
   expect withdraw(owner, venue, "2027-06-30", "2027-06-30").status() == 204
   expect free_in_june(owner, venue).status() == 200
-  _ = add_tour(owner, "{name} tour", 2)
+  tour = add_tour(owner, "{name} tour", 2)
+  expect book(owner, tour, venue, 10).status() == 201
   Customer { people: [owner], leavers: [(spare, spare.new_request("POST", "/logout", ""))] }
 }
 

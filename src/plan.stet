@@ -9,6 +9,7 @@ import ./leapfrog
 const max_shows = 500
 
 pub type Refusal =
+  | venue_unavailable
   | date_taken
   | too_many_shows
   | too_late
@@ -44,6 +45,43 @@ pub fn Plan.new(fleet: Fleet) -> Plan {
 
   idle = Itinerary.idle()
   Plan { fleet, shows: [], stages: List.filled(fleet.stages, idle), sound: idle, band: idle }
+}
+
+// Returns the stage that one of the plan's shows is played on, and its stay there.
+pub fn Plan.stage_for(self, show: Show) -> (Size, Stay) {
+  for stage, own in @stages {
+    if own.stay_at(show.site.id, show.day) is some(stay) { return (stage, stay) }
+  }
+
+  panic("every show has a stage")
+}
+
+// Whether this is one of the days from a first delivery to a final removal at the venue. Those are
+// the stage's, since it comes first and goes last.
+pub fn Plan.needs(self, venue_id: Str, day: Day) -> Bool {
+  claim result == any stage in @stages {
+    any visit in stage.visits { visit.stay.includes(venue_id, day) }
+  }
+
+  @stages.any(stage => stage.stay_at(venue_id, day) is not none)
+}
+
+// Every day that the plan needs at every venue.
+pub fn Plan.venue_days(self) -> Set<(Text, Day)> {
+  claim every venue_day: (Text, Day) { result.has(venue_day) == @needs(venue_day.0, venue_day.1) }
+
+  var days = Set<(Text, Day)>()
+  for done, stage in @stages {
+    invariant every known: (Text, Day) {
+      days.has(known) == any earlier in @stages[..done] {
+        any visit in earlier.visits { visit.stay.includes(known.0, known.1) }
+      }
+    }
+
+    stage.add_days_to(edit days)
+  }
+
+  days
 }
 
 // Returns the plan with one more show, or fails with a Refusal.

@@ -1,8 +1,9 @@
 // The stored data, and the rules that every change to it has to follow.
-import server/private_rows { Private }
+import server/private_rows { Private, Reader }
 import server/saved_state { Tx }
 import server/store
 import ./dates { Day }
+import ./fleet { Site }
 import ./geography { Place }
 import ./plan { Plan }
 
@@ -27,7 +28,7 @@ pub data Tour { name: Name, plan: Plan }
 pub type TourKey = (Text, Text)
 
 // A day that a venue's manager has offered. Any other day has no row.
-pub type Slot = free
+pub type Slot = free | held(TourKey)
 
 pub type State {
   pub venues: store.Table<Text, Venue, store.InMemory, VenueIndexes> = store.Table(),
@@ -38,6 +39,10 @@ pub type State {
 pub State is store.Tables
 
 pub const database = saved_state.Database<State>.new()
+
+pub fn State.site(self, venue_id: Str) -> Site? {
+  Site { id: venue_id, place: (try @venues.get(venue_id)).place }
+}
 
 pub State is saved_state.Stored {
   keeps_members = true
@@ -52,12 +57,20 @@ pub State is saved_state.Stored {
     kept_venues = tx.keeps_rule("a venue keeps its place, and whoever added it", venues_are_fixed)
     proved require kept_venues
 
-    offered_by_manager = slots.all_changes(before.slots, ((venue_id, _), _, _) => {
-      venues.get(venue_id)?.manager == tx.user_id
-    })
+    days_change_fairly = slots.all_changes(
+      before.slots,
+      ((venue_id, _), was, now) => match (was, now) {
+        (none, some(:free)) | (some(:free), none) => venues.get(venue_id)?.manager == tx.user_id
+        (some(:free), some(:held(key))) | (some(:held(key)), some(:free)) => key.0 == tx.user_id
+        else => was == now
+      },
+    )
 
-    kept_offers = tx.keeps_rule("only its manager offers a venue's days", offered_by_manager)
-    proved require kept_offers
+    kept_days = tx.keeps_rule(
+      "a day is only held if its manager offered it, and only its holder gives it up",
+      days_change_fairly,
+    )
+    proved require kept_days
 
     only_own_tours = tours.all_changes(before.tours, ((promoter, _), _, stored) => {
       promoter == tx.user_id and stored?.owner == tx.user_id
@@ -66,6 +79,33 @@ pub State is saved_state.Stored {
     kept_tours =
       tx.keeps_rule("only its promoter changes a tour, and it stays theirs", only_own_tours)
     proved require kept_tours
+
+    // Only a tour's promoter changes it or its holds, so the next rules read the tours as them.
+    reader = private_rows.read_as(tx.user_id)
+
+    needed_days_are_held = tours.all_changes(before.tours, (key, _, stored) => {
+      plan_in(stored, reader) is some(plan)
+        and plan.venue_days().all(venue_day => slots.get(venue_day) == :held(key))
+    })
+      and slots.all_changes(before.slots, (venue_day, was, now) => match was {
+        some(:held(key)) => was == now or not after.tour_needs(reader, key, venue_day)
+        else => true
+      })
+
+    kept_needed = tx.keeps_rule("a tour holds every day that it needs", needed_days_are_held)
+    proved require kept_needed
+
+    held_days_are_needed = slots.all_changes(before.slots, (venue_day, was, now) => match now {
+      some(:held(key)) => was == now or after.tour_needs(reader, key, venue_day)
+      else => true
+    })
+      and tours.all_changes(before.tours, (key, was, now) => {
+        old_plan = plan_in(was, reader) else return true
+        needed = plan_in(now, reader)?.venue_days() else return false
+        old_plan.venue_days().all(day => needed.has(day) or slots.get(day) != :held(key))
+      })
+
+    tx.guard_rule("a tour holds no day that it doesn't need", held_days_are_needed)
 
     tx.guard_rule(
       "a promoter has at most 1,000 tours",
@@ -79,4 +119,10 @@ pub State is saved_state.Stored {
       message: "You have too many venues.",
     )
   }
+}
+
+fn plan_in(stored: Private<Tour>?, reader: Reader) -> Plan? { (try stored).read(reader)?.plan }
+
+fn State.tour_needs(self, reader: Reader, key: TourKey, venue_day: (Text, Day)) -> Bool {
+  plan_in(@tours.get(key), reader) is some(plan) and plan.needs(venue_day.0, venue_day.1)
 }

@@ -1,5 +1,7 @@
 // These tests break each rule in `State.rules` on purpose. The routes never do, so nothing else
 // would notice if a rule were weakened or removed.
+import ./booking
+import ./itinerary { Show }
 import ./samples { fleet_of }
 
 // Returns whether the rules let `user_id` make this edit to `before`.
@@ -62,4 +64,45 @@ test "a promoter has at most 1,000 tours" {
   expect (count == 1_000) == is_allowed(State {}, "ann", state => {
     for i in 0..count { state.tours.put(("ann", "{i}"), new_tour("ann")) }
   })
+}
+
+const anns_tour: TourKey = ("ann", "t")
+
+// The arena is free on days 1 to 20, but Ann's tour holds days 7 to 11.
+fn with_booking() -> State {
+  var state = with_arena()
+  for day in 1..=20 { state.slots.put(("arena", day), :free) }
+  tour = Tour { name: "Tour", plan: Plan(fleet_of(1)) }
+  booking.save(edit state, anns_tour, tour, plan_for(10))
+  state
+}
+
+fn plan_for(day: Day) -> Plan {
+  site = with_arena().site("arena") else panic("it has an arena")
+  Plan(fleet_of(1)).with_show(Show { site, day }, 0)
+}
+
+// Gives the promoter a new tour with one show, and holds these days for it, whatever they were.
+fn force(edit state: State, promoter: Str, show_day: Day, first: Day, last: Day) {
+  key: TourKey = (promoter, "new")
+  state.tours.put(key, Private(promoter, Tour { name: "Tour", plan: plan_for(show_day) }))
+  for day in first..=last { state.slots.put(("arena", day), :held(key)) }
+}
+
+test "a day is only held if its manager offered it, and only its holder gives it up" {
+  before = with_booking()
+  promoter = each("ann", "bo")
+  expect is_allowed(before, promoter, state => force(edit state, promoter, 15, 12, 16))
+  expect not is_allowed(before, promoter, state => force(edit state, promoter, 14, 11, 15))
+  expect not is_allowed(before, promoter, state => force(edit state, promoter, 20, 17, 21))
+  expect not is_allowed(before, "meg", state => state.slots.remove(("arena", 7)))
+  expect not is_allowed(before, "meg", state => state.slots.put(("arena", 7), :free))
+}
+
+test "a tour holds every day that it needs, and no other" {
+  before = with_booking()
+  expect not is_allowed(before, "bo", state => force(edit state, "bo", 15, 13, 16))
+  expect not is_allowed(before, "bo", state => force(edit state, "bo", 15, 12, 17))
+  expect not is_allowed(before, "ann", state => state.slots.put(("arena", 11), :free))
+  expect not is_allowed(before, "ann", state => state.tours.put(anns_tour, new_tour("ann")))
 }

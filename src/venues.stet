@@ -72,7 +72,14 @@ fn withdraw_days(
   (first, last) = period.days()
   database.write(request, caller, (state, tx) => {
     access.check_manages(state, access.writer_for(tx), id)
-    for day in first..=last { state.slots.remove((id, day)) }
+    for day in first..=last {
+      if state.slots.get((id, day)) is some(:held(_)) {
+        fail error.conflict("A tour holds one of those days.", code: "day_held")
+      }
+
+      state.slots.remove((id, day))
+    }
+
     http.empty(204)
   })
 }
