@@ -35,6 +35,11 @@ pub fn read_tour(viewer: Viewer, stored: Private<Tour>) -> Tour? {
 
 // Someone else's tour gets 404, as if it didn't exist.
 pub fn tour(state: State, viewer: Viewer, id: Str) -> Tour {
+  claim if succeeds {
+    state.tours.row(viewer.key(id)) is some(row)
+      and identical(row.read(viewer.reader), some(result))
+  }
+
   error.found(read_tour(viewer, error.found(state.tours.get(viewer.key(id)))))
 }
 

@@ -4,7 +4,7 @@ import json
 import tasks
 import server/access_test { Customer }
 import server/request_search
-import server/scenarios { Reply, TestClient, anonymous, as_user, kill, start }
+import server/scenarios { Reply, TestClient, anonymous, as_user, day, kill, start, wait }
 import ./fleet { StageCount }
 import ./samples { fleet_of }
 
@@ -145,8 +145,8 @@ test "a venue has to be free for the building and the dismantling, and stays hel
     (meg, ann, bo) = (sign_up("meg"), sign_up("ann"), sign_up("bo"))
     arena = add_venue(meg, "Arena", 1)
     (anns, bos) = (add_tour(ann, "Steel", 1), add_tour(bo, "Iron", 1))
-    for day in [3, 30] {
-      expect book(ann, anns, arena, day).text_at("error") == "venue_unavailable"
+    for date in [3, 30] {
+      expect book(ann, anns, arena, date).text_at("error") == "venue_unavailable"
     }
 
     expect book(ann, anns, "nowhere", 10).text_at("field") == "venue"
@@ -157,11 +157,32 @@ test "a venue has to be free for the building and the dismantling, and stays hel
     expect withdraw(meg, arena, "2027-06-01", "2027-06-07").text_at("error") == "day_held"
     expect offer(meg, arena, "2027-06-07", "2027-06-30").status() == 204
     expect free_in_june(meg, arena).int_at("free_days.size") == 25
-    for day in [6, 14] {
-      expect book(bo, bos, arena, day).text_at("error") == "venue_unavailable"
+    for date in [6, 14] {
+      expect book(bo, bos, arena, date).text_at("error") == "venue_unavailable"
     }
 
-    for day in [5, 15] { expect book(bo, bos, arena, day).status() == 201 }
+    for date in [5, 15] { expect book(bo, bos, arena, date).status() == 201 }
+  })
+}
+
+test "canceling a show frees its days, but only until its stage sets out" {
+  with_server(() => {
+    (meg, ann) = (sign_up("meg"), sign_up("ann"))
+    (arena, tour) = (add_venue(meg, "Arena", 1), add_tour(ann, "Steel", 1))
+    for date in [10, 13, 16] { expect book(ann, tour, arena, date).status() == 201 }
+    expect free_in_june(meg, arena).int_at("free_days.size") == 19
+    expect meg.delete("/tours/{tour}/shows/2027-06-13").status() == 404
+    for status in [204, 404] {
+      expect ann.delete("/tours/{tour}/shows/2027-06-13").status() == status
+    }
+
+    expect free_in_june(meg, arena).text_at("free_days.6") == "2027-06-12"
+
+    wait(day * 97)  // to June 6
+    later = log_in("ann")
+    expect later.delete("/tours/{tour}/shows/2027-06-10").text_at("error") == "too_late"
+    expect later.delete("/tours/{tour}/shows/2027-06-16").status() == 204
+    expect free_in_june(later, arena).int_at("free_days.size") == 25
   })
 }
 
@@ -216,17 +237,20 @@ fn set_up_customer(name: Str) -> Customer {
   expect withdraw(owner, venue, "2027-06-30", "2027-06-30").status() == 204
   expect free_in_june(owner, venue).status() == 200
   tour = add_tour(owner, "{name} tour", 2)
-  expect book(owner, tour, venue, 10).status() == 201
+  for date in [10, 12, 20] { expect book(owner, tour, venue, date).status() == 201 }
+  expect owner.delete("/tours/{tour}/shows/2027-06-20").status() == 204
   Customer { people: [owner], leavers: [(spare, spare.new_request("POST", "/logout", ""))] }
 }
 
 test "each route keeps customers apart" {
   set_time_limit(5m)
 
-  // Venues and their free days are there for every promoter to see.
+  // Venues and their free days are there for every promoter to see, and to hold.
   access_test.run(with_server, set_up_customer, [
     :shared("GET /venues"),
     :shared("GET /venues/:id/free-days"),
+    :shared_table("slots"),
+    :shared_input("POST /tours/:id/shows", "venue"),
   ])
 }
 

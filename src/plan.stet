@@ -97,6 +97,17 @@ pub fn Plan.with_show(self, show: Show, today: Day) -> Plan {
   @replanned(@fleet, shows, today)
 }
 
+// Returns the plan without that day's show, or fails with a Refusal.
+pub fn Plan.without_show(self, day: Day, today: Day) -> Plan {
+  claim if succeeds { result.can_be_driven() and result.keeps_past(self, today) }
+  claim if succeeds {
+    identical(result.shows, @shows.filter(show => show.day != day))
+  }
+
+  if day <= today { fail Refusal.too_late }
+  @replanned(@fleet, @shows.filter(show => show.day != day), today)
+}
+
 // Whether every convoy does just what it did in `earlier`, up to the end of today.
 pub fn Plan.keeps_past(self, earlier: Plan, today: Day) -> Bool {
   @stages.map(stage => stage.past(@fleet, :stage, today))

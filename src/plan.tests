@@ -34,6 +34,14 @@ test "a night can be added to a stage that's up, until it starts to come down" {
   expect plan.with_show(show(1, each(19, 20)), 20) fails Refusal.too_late
 }
 
+test "a show can be canceled until its stage sets out, and a last night after that" {
+  plan = planned(1, [show(2, 20), show(2, 22)])  // The stage sets out on day 15.
+  expect plan.without_show(20, 14).stages[0].visits[0].sets_out == 17
+  expect plan.without_show(20, 15) fails Refusal.too_late
+  expect plan.without_show(22, 20).stages[0].visits[0].stay.last_day == 21
+  expect plan.without_show(22, each(21, 22, 23)) fails Refusal.too_late
+}
+
 test "a tour has at most 500 shows" {
   plan = planned(2, List.filled_by(500, i => show(i % 3, 10 + 4 * i)))
   expect plan.with_show(show(0, 3_000), 0) fails Refusal.too_many_shows
@@ -92,7 +100,7 @@ fn expect_agreement(plan: Plan, today: Day, wanted: [Show], answer: Plan?) {
 
 type FewStages = Int where 1 <= it <= 3
 
-test "as the days pass, a show is confirmed exactly when it can be played" (
+test "as the days pass, a show is confirmed or canceled exactly when the result can be played" (
   stages: FewStages,
   seed: u64,
 ) {
@@ -103,5 +111,11 @@ test "as the days pass, a show is confirmed exactly when it can be played" (
     answer = some(plan.with_show(next, today)) catch _ { none }
     expect_agreement(plan, today, plan.shows + [next], answer)
     if answer is some(changed) { plan = changed }
+
+    if rng.below(4) > 0 { continue }
+    day = rng.choice(plan.shows.filter(other => other.day > today))?.day else continue
+    without = some(plan.without_show(day, today)) catch _ { none }
+    expect_agreement(plan, today, plan.shows.filter(other => other.day != day), without)
+    if without is some(changed) { plan = changed }
   }
 }

@@ -14,6 +14,7 @@ import ./state { database }
 pub fn add_routes(edit router: http.Router<Text>) {
   router.write("POST /tours/:id/shows", request_show)
   router.read("GET /tours/:id/shows", list)
+  router.write("DELETE /tours/:id/shows/:date", cancel)
 }
 
 table explanation(refusal: Refusal) -> error.Sentence {
@@ -78,5 +79,19 @@ fn list(caller: SignedIn<Text>, request: Request, id: Str) -> ShowList {
   database.read(request, state => {
     plan = access.tour(state, access.viewer_for(caller), id).plan
     ShowList { shows: plan.shows.map(show => view(plan, show)) }
+  })
+}
+
+fn cancel(caller: SignedIn<Text>, request: Request, id: Str, date: Date) -> Response {
+  database.write(request, caller, (state, tx) => {
+    viewer = access.writer_for(tx)
+    tour = access.tour(state, viewer, id)
+    show = error.found(tour.plan.shows.first_where(other => other.day == date.day_number()))
+    plan = tour.plan.without_show(show.day, dates.day_of(tx.now)) catch refusal {
+      fail refused(refusal)
+    }
+
+    booking.save(edit state, viewer.key(id), tour, plan)
+    http.empty(204)
   })
 }

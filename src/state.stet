@@ -30,9 +30,12 @@ pub type TourKey = (Text, Text)
 // A day that a venue's manager has offered. Any other day has no row.
 pub type Slot = free | held(TourKey)
 
+// By venue and day.
+pub type Slots = store.Table<(Text, Day), Slot>
+
 pub type State {
   pub venues: store.Table<Text, Venue, store.InMemory, VenueIndexes> = store.Table(),
-  pub slots: store.Table<(Text, Day), Slot> = store.Table(),  // by venue and day
+  pub slots: Slots = store.Table(),
   pub tours: store.Table<TourKey, Private<Tour>> = store.Table(),
 }
 
@@ -105,7 +108,16 @@ pub State is saved_state.Stored {
         old_plan.venue_days().all(day => needed.has(day) or slots.get(day) != :held(key))
       })
 
-    tx.guard_rule("a tour holds no day that it doesn't need", held_days_are_needed)
+    kept_no_more = tx.keeps_rule("a tour holds no day that it doesn't need", held_days_are_needed)
+    proved require kept_no_more
+
+    past_is_fixed = tours.all_changes(before.tours, (_, was, now) => {
+      old_plan = plan_in(was, reader) else return true
+      plan_in(now, reader) is some(plan) and plan.keeps_past(old_plan, dates.day_of(tx.now))
+    })
+
+    kept_past = tx.keeps_rule("what a convoy has done stays done", past_is_fixed)
+    proved require kept_past
 
     tx.guard_rule(
       "a promoter has at most 1,000 tours",

@@ -6,7 +6,11 @@ import ./samples { fleet_of }
 
 // Returns whether the rules let `user_id` make this edit to `before`.
 fn is_allowed(before: State, user_id: Str, make_edit: fn(edit State)) -> Bool {
-  var after = copy before, tx = saved_state.fake_tx(user_id, Moment.epoch())
+  is_allowed_on(0, before, user_id, make_edit)
+}
+
+fn is_allowed_on(today: Day, before: State, user_id: Str, make_edit: fn(edit State)) -> Bool {
+  var after = copy before, tx = saved_state.fake_tx(user_id, dates.date_of(today).start_of_day())
   make_edit(edit after)
   saved_state.run_rules(before, after, edit tx)
   tx.broken_rule is none
@@ -105,4 +109,12 @@ test "a tour holds every day that it needs, and no other" {
   expect not is_allowed(before, "bo", state => force(edit state, "bo", 15, 12, 17))
   expect not is_allowed(before, "ann", state => state.slots.put(("arena", 11), :free))
   expect not is_allowed(before, "ann", state => state.tours.put(anns_tour, new_tour("ann")))
+}
+
+test "what a convoy has done stays done" {
+  today = each(6, 7)  // The stage arrives on day 7, from a depot next door.
+  tour = Tour { name: "Tour", plan: plan_for(10) }
+  expect (today == 6) == is_allowed_on(today, with_booking(), "ann", state => {
+    booking.save(edit state, anns_tour, tour, Plan(fleet_of(1)))
+  })
 }
