@@ -12,6 +12,7 @@ import server/private_rows
 import server/saved_state
 import ./access
 import ./accounts
+import ./convoys
 import ./shows
 import ./state { database }
 import ./tours
@@ -29,6 +30,7 @@ fn add_routes(edit router: http.Router<Text>) {
   venues.add_routes(edit router)
   tours.add_routes(edit router)
   shows.add_routes(edit router)
+  convoys.add_routes(edit router)
   router.health("/healthz", () => true)
 }
 

@@ -228,6 +228,42 @@ test "whatever fails, a confirmed show is kept with its holds, and a retry confi
   })
 }
 
+// ## Itineraries
+
+test "each convoy's itinerary has its hauls, its work and its shows" {
+  with_server(() => {
+    ann = sign_up("ann")
+    (arena, bowl) = (add_venue(ann, "Arena", 1), add_venue(ann, "Bowl", 4))
+    tour = add_tour(ann, "Steel", 2)
+    expect book(ann, tour, bowl, 20).status() == 201
+    for date in [11, 10] { expect book(ann, tour, arena, date).status() == 201 }
+    reply = ann.get("/tours/{tour}/itinerary")
+
+    // The first stage was already going to the Bowl, so the second takes the Arena.
+    expect reply.json_at("stages.1.visits").replace(arena, "A")
+      == [
+        `[{"from":"depot","venue":"A","venue_name":"Arena","km":112,`,
+        `"sets_out":"2027-06-06","arrives":"2027-06-07",`,
+        `"build":{"from":"2027-06-07","through":"2027-06-08"},"shows":["2027-06-10","2027-06-11"],`,
+        `"dismantle":{"from":"2027-06-12","through":"2027-06-12"}}]`,
+      ].join("")
+
+    expect reply.text_at("stages.0.visits.0.sets_out") == "2027-06-13"
+    expect reply.json_at("sound.1").replace(arena, "A").replace(bowl, "B")
+      == [
+        `{"from":"A","venue":"B","venue_name":"Bowl","km":334,`,
+        `"sets_out":"2027-06-17","arrives":"2027-06-19",`,
+        `"build":{"from":"2027-06-19","through":"2027-06-19"},"shows":["2027-06-20"]}`,
+      ].join("")
+
+    expect reply.json_at("band.2").replace(arena, "A").replace(bowl, "B")
+      == [
+        `{"from":"A","venue":"B","venue_name":"Bowl","km":334,`,
+        `"sets_out":"2027-06-19","arrives":"2027-06-20","shows":["2027-06-20"]}`,
+      ].join("")
+  })
+}
+
 // ## Every route
 
 fn set_up_customer(name: Str) -> Customer {

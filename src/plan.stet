@@ -56,6 +56,10 @@ pub fn Plan.stage_for(self, show: Show) -> (Size, Stay) {
   panic("every show has a stage")
 }
 
+pub fn Plan.shows_during(self, stay: Stay) -> List<Day> {
+  @shows.filter_map(show => if stay.includes(show.site.id, show.day) { show.day } else { none })
+}
+
 // Whether this is one of the days from a first delivery to a final removal at the venue. Those are
 // the stage's, since it comes first and goes last.
 pub fn Plan.needs(self, venue_id: Str, day: Day) -> Bool {

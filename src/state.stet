@@ -47,6 +47,10 @@ pub fn State.site(self, venue_id: Str) -> Site? {
   Site { id: venue_id, place: (try @venues.get(venue_id)).place }
 }
 
+pub fn State.venue_name(self, venue_id: Str) -> Text {
+  @venues.get(venue_id)?.name else panic("a venue is never removed")
+}
+
 pub State is saved_state.Stored {
   keeps_members = true
 
