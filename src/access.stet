@@ -3,6 +3,7 @@ import error
 import server/http
 import server/private_rows { Private, Reader }
 import server/saved_state { Tx }
+import ./dates { Day }
 import ./state { State, Tour, TourKey }
 
 // Who is asking. The field is private, so that handlers can't read a row themselves.
@@ -44,7 +45,29 @@ pub fn tour(state: State, viewer: Viewer, id: Str) -> Tour {
 }
 
 pub fn check_manages(state: State, viewer: Viewer, venue_id: Str) {
+  claim succeeds == (state.venues.row(venue_id)?.manager == viewer.reader.owner)
+
   if error.found(state.venues.get(venue_id)).manager != viewer.reader.owner {
     fail error.forbidden("Only the venue's manager can do that.", code: "not_manager")
+  }
+}
+
+// All that a manager learns of a tour.
+pub data Hold { tour_name: Text, first_day: Day, last_day: Day, shows: List<Day> }
+
+// Returns the hold that includes this day at one of the viewer's venues, if there is one.
+pub fn hold_on(state: State, viewer: Viewer, venue_id: Str, day: Day) -> Hold? {
+  claim if succeeds { state.venues.row(venue_id)?.manager == viewer.reader.owner }
+
+  check_manages(state, viewer, venue_id)
+  some(:held(key)) = state.slots.get((venue_id, day)) else return none
+  stored = state.tours.get(key) else panic("a tour is never removed")
+  holder = stored.read(private_rows.read_as(stored.owner)) else panic("its owner can read it")
+  (_, stay) = holder.plan.stage_at(venue_id, day) else panic("a tour needs each day that it holds")
+  Hold {
+    tour_name: holder.name,
+    first_day: stay.first_day,
+    last_day: stay.last_day,
+    shows: holder.plan.shows_during(stay),
   }
 }

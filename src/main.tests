@@ -165,6 +165,24 @@ test "a venue has to be free for the building and the dismantling, and stays hel
   })
 }
 
+test "a manager sees who holds their venue, and none of the tour's other shows" {
+  with_server(() => {
+    (meg, ann) = (sign_up("meg"), sign_up("ann"))
+    (arena, tour) = (add_venue(meg, "Arena", 1), add_tour(ann, "Steel", 2))
+    for date in [5, 10, 16] { expect book(ann, tour, arena, date).status() == 201 }
+    expect book(ann, tour, add_venue(ann, "Bowl", 2), 13).status() == 201
+    path = "/venues/{arena}/holds?from=2027-06-11&through=2027-06-13"
+    expect ann.get(path).status() == 403
+    expect meg.get(path).json_at("holds")
+      == [
+        `[{"tour_name":"Steel","held_from":"2027-06-07","held_through":"2027-06-11",`,
+        `"shows":["2027-06-10"]},`,
+        `{"tour_name":"Steel","held_from":"2027-06-13","held_through":"2027-06-17",`,
+        `"shows":["2027-06-16"]}]`,
+      ].join("")
+  })
+}
+
 test "canceling a show frees its days, but only until its stage sets out" {
   with_server(() => {
     (meg, ann) = (sign_up("meg"), sign_up("ann"))
@@ -275,6 +293,7 @@ fn set_up_customer(name: Str) -> Customer {
   tour = add_tour(owner, "{name} tour", 2)
   for date in [10, 12, 20] { expect book(owner, tour, venue, date).status() == 201 }
   expect owner.delete("/tours/{tour}/shows/2027-06-20").status() == 204
+  expect owner.get("/venues/{venue}/holds?{june}").status() == 200
   Customer { people: [owner], leavers: [(spare, spare.new_request("POST", "/logout", ""))] }
 }
 

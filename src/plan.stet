@@ -47,13 +47,13 @@ pub fn Plan.new(fleet: Fleet) -> Plan {
   Plan { fleet, shows: [], stages: List.filled(fleet.stages, idle), sound: idle, band: idle }
 }
 
-// Returns the stage that one of the plan's shows is played on, and its stay there.
-pub fn Plan.stage_for(self, show: Show) -> (Size, Stay) {
+// Returns the stage that's at the venue on this day, and its stay there.
+pub fn Plan.stage_at(self, venue_id: Str, day: Day) -> (Size, Stay)? {
   for stage, own in @stages {
-    if own.stay_at(show.site.id, show.day) is some(stay) { return (stage, stay) }
+    if own.stay_at(venue_id, day) is some(stay) { return (stage, stay) }
   }
 
-  panic("every show has a stage")
+  none
 }
 
 pub fn Plan.shows_during(self, stay: Stay) -> List<Day> {

@@ -40,7 +40,7 @@ data ShowView is Json {
 }
 
 fn view(plan: Plan, show: Show) -> ShowView {
-  (stage, stay) = plan.stage_for(show)
+  (stage, stay) = plan.stage_at(show.site.id, show.day) else panic("every show has a stage")
   ShowView {
     venue: show.site.id,
     date: dates.date_of(show.day),

@@ -18,6 +18,7 @@ pub fn add_routes(edit router: http.Router<Text>) {
   router.write("POST /venues/:id/free-days", offer_days)
   router.write("DELETE /venues/:id/free-days", withdraw_days)
   router.read("GET /venues/:id/free-days", list_free_days)
+  router.read("GET /venues/:id/holds", list_holds)
 }
 
 data NewVenue is Json { name: Name, place: Place }
@@ -96,5 +97,32 @@ fn list_free_days(_: SignedIn<Text>, request: Request, id: Str, period: PeriodQu
     }
 
     FreeDays { free_days }
+  })
+}
+
+data HoldView is Json { tour_name: Text, held_from: Date, held_through: Date, shows: List<Date> }
+data HoldList is Json { holds: List<HoldView> }
+
+fn list_holds(caller: SignedIn<Text>, request: Request, id: Str, period: PeriodQuery) -> HoldList {
+  (first, last) = period.days()
+  database.read(request, state => {
+    viewer = access.viewer_for(caller)
+    var holds = List<HoldView>(), day = first
+    while day <= last {
+      if access.hold_on(state, viewer, id, day) is some(hold) {
+        holds.push(HoldView {
+          tour_name: hold.tour_name,
+          held_from: dates.date_of(hold.first_day),
+          held_through: dates.date_of(hold.last_day),
+          shows: hold.shows.map(show => dates.date_of(show)),
+        })
+
+        day = hold.last_day
+      }
+
+      day += 1
+    }
+
+    HoldList { holds }
   })
 }
