@@ -13,6 +13,7 @@ import server/saved_state
 import ./access
 import ./accounts
 import ./convoys
+import ./extra_dates
 import ./shows
 import ./state { database }
 import ./tours
@@ -32,6 +33,7 @@ fn add_routes(edit router: http.Router<Text>) {
   tours.add_routes(edit router)
   shows.add_routes(edit router)
   convoys.add_routes(edit router)
+  extra_dates.add_routes(edit router)
   router.health("/healthz", () => true)
 }
 

@@ -282,6 +282,49 @@ test "each convoy's itinerary has its hauls, its work and its shows" {
   })
 }
 
+// ## Extra dates
+
+test "the extra dates are just those that can be booked" {
+  with_server(() => {
+    (meg, ann) = (sign_up("meg"), sign_up("ann"))
+    (arena, bowl) = (add_venue(meg, "Arena", 1), add_venue(meg, "Bowl", 3))
+    _ = add_venue(meg, "Too far", 170)
+    expect withdraw(meg, bowl, "2027-06-26", "2027-06-26").status() == 204
+    tour = add_tour(ann, "Steel", 1)
+    expect book(ann, tour, arena, 12).status() == 201
+
+    path = "/tours/{tour}/extra-dates?{june}"
+    expect ann.get(path).int_at("venues.size") == 2
+    expect ann.get("{path}&venue=nowhere").status() == 400
+    expect meg.get(path).status() == 404
+    venue = each(arena, bowl)
+    offered = ann.get("{path}&venue={venue}").json_at("venues.0.dates")
+    var confirmed = List<Text>()
+    for date in 1..=30 {
+      reply = book(ann, tour, venue, date)
+      if reply.status() == 409 { continue }
+      confirmed.push(reply.text_at("date"))
+      expect ann.delete("/tours/{tour}/shows/{reply.text_at("date")}").status() == 204
+    }
+
+    // At the Bowl, they're June 4, 5 and 19 to 24.
+    expect offered == json.encode(confirmed)
+      and confirmed.size == if venue == bowl { 8 } else { 25 }
+  })
+}
+
+test "extra dates come in pages of venues" {
+  with_server(() => {
+    (meg, ann) = (sign_up("meg"), sign_up("ann"))
+    for _ in 0..100 { expect post_venue(meg, "Closed", 1).status() == 201 }
+    arena = add_venue(ann, "Arena", 1)
+    path = "/tours/{add_tour(ann, "Steel", 1)}/extra-dates?{june}"
+    first = ann.get(path)
+    expect first.int_at("venues.size") == 0
+    expect ann.get("{path}&cursor={first.text_at("next")}").text_at("venues.0.venue") == arena
+  })
+}
+
 // ## Every route
 
 fn set_up_customer(name: Str) -> Customer {
@@ -294,6 +337,7 @@ fn set_up_customer(name: Str) -> Customer {
   for date in [10, 12, 20] { expect book(owner, tour, venue, date).status() == 201 }
   expect owner.delete("/tours/{tour}/shows/2027-06-20").status() == 204
   expect owner.get("/venues/{venue}/holds?{june}").status() == 200
+  expect owner.get("/tours/{tour}/extra-dates?{june}").status() == 200
   Customer { people: [owner], leavers: [(spare, spare.new_request("POST", "/logout", ""))] }
 }
 
@@ -305,6 +349,8 @@ test "each route keeps customers apart" {
     :shared("GET /venues"),
     :shared("GET /venues/:id/free-days"),
     :shared_table("slots"),
+    :shared_reply("GET /tours/:id/extra-dates"),
+    :shared_input("GET /tours/:id/extra-dates", "venue"),
     :shared_input("POST /tours/:id/shows", "venue"),
   ])
 }

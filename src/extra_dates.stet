@@ -1,0 +1,65 @@
+// The route that finds more dates that a tour could play.
+import error
+import json { Json }
+import time { Date }
+import server/http { Request, SignedIn }
+import server/store
+import server/verbs { Verbs }
+import ./access
+import ./booking
+import ./dates { Period }
+import ./itinerary { Show }
+import ./state { database }
+
+pub fn add_routes(edit router: http.Router<Text>) {
+  router.read("GET /tours/:id/extra-dates", search)
+}
+
+// Trying a date plans the whole tour again, so a page has fewer venues if the tour or the period
+// is long. This is how many shows it may plan in all.
+const work_per_page = 400_000
+const max_venues_per_page = 100
+
+data Search is http.Query { from: Date, through: Date, venue: Text?, cursor: Text = "" }
+data VenueDates is Json { venue: Text, venue_name: Text, dates: List<Date> }
+data ExtraDates is Json { venues: List<VenueDates>, next: Text? }
+
+fn search(caller: SignedIn<Text>, request: Request, id: Str, query: Search) -> ExtraDates {
+  (first, last) = Period { from: query.from, through: query.through }.days()
+  today = dates.day_of(Clock.now())
+  database.read(request, state => {
+    viewer = access.viewer_for(caller)
+    plan = access.tour(state, viewer, id).plan
+    page = match query.venue {
+      some(venue_id) => store.Page<Text> { items: [venue_id] }
+      none => {
+        work_per_venue = (last - first + 1) * (plan.shows.size + 1)
+        page_size = min(work_per_page.ceil_div(work_per_venue), max_venues_per_page)
+        state.venues.all().page<Text>(query.cursor, page_size, (venue_id, _) => venue_id)
+      }
+    }
+
+    var venues = List<VenueDates>()
+    for venue_id in page.items {
+      site = error.check_field("venue", state.site(venue_id), "isn't a venue")
+      var workable = List<Date>()
+      for day in first..=last {
+        // This is the test that a request for the show would have to pass.
+        _ = booking.propose(state, viewer.key(id), plan, Show { site, day }, today) catch _ {
+          continue
+        }
+
+        workable.push(dates.date_of(day))
+      }
+
+      if workable.is_empty() { continue }
+      venues.push(VenueDates {
+        venue: venue_id,
+        venue_name: state.venue_name(venue_id),
+        dates: workable,
+      })
+    }
+
+    ExtraDates { venues, next: page.next }
+  })
+}
