@@ -4,7 +4,8 @@
 - **Who may book a venue?** The spec has no step in which a manager approves a show. So entering a
   free day offers it to every signed-in promoter, and the first to ask gets it.
 - **Where do travel times come from?** They're estimated from the straight line between two places,
-  and from how far the promoter says that each convoy gets in a day.
+  and from how far the promoter says that each convoy gets in a day. The service knows nothing of seas
+  or borders, so a promoter has to enter their own days for a haul where the estimate is wrong.
 - **Are a tour's stages alike?** They're taken to be, so any stage can serve any show.
 
 ## Rules that must always hold

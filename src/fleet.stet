@@ -1,5 +1,6 @@
 // What a tour owns, and how long it takes to move, to put up and to take down.
 import json { Json }
+import server/store
 import ./geography { Place }
 
 // A tour has a convoy for each of its stages, one for the sound equipment and one for the band.
@@ -14,14 +15,23 @@ pub type KmPerDay = Int where 1 <= it <= 20_016
 
 pub data Speeds is Json { stage: KmPerDay, sound: KmPerDay, band: KmPerDay }
 
-pub data Fleet is Json {
+// With 0, the convoy travels overnight.
+pub type TravelDays = Int where 0 <= it <= 366
+
+pub data HaulDays is Json { stage: TravelDays, sound: TravelDays, band: TravelDays }
+
+pub data Fleet {
   depot: Place,  // where every convoy starts
   stages: StageCount,
   build_days: WorkDays,
   sound_setup_days: SetupDays,  // With 0, it's set up on the day of the show.
   dismantle_days: WorkDays,
   km_per_day: Speeds,
+  known_hauls: Map<(Text, Text), HaulDays> = Map(),  // by `ends`
 }
+
+pub Fleet is Json { skip known_hauls }
+pub Fleet is store.Row
 
 // A venue, or the depot.
 pub data Site { id: Text, place: Place }
@@ -47,15 +57,27 @@ pub fn Fleet.days_after(self, convoy: Convoy) -> Int {
   }
 }
 
-fn Speeds.of_convoy(self, convoy: Convoy) -> KmPerDay {
-  match convoy {
-    :stage => @stage
-    :sound => @sound
-    :band => @band
-  }
+// The key of a haul, which is the same in both directions.
+pub fn ends(a: Str, b: Str) -> (Text, Text) {
+  if a < b { (a, b) } else { (b, a) }
 }
 
-// The whole days that the convoy spends on the road, on which it does nothing else.
+// The whole days that the convoy spends on the road, on which it does nothing else. Unless the
+// promoter has given them, they're estimated from the distance.
 pub fn Fleet.travel_days(self, convoy: Convoy, from: Site, to: Site) -> Int {
-  geography.km_between(from.place, to.place).ceil_div(@km_per_day.of_convoy(convoy))
+  if @known_hauls.get(ends(from.id, to.id)) is some(days) {
+    return match convoy {
+      :stage => days.stage
+      :sound => days.sound
+      :band => days.band
+    }
+  }
+
+  km_per_day = match convoy {
+    :stage => @km_per_day.stage
+    :sound => @km_per_day.sound
+    :band => @km_per_day.band
+  }
+
+  geography.km_between(from.place, to.place).ceil_div(km_per_day)
 }

@@ -14,6 +14,7 @@ import ./access
 import ./accounts
 import ./convoys
 import ./extra_dates
+import ./hauls
 import ./shows
 import ./state { database }
 import ./tours
@@ -34,6 +35,7 @@ fn add_routes(edit router: http.Router<Text>) {
   shows.add_routes(edit router)
   convoys.add_routes(edit router)
   extra_dates.add_routes(edit router)
+  hauls.add_routes(edit router)
   router.health("/healthz", () => true)
 }
 

@@ -325,6 +325,34 @@ test "extra dates come in pages of venues" {
   })
 }
 
+// ## Hauls
+
+fn set_haul(promoter: TestClient, tour: Str, from: Str, to: Str, stage_days: Int) -> Reply {
+  days = json.object().put("stage", stage_days).put("sound", 0).put("band", 0)
+  haul = json.object().put("from", from).put("to", to).object("days", days)
+  promoter.post("/tours/{tour}/hauls", haul.finish())
+}
+
+test "a promoter's own travel times count, but can't strand a confirmed show" {
+  with_server(() => {
+    ann = sign_up("ann")
+    (arena, bowl) = (add_venue(ann, "Arena", 1), add_venue(ann, "Bowl", 2))
+    tour = add_tour(ann, "Steel", 1)
+    expect book(ann, tour, arena, 10).status() == 201
+    for end in [arena, "nowhere"] { expect set_haul(ann, tour, arena, end, 5).status() == 400 }
+    expect set_haul(ann, tour, bowl, arena, 5).status() == 204
+    expect set_haul(ann, tour, "depot", arena, 3).status() == 204
+
+    kill()
+    start([])
+    expect book(ann, tour, bowl, 19).text_at("error") == "no_stage"
+    expect book(ann, tour, bowl, 20).status() == 201
+    expect set_haul(ann, tour, arena, bowl, 6).text_at("error") == "no_stage"
+    expect ann.get("/tours/{tour}/hauls").int_at("hauls.0.days.stage") == 5
+    expect ann.get("/tours/{tour}/itinerary").text_at("stages.0.visits.0.sets_out") == "2027-06-04"
+  })
+}
+
 // ## Every route
 
 fn set_up_customer(name: Str) -> Customer {
@@ -338,6 +366,7 @@ fn set_up_customer(name: Str) -> Customer {
   expect owner.delete("/tours/{tour}/shows/2027-06-20").status() == 204
   expect owner.get("/venues/{venue}/holds?{june}").status() == 200
   expect owner.get("/tours/{tour}/extra-dates?{june}").status() == 200
+  expect set_haul(owner, tour, "depot", venue, 2).status() == 204
   Customer { people: [owner], leavers: [(spare, spare.new_request("POST", "/logout", ""))] }
 }
 
@@ -349,6 +378,8 @@ test "each route keeps customers apart" {
     :shared("GET /venues"),
     :shared("GET /venues/:id/free-days"),
     :shared_table("slots"),
+    :shared_input("POST /tours/:id/hauls", "from"),
+    :shared_input("POST /tours/:id/hauls", "to"),
     :shared_reply("GET /tours/:id/extra-dates"),
     :shared_input("GET /tours/:id/extra-dates", "venue"),
     :shared_input("POST /tours/:id/shows", "venue"),

@@ -2,16 +2,18 @@
 // make a Plan.
 import server/store
 import ./dates { Day }
-import ./fleet { Convoy, Fleet }
+import ./fleet { Convoy, Fleet, HaulDays }
 import ./itinerary { Itinerary, Show, Stay }
 import ./leapfrog
 
 const max_shows = 500
+const max_known_hauls = 1_000
 
 pub type Refusal =
   | venue_unavailable
   | date_taken
   | too_many_shows
+  | too_many_hauls
   | too_late
   | band_cannot_arrive
   | sound_cannot_arrive
@@ -110,6 +112,17 @@ pub fn Plan.without_show(self, day: Day, today: Day) -> Plan {
 
   if day <= today { fail Refusal.too_late }
   @replanned(@fleet, @shows.filter(show => show.day != day), today)
+}
+
+// Returns the plan with new travel times between two sites, or fails with a Refusal.
+pub fn Plan.with_haul(self, a: Str, b: Str, days: HaulDays, today: Day) -> Plan {
+  claim if succeeds { result.can_be_driven() and result.keeps_past(self, today) }
+  claim if succeeds { identical(result.shows, @shows) }
+
+  var corrected = copy @fleet
+  corrected.known_hauls[fleet.ends(a, b)] = days
+  if corrected.known_hauls.size > max_known_hauls { fail Refusal.too_many_hauls }
+  @replanned(corrected, @shows, today)
 }
 
 // Whether every convoy does just what it did in `earlier`, up to the end of today.

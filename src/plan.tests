@@ -1,6 +1,6 @@
 import random
 import ./fleet { Site, StageCount }
-import ./model { Booking, Diary }
+import ./model { Booking, Diary, Hauls }
 import ./samples { fleet_of, site }
 
 fn show(longitude: Int, day: Day) -> Show { Show { site: site(longitude), day } }
@@ -47,6 +47,14 @@ test "a tour has at most 500 shows" {
   expect plan.with_show(show(0, 3_000), 0) fails Refusal.too_many_shows
 }
 
+test "a tour has at most 1,000 known hauls, which can still be corrected" {
+  days = HaulDays { stage: 1, sound: 1, band: 1 }
+  var full = fleet_of(1)
+  for i in 0..1_000 { full.known_hauls[("a", "b{i}")] = days }
+  expect Plan(full).with_haul("b0", "a", days, 0).fleet.known_hauls.size == 1_000
+  expect Plan(full).with_haul("a", "c", days, 0) fails Refusal.too_many_hauls
+}
+
 // ## Against the model
 
 fn bookings_of(shows: [Show]) -> List<Booking> {
@@ -61,14 +69,14 @@ fn longitude_of(venue: Site) -> Int { venue.place.longitude.to_int() else panic(
 
 // Returns the model's diaries for the stages that the plan has chosen, and expects the plan's
 // itineraries to fill the same days.
-fn checked_diaries(plan: Plan) -> List<Diary> {
+fn checked_diaries(plan: Plan, hauls: Hauls) -> List<Diary> {
   stage_of = plan.shows.map(next => {
     plan.stages.find_where(stage => stage.visits.any(visit => {
       visit.stay.site == next.site and visit.stay.first_day <= next.day <= visit.stay.last_day
     })) else panic("a show has no stage")
   })
 
-  diaries = model.diaries(plan.fleet.stages, bookings_of(plan.shows), stage_of)
+  diaries = model.diaries(plan.fleet.stages, hauls, bookings_of(plan.shows), stage_of)
     else panic("the plan can't be played")
 
   for i, convoy in plan.stages + [plan.sound, plan.band] {
@@ -88,34 +96,53 @@ fn checked_diaries(plan: Plan) -> List<Diary> {
   diaries
 }
 
-// Expects the planner's `answer` to a request for these shows to be the model's.
-fn expect_agreement(plan: Plan, today: Day, wanted: [Show], answer: Plan?) {
-  so_far = checked_diaries(plan)
-  expect (answer is not none) == model.can_play(bookings_of(wanted), so_far, today)
-  if answer is some(changed) {
-    expect bookings_of(changed.shows) == bookings_of(wanted)
-    expect model.agree_until(today, so_far, checked_diaries(changed))
-  }
+// A plan, and what the model knows of it.
+type Trial { plan: Plan, hauls: Hauls = Map(), today: Day = 0 }
+
+// Expects the planner's `answer` to a request for these shows and hauls to be the model's.
+fn Trial.settle(edit self, shows: [Show], hauls: Hauls, answer: Plan?) {
+  so_far = checked_diaries(@plan, @hauls)
+  expect (answer is not none) == model.can_play(hauls, bookings_of(shows), so_far, @today)
+  changed = answer else return
+  expect bookings_of(changed.shows) == bookings_of(shows)
+  expect model.agree_until(@today, so_far, checked_diaries(changed, hauls))
+  @plan = changed
+  @hauls = hauls
+}
+
+fn Trial.book(edit self, next: Show) {
+  @settle(@plan.shows + [next], @hauls, some(@plan.with_show(next, @today)) catch _ { none })
+}
+
+fn Trial.cancel(edit self, day: Day) {
+  left = @plan.shows.filter(other => other.day != day)
+  @settle(left, @hauls, some(@plan.without_show(day, @today)) catch _ { none })
+}
+
+fn Trial.set_haul(edit self, west: Int, east: Int, days: Int) {
+  var hauls = copy @hauls
+  hauls[(west, east)] = days
+  all = HaulDays { stage: days, sound: days, band: days }
+  answer = some(@plan.with_haul(site(east).id, site(west).id, all, @today)) catch _ { none }
+  @settle(@plan.shows, hauls, answer)
 }
 
 type FewStages = Int where 1 <= it <= 3
 
-test "as the days pass, a show is confirmed or canceled exactly when the result can be played" (
+test "as the days pass, a change is accepted exactly when the result can be played" (
   stages: FewStages,
   seed: u64,
 ) {
-  var rng = random.new(seed), plan = Plan(fleet_of(stages)), today = 0
+  var rng = random.new(seed), trial = Trial { plan: Plan(fleet_of(stages)) }
   for _ in 0..70 {
-    today += rng.below(2)
-    next = show(3 * rng.below(5) - 6, today + 1 + rng.below(1 + rng.below(30)))
-    answer = some(plan.with_show(next, today)) catch _ { none }
-    expect_agreement(plan, today, plan.shows + [next], answer)
-    if answer is some(changed) { plan = changed }
+    trial.today += rng.below(2)
+    trial.book(show(3 * rng.below(5) - 6, trial.today + 1 + rng.below(1 + rng.below(30))))
+    if rng.below(12) == 0 {
+      trial.set_haul(-3 - 3 * rng.below(2), 3 + 3 * rng.below(2), rng.below(14))
+    }
 
     if rng.below(4) > 0 { continue }
-    day = rng.choice(plan.shows.filter(other => other.day > today))?.day else continue
-    without = some(plan.without_show(day, today)) catch _ { none }
-    expect_agreement(plan, today, plan.shows.filter(other => other.day != day), without)
-    if without is some(changed) { plan = changed }
+    to_come = trial.plan.shows.filter(other => other.day > trial.today)
+    if rng.choice(to_come) is some(unwanted) { trial.cancel(unwanted.day) }
   }
 }

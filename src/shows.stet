@@ -21,13 +21,14 @@ table explanation(refusal: Refusal) -> error.Sentence {
   :venue_unavailable   => "The venue isn't free on every day from first delivery to final removal."
   :date_taken          => "The tour already has a show on that date."
   :too_many_shows      => "The tour has too many shows."
+  :too_many_hauls      => "The tour has travel times for too many hauls."
   :too_late            => "That would change what a convoy does today, or has already done."
   :band_cannot_arrive  => "The band couldn't reach every show in time."
   :sound_cannot_arrive => "The sound equipment couldn't reach every show in time."
   :no_stage            => "The stages couldn't be dismantled, hauled and rebuilt in time."
 }
 
-fn refused(refusal: Refusal) -> error.Error {
+pub fn refused(refusal: Refusal) -> error.Error {
   error.conflict(explanation(refusal), code: "{refusal}")
 }
 
