@@ -1,13 +1,25 @@
-// Tries the built server, on real sockets and files. PROGRAM is its path, and URL is its address.
+// Takes the largest tour through each route of the built server, on real sockets and files.
+// PROGRAM is the server's path, and URL is its address.
 import exec
 import json { Json }
 import settings
+import time { Date }
 import unix
 import web
 
-data Login is Json { name: Text, password: Text }
 data Joined is Json { token: Text }
 data Added is Json { id: Text }
+
+const venue_count = 46  // That's enough for 1,000 hauls.
+const max_shows = 500
+const max_hauls = 1_000
+
+// With a show every three days, this keeps eleven of the stages busy.
+const largest_tour = `
+  {"name": "Largest", "fleet": {"depot": {"latitude": 50, "longitude": 0},
+  "stages": 12, "build_days": 20, "sound_setup_days": 0, "dismantle_days": 10,
+  "km_per_day": {"stage": 500, "sound": 700, "band": 5000}}}
+  `
 
 // Starts the server, and waits until it says that it's ready.
 fn start() -> exec.Child {
@@ -18,17 +30,81 @@ fn start() -> exec.Child {
   server
 }
 
+fn after(days: Int) -> Date {
+  time.date(Clock.now()).plus_days(days) else panic("it's a date")
+}
+
+fn post(api: web.Client, path: Url, body: Str) {
+  _ = api.post(path, :bytes("application/json", body))
+}
+
+// Reads a path, logs how long that took, and expects a list of this size under `field`.
+fn read_list(api: web.Client, path: Url, field: Str, size: Int) {
+  began = Clock.monotonic()
+  found = json.parse(api.get(path).body).at(field).items().count()
+  Log.line("{found} {field} in {Clock.monotonic() - began}")
+  if found != size { panic("a list has the wrong size") }
+}
+
+// Adds a venue that's free for five years.
+fn add_venue(api: web.Client, number: Int) -> Text {
+  place = json.object().put("latitude", 50).put("longitude", F64(number) / 10.0)
+  venue = json.object().put("name", "Stadium {number}").object("place", place)
+  id = api.post_json<Added>("/venues", venue.finish()).id
+  for year in 0..5 {
+    period =
+      json.object().put("from", after(1 + 365 * year)).put("through", after(365 + 365 * year))
+    post(api, "/venues/{id}/free-days", period.finish())
+  }
+
+  id
+}
+
+fn add_hauls(api: web.Client, tour: Str, venues: [Text]) {
+  var count = 0
+  for i, to in venues {
+    for from in venues[..i] {
+      if count == max_hauls { return }
+      days = json.object().put("stage", 1).put("sound", 0).put("band", 0)
+      haul = json.object().put("from", from).put("to", to).object("days", days)
+      post(api, "/tours/{tour}/hauls", haul.finish())
+      count += 1
+    }
+  }
+}
+
 fn main() {
   url = settings.url("URL") else panic("URL isn't set")
-  var api = web.Client { site: web.site(url) }, server = start()
-  login = Login { name: "ann", password: "a long password" }
-  token = api.post_json<Joined>("/join", json.encode(login)).token
+  var api = web.Client { site: web.site(url), timeout: 60s }, server = start()
+  token = api.post_json<Joined>("/join", `{"name": "ann", "password": "a long password"}`).token
   api.auth = web.bearer_from_secret(copy token, url)
 
-  // The session is really on the disk.
+  var venues = List<Text>()
+  for number in 0..venue_count { venues.push(add_venue(api, number)) }
+  tour = api.post_json<Added>("/tours", largest_tour).id
+  add_hauls(api, tour, venues)
+
+  (began, first_show) = (Clock.monotonic(), after(30))
+  for i in 0..max_shows {
+    date = first_show.plus_days(3 * i) else panic("it's a date")
+    show = json.object().put("venue", venues[i % venue_count]).put("date", date)
+    post(api, "/tours/{tour}/shows", show.finish())
+  }
+
+  Log.line("confirmed {max_shows} shows in {Clock.monotonic() - began}")
+
+  // The shows are really on the disk.
   _ = exec.stop(server, :kill, 0s)
   server = start()
-  _ = api.post_json<Added>("/venues", `{"name":"Arena","place":{"latitude":0,"longitude":0}}`)
+  read_list(api, "/tours/{tour}/shows", "shows", max_shows)
+  read_list(api, "/tours/{tour}/itinerary", "band", max_shows)
+  read_list(api, "/tours/{tour}/hauls", "hauls", max_hauls)
+  (from, through) = (after(1), after(366))
+  read_list(api, "/venues/{venues[0]}/holds?from={from}&through={through}", "holds", 3)
+
+  // A full tour has no extra dates, so this makes room for one.
+  _ = api.request("/tours/{tour}/shows/{first_show}", web.Request { method: "DELETE" })
+  read_list(api, "/tours/{tour}/extra-dates?from={from}&through={through}", "venues", 3)
 
   // On Windows, :term is a kill.
   stopped = exec.stop(server, :term, 10s)
