@@ -65,6 +65,23 @@ pub fn ends(a: Str, b: Str) -> (Text, Text) {
 // The whole days that the convoy spends on the road, on which it does nothing else. Unless the
 // promoter has given them, they're estimated from the distance.
 pub fn Fleet.travel_days(self, convoy: Convoy, from: Site, to: Site) -> Int {
+  // The plans' claims call this too, so only this one would notice a mistake in it.
+  claim if @known_hauls.get(ends(from.id, to.id)) is some(given) {
+    result == match convoy {
+      :stage => given.stage
+      :sound => given.sound
+      :band => given.band
+    }
+  } else {
+    speed = match convoy {
+      :stage => @km_per_day.stage
+      :sound => @km_per_day.sound
+      :band => @km_per_day.band
+    }
+
+    (result - 1) * speed < geography.km_between(from.place, to.place) <= result * speed
+  }
+
   if @known_hauls.get(ends(from.id, to.id)) is some(days) {
     return match convoy {
       :stage => days.stage

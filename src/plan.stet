@@ -93,7 +93,9 @@ pub fn Plan.venue_days(self) -> Set<(Text, Day)> {
 // Returns the plan with one more show, or fails with a Refusal.
 pub fn Plan.with_show(self, show: Show, today: Day) -> Plan {
   claim if succeeds { result.can_be_driven() and result.keeps_past(self, today) }
-  claim if succeeds { is_permutation(result.shows, @shows + [show]) }
+  claim if succeeds {
+    is_permutation(result.shows, @shows + [show]) and identical(result.fleet, @fleet)
+  }
 
   if show.day <= today { fail Refusal.too_late }
   if @shows.any(other => other.day == show.day) { fail Refusal.date_taken }
@@ -110,6 +112,8 @@ pub fn Plan.without_show(self, day: Day, today: Day) -> Plan {
     identical(result.shows, @shows.filter(show => show.day != day))
   }
 
+  claim if succeeds { identical(result.fleet, @fleet) }
+
   if day <= today { fail Refusal.too_late }
   @replanned(@fleet, @shows.filter(show => show.day != day), today)
 }
@@ -118,6 +122,10 @@ pub fn Plan.without_show(self, day: Day, today: Day) -> Plan {
 pub fn Plan.with_haul(self, a: Str, b: Str, days: HaulDays, today: Day) -> Plan {
   claim if succeeds { result.can_be_driven() and result.keeps_past(self, today) }
   claim if succeeds { identical(result.shows, @shows) }
+  claim if succeeds {
+    result.fleet.known_hauls.get(fleet.ends(a, b)) == days
+      and identical(result.fleet, Fleet { ..@fleet, known_hauls: result.fleet.known_hauls })
+  }
 
   var corrected = copy @fleet
   corrected.known_hauls[fleet.ends(a, b)] = days
@@ -136,7 +144,9 @@ pub fn Plan.keeps_past(self, earlier: Plan, today: Day) -> Bool {
 // Every change to a plan is made here.
 fn Plan.replanned(self, fleet: Fleet, take shows: List<Show>, today: Day) -> Plan {
   claim if succeeds { result.can_be_driven() and result.keeps_past(self, today) }
-  claim if succeeds { identical(result.shows, shows) }
+  claim if succeeds {
+    identical(result.shows, shows) and identical(result.fleet, fleet)
+  }
 
   band = follow(fleet, :band, shows) else fail Refusal.band_cannot_arrive
   sound = follow(fleet, :sound, shows) else fail Refusal.sound_cannot_arrive
