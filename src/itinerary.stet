@@ -45,15 +45,7 @@ pub fn Itinerary.add_days_to(self, edit days: Set<(Text, Day)>) {
       == ((old days).has(known) or any visit in @visits { visit.stay.includes(known.0, known.1) })
   }
 
-  for done, visit in @visits {
-    invariant every known: (Text, Day) {
-      days.has(known)
-        == ((old days).has(known)
-          or any earlier in @visits[..done] { earlier.stay.includes(known.0, known.1) })
-    }
-
-    visit.stay.add_days_to(edit days)
-  }
+  for visit in @visits { visit.stay.add_days_to(edit days) }
 }
 
 fn Stay.add_days_to(self, edit days: Set<(Text, Day)>) {
@@ -61,13 +53,7 @@ fn Stay.add_days_to(self, edit days: Set<(Text, Day)>) {
     days.has(known) == ((old days).has(known) or @includes(known.0, known.1))
   }
 
-  for day in @first_day..@last_day + 1 {
-    invariant every known: (Text, Day) {
-      days.has(known) == ((old days).has(known) or (known.1 < day and @includes(known.0, known.1)))
-    }
-
-    days.add((@site.id, day))
-  }
+  for day in @first_day..@last_day + 1 { days.add((@site.id, day)) }
 }
 
 // Whether this stay has the convoy at the show's venue for all of the days that the show needs it.
@@ -101,11 +87,7 @@ pub fn stays_for(fleet: Fleet, convoy: Convoy, shows: [Show]) -> List<Stay> {
   }
 
   var stays = List<Stay>()
-  for done, show in shows {
-    invariant every earlier in shows[..done] {
-      any stay in stays { stay.serves(fleet, convoy, earlier) }
-    }
-
+  for show in shows {
     first_day = show.day - fleet.days_before(convoy)
     last_day = show.day + fleet.days_after(convoy)
     match stays.find_last_where(
