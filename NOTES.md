@@ -16,3 +16,29 @@
 5. Nobody is told today that a convoy should have done something else yesterday.
 6. A date that can be played isn't refused, and every extra date that's offered can be booked.
 7. Only its promoter sees or changes a tour, and only its manager changes a venue's free days.
+
+## Other rules
+- Time is counted in whole days, and "today" is the date in UTC. A tour has one show a day.
+- A stage is built, then the sound is set up, then the show is played. The sound is packed that
+  night, and dismantling starts the next day.
+- A haul takes whole days, rounded up, on which the convoy does nothing else. So shows in two places
+  on consecutive nights need a haul that the promoter has set to 0 days.
+- Every convoy starts at the tour's depot, and can't set out before tomorrow. It sets out as late as
+  it can, and until then waits on its trucks, outside the last venue. No trip home is planned.
+- A stage stays up between two shows at a venue if there's no time to dismantle and rebuild it.
+- The nearest free stage goes to a new show. A later change may give a show another stage, until
+  its stage sets out. A confirmed show's date never moves.
+- A show can't be canceled once a convoy has set out for it. But later nights on the same stage can
+  be added or canceled until the dismantling would have begun.
+- A cancellation or a new travel time is refused if the remaining shows couldn't then be played.
+- A promoter's days for a haul hold in both directions, and can't change once a convoy has set out
+  on it. A convoy goes directly, even if a way by another venue would be quicker.
+- Each extra date can be added by itself, and booking one may rule out others. A page of them may
+  be empty and still have a `next`.
+- A manager sees a tour's name, and its held days and shows at their own venue. Other members only
+  see that the days aren't free.
+- Venues, tours and accounts can't be removed, and a venue's place and a tour's fleet are fixed.
+- A period has at most 366 days, and free days go from today to five years ahead.
+- A member has at most 100 venues and 1,000 tours. A tour has at most 12 stages, 500 shows and
+  1,000 hauls with its own times. Building and dismantling each take 1 to 30 days, setting up the
+  sound 0 to 7, and a haul with its own times 0 to 366.
