@@ -1,45 +1,73 @@
 // A slow, plain account of when shows can be played, which calls none of the planner's code. It
 // writes down what each convoy does on each day, and tries every way of sending the stages.
 //
-// Its fleet and its venues are those of samples.tests.
+// Its venues, its depot and its convoys' speeds are those of samples.tests.
 
 pub data Booking { longitude: Int, day: Int }
 
-pub type Doing = driving_to(Int) | working_at(Int) | dismantling_at(Int)
+pub type Doing = driving_to(Int) | building_at(Int) | standing_at(Int) | dismantling_at(Int)
 pub type Diary = Map<Int, Doing>
 
-// The days between two venues, western one first, where they don't follow from the distance.
-pub type Hauls = Map<(Int, Int), Int>
+// A promoter's own days for a haul. A `from` of none is the depot.
+pub data Haul { from: Int?, to: Int, stage: Int, sound: Int, band: Int }
+
+// All that the promoter has said about the tour, with the latest haul last.
+pub data Terms { stages: Int, build: Int, setup: Int, dismantle: Int, hauls: List<Haul> = [] }
 
 data Needs { before: Int, after: Int, degrees_per_day: Int }
+type Kind = stage | sound | band
 
-const stage_needs = Needs { before: 3, after: 1, degrees_per_day: 1 }
-const sound_needs = Needs { before: 1, after: 0, degrees_per_day: 2 }
-const band_needs = Needs { before: 0, after: 0, degrees_per_day: 10 }
+fn Terms.needs(self, kind: Kind) -> Needs {
+  match kind {
+    :stage => Needs { before: @build + @setup, after: @dismantle, degrees_per_day: 1 }
+    :sound => Needs { before: @setup, after: 0, degrees_per_day: 2 }
+    :band => Needs { before: 0, after: 0, degrees_per_day: 10 }
+  }
+}
 
-fn Doing.venue(self) -> Int? {
+fn Terms.travel(self, kind: Kind, from: Int?, to: Int) -> Int {
+  own = @hauls.last_where(haul => {
+    (haul.from == from and haul.to == to) or (haul.from == to and from == haul.to)
+  }) else return (to - (from else 0)).abs().ceil_div(@needs(kind).degrees_per_day)
+
+  match kind {
+    :stage => own.stage
+    :sound => own.sound
+    :band => own.band
+  }
+}
+
+pub fn Doing.venue(self) -> Int? {
   match self {
     :driving_to(_) => none
-    :working_at(longitude) | :dismantling_at(longitude) => longitude
+    :building_at(longitude) | :standing_at(longitude) | :dismantling_at(longitude) => longitude
   }
 }
 
 // The shows are in order. Returns none if the convoy would be in two places on some day.
-fn diary_of(needs: Needs, hauls: Hauls, shows: [Booking]) -> Diary? {
-  var diary = Map<Int, Doing>(), at = 0
-  for show in shows {
+fn diary_of(terms: Terms, kind: Kind, shows: [Booking]) -> Diary? {
+  needs = terms.needs(kind)
+  var diary = Map<Int, Doing>()
+  for i, show in shows {
+    (previous, at) = (shows.get(i - 1), show.longitude)
     arrives = show.day - needs.before
-    (west, east) = (min(at, show.longitude), max(at, show.longitude))
-    travel = hauls.get((west, east)) else (east - west).ceil_div(needs.degrees_per_day)
-    for day in arrives - travel..arrives {
+    for day in arrives - terms.travel(kind, previous?.longitude, at)..arrives {
       if diary.has(day) { return none }
-      diary[day] = :driving_to(show.longitude)
+      diary[day] = :driving_to(at)
     }
 
-    at = show.longitude
-    for day in arrives..=show.day + needs.after {
+    // What wouldn't be down in time to go up again stays up from the last show.
+    stays_up = diary.has(arrives)
+    first = if stays_up and previous is some(last) { last.day } else { arrives }
+    for day in first..=show.day + needs.after {
       if diary.get(day) is some(doing) and doing.venue() != at { return none }
-      diary[day] = if day > show.day { :dismantling_at(at) } else { :working_at(at) }
+      diary[day] = if day > show.day {
+        :dismantling_at(at)
+      } else if day == show.day or stays_up {
+        :standing_at(at)
+      } else {
+        :building_at(at)
+      }
     }
   }
 
@@ -47,16 +75,16 @@ fn diary_of(needs: Needs, hauls: Hauls, shows: [Booking]) -> Diary? {
 }
 
 // Returns a diary for each stage, then the sound's and the band's, or none if they don't work.
-pub fn diaries(stages: Int, hauls: Hauls, shows: [Booking], stage_of: [Int]) -> List<Diary>? {
+pub fn diaries(terms: Terms, shows: [Booking], stage_of: [Int]) -> List<Diary>? {
   if Set.of(shows.map(show => show.day)).size < shows.size { return none }  // One show a day.
   var all = List<Diary>(), occupied = Set<(Int, Int)>()
-  for stage in 0..stages {
+  for stage in 0..terms.stages {
     var own = List<Booking>()
     for i, show in shows {
       if stage_of[i] == stage { own.push(show) }
     }
 
-    diary = try diary_of(stage_needs, hauls, own)
+    diary = try diary_of(terms, :stage, own)
     for day, doing in diary {
       venue = doing.venue() else continue
       if occupied.has((venue, day)) { return none }  // A venue has room for one stage.
@@ -66,8 +94,8 @@ pub fn diaries(stages: Int, hauls: Hauls, shows: [Booking], stage_of: [Int]) -> 
     all.push(diary)
   }
 
-  all.push(try diary_of(sound_needs, hauls, shows))
-  all.push(try diary_of(band_needs, hauls, shows))
+  all.push(try diary_of(terms, :sound, shows))
+  all.push(try diary_of(terms, :band, shows))
   all
 }
 
@@ -82,17 +110,22 @@ pub fn agree_until(today: Int, a: [Diary], b: [Diary]) -> Bool {
 
 // Whether the shows can be played by convoys that have followed `so_far` up to the end of today.
 pub fn can_play(
-  hauls: Hauls,
+  terms: Terms,
   shows: [Booking],
   so_far: [Diary],
   today: Int,
   chosen: List<Int> = [],
 ) -> Bool {
-  stages = so_far.size - 2
-  found = diaries(stages, hauls, shows[..chosen.size], chosen) else return false
+  found = diaries(terms, shows[..chosen.size], chosen) else return false
   if chosen.size == shows.size { return agree_until(today, so_far, found) }
-  for stage in 0..stages {
-    if can_play(hauls, shows, so_far, today, chosen + [stage]) { return true }
+
+  // More shows only fill more days, so they can't mend a choice that has added to the past.
+  for i, diary in found {
+    if diary.any((day, _) => day <= today and not so_far[i].has(day)) { return false }
+  }
+
+  for stage in 0..terms.stages {
+    if can_play(terms, shows, so_far, today, chosen + [stage]) { return true }
   }
 
   false

@@ -1,6 +1,6 @@
 import random
 import ./fleet { Site, StageCount }
-import ./model { Booking, Diary, Hauls }
+import ./model { Booking, Diary, Haul, Terms }
 import ./samples { fleet_of, site }
 
 fn show(longitude: Int, day: Day) -> Show { Show { site: site(longitude), day } }
@@ -42,6 +42,13 @@ test "a show can be canceled until its stage sets out, and a last night after th
   expect plan.without_show(22, each(21, 22, 23)) fails Refusal.too_late
 }
 
+test "a night can't be canceled if the sound would then have been packed and set up again" {
+  var plan = Plan(Fleet { ..fleet_of(1), sound_setup_days: 3 })
+  for day in [20, 23, 24] { plan = plan.with_show(show(1, day), 0) }
+  expect plan.without_show(23, 20).sound.visits.size == 2
+  expect plan.without_show(23, each(21, 22)) fails Refusal.too_late
+}
+
 test "a tour has at most 500 shows" {
   plan = planned(2, List.filled_by(500, i => show(i % 3, 10 + 4 * i)))
   expect plan.with_show(show(0, 3_000), 0) fails Refusal.too_many_shows
@@ -69,15 +76,15 @@ fn longitude_of(venue: Site) -> Int { venue.place.longitude.to_int() else panic(
 
 // Returns the model's diaries for the stages that the plan has chosen, and expects the plan's
 // itineraries to fill the same days.
-fn checked_diaries(plan: Plan, hauls: Hauls) -> List<Diary> {
+fn checked_diaries(plan: Plan, terms: Terms) -> List<Diary> {
   stage_of = plan.shows.map(next => {
     plan.stages.find_where(stage => stage.visits.any(visit => {
       visit.stay.site == next.site and visit.stay.first_day <= next.day <= visit.stay.last_day
     })) else panic("a show has no stage")
   })
 
-  diaries = model.diaries(plan.fleet.stages, hauls, bookings_of(plan.shows), stage_of)
-    else panic("the plan can't be played")
+  diaries =
+    model.diaries(terms, bookings_of(plan.shows), stage_of) else panic("the plan can't be played")
 
   for i, convoy in plan.stages + [plan.sound, plan.band] {
     expect diaries[i].size == convoy.visits.sum(visit => visit.stay.last_day - visit.sets_out + 1)
@@ -88,7 +95,7 @@ fn checked_diaries(plan: Plan, hauls: Hauls) -> List<Diary> {
       }
 
       for day in visit.stay.first_day..=visit.stay.last_day {
-        expect diaries[i].get(day) == :working_at(at) or diaries[i].get(day) == :dismantling_at(at)
+        expect diaries[i].get(day)?.venue() == at
       }
     }
   }
@@ -97,52 +104,107 @@ fn checked_diaries(plan: Plan, hauls: Hauls) -> List<Diary> {
 }
 
 // A plan, and what the model knows of it.
-type Trial { plan: Plan, hauls: Hauls = Map(), today: Day = 0 }
+type Trial { plan: Plan, terms: Terms, today: Day = 0 }
 
-// Expects the planner's `answer` to a request for these shows and hauls to be the model's.
-fn Trial.settle(edit self, shows: [Show], hauls: Hauls, answer: Plan?) {
-  so_far = checked_diaries(@plan, @hauls)
-  expect (answer is not none) == model.can_play(hauls, bookings_of(shows), so_far, @today)
+fn Trial.new(terms: Terms) -> Trial {
+  own = Fleet {
+    ..fleet_of(terms.stages),
+    build_days: terms.build,
+    sound_setup_days: terms.setup,
+    dismantle_days: terms.dismantle,
+  }
+
+  Trial { plan: Plan(own), terms }
+}
+
+// Expects the planner's `answer` to a request for these shows and terms to be the model's.
+fn Trial.settle(edit self, shows: [Show], terms: Terms, answer: Plan?) {
+  so_far = checked_diaries(@plan, @terms)
+  expect (answer is not none) == model.can_play(terms, bookings_of(shows), so_far, @today)
   changed = answer else return
   expect bookings_of(changed.shows) == bookings_of(shows)
-  expect model.agree_until(@today, so_far, checked_diaries(changed, hauls))
+  expect model.agree_until(@today, so_far, checked_diaries(changed, terms))
   @plan = changed
-  @hauls = hauls
+  @terms = terms
 }
 
 fn Trial.book(edit self, next: Show) {
-  @settle(@plan.shows + [next], @hauls, some(@plan.with_show(next, @today)) catch _ { none })
+  @settle(@plan.shows + [next], @terms, some(@plan.with_show(next, @today)) catch _ { none })
 }
 
 fn Trial.cancel(edit self, day: Day) {
   left = @plan.shows.filter(other => other.day != day)
-  @settle(left, @hauls, some(@plan.without_show(day, @today)) catch _ { none })
+  @settle(left, @terms, some(@plan.without_show(day, @today)) catch _ { none })
 }
 
-fn Trial.set_haul(edit self, west: Int, east: Int, days: Int) {
-  var hauls = copy @hauls
-  hauls[(west, east)] = days
-  all = HaulDays { stage: days, sound: days, band: days }
-  answer = some(@plan.with_haul(site(east).id, site(west).id, all, @today)) catch _ { none }
-  @settle(@plan.shows, hauls, answer)
+fn Trial.set_haul(edit self, haul: Haul) {
+  from = haul.from.map(longitude => site(longitude).id) else fleet.depot_id
+  days = HaulDays { stage: haul.stage, sound: haul.sound, band: haul.band }
+  answer = some(@plan.with_haul(from, site(haul.to).id, days, @today)) catch _ { none }
+  @settle(@plan.shows, Terms { ..@terms, hauls: @terms.hauls + [haul] }, answer)
+}
+
+// One of five venues. The middle one is next door to the depot.
+fn any_venue(edit rng: random.Rng) -> Int { 3 * rng.below(5) - 6 }
+
+// Any convoy may be the slowest, and each often travels overnight.
+fn any_haul(edit rng: random.Rng) -> Haul {
+  (from, to) = (any_venue(edit rng), any_venue(edit rng))
+  Haul {
+    from: if from == to or rng.below(5) == 0 { none } else { from },
+    to,
+    stage: rng.below(1 + rng.below(14)),
+    sound: rng.below(1 + rng.below(14)),
+    band: rng.below(1 + rng.below(14)),
+  }
+}
+
+// Books, cancels and sets hauls at random, while about five weeks pass.
+fn Trial.play(edit self, edit rng: random.Rng) {
+  for _ in 0..70 {
+    @today += rng.below(2)
+    @book(show(any_venue(edit rng), @today + 1 + rng.below(1 + rng.below(30))))
+    if rng.below(6) == 0 { @set_haul(any_haul(edit rng)) }
+    if rng.below(4) > 0 { continue }
+    to_come = @plan.shows.filter(other => other.day > @today)
+    if rng.choice(to_come) is some(unwanted) { @cancel(unwanted.day) }
+  }
 }
 
 type FewStages = Int where 1 <= it <= 3
+type FewWorkDays = Int where 1 <= it <= 5
+type FewSetupDays = Int where 0 <= it <= 3
 
 test "as the days pass, a change is accepted exactly when the result can be played" (
   stages: FewStages,
+  build: FewWorkDays,
+  setup: FewSetupDays,
+  dismantle: FewWorkDays,
   seed: u64,
 ) {
-  var rng = random.new(seed), trial = Trial { plan: Plan(fleet_of(stages)) }
-  for _ in 0..70 {
-    trial.today += rng.below(2)
-    trial.book(show(3 * rng.below(5) - 6, trial.today + 1 + rng.below(1 + rng.below(30))))
-    if rng.below(12) == 0 {
-      trial.set_haul(-3 - 3 * rng.below(2), 3 + 3 * rng.below(2), rng.below(14))
-    }
+  var rng = random.new(seed), trial = Trial(Terms { stages, build, setup, dismantle })
 
-    if rng.below(4) > 0 { continue }
-    to_come = trial.plan.shows.filter(other => other.day > trial.today)
-    if rng.choice(to_come) is some(unwanted) { trial.cancel(unwanted.day) }
+  // Once the convoys have left the depot, it's too late for most hauls from there to matter.
+  for _ in 0..rng.below(8) { trial.set_haul(any_haul(edit rng)) }
+  trial.play(edit rng)
+}
+
+test "the quickest and the slowest fleets agree with the model on every day near a show" {
+  terms = Terms {
+    stages: each(1, 2),
+    build: each(1, 30),
+    setup: each(0, 7),
+    dismantle: each(1, 30),
+  }
+
+  var trial = Trial(terms)
+  trial.set_haul(Haul { from: none, to: 6, stage: 0, sound: 9, band: 4 })
+  trial.set_haul(Haul { from: 3, to: 6, stage: 2, sound: 0, band: 0 })
+  trial.book(show(3, 120))
+  venue = each(3, 6)
+  for day in 1..200 {
+    trial.book(show(venue, day))
+    if day != 120 { trial.cancel(day) }
+    expect trial.plan.shows.size == 1
   }
 }
