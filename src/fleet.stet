@@ -59,15 +59,16 @@ pub fn Fleet.days_after(self, convoy: Convoy) -> Int {
 
 // The key of a haul, which is the same in both directions.
 pub fn ends(a: Str, b: Str) -> (Text, Text) {
+  claim (result.0 == a and result.1 == b) or (result.0 == b and result.1 == a)
+  claim result.0 <= result.1
+
   if a < b { (a, b) } else { (b, a) }
 }
 
-// The whole days that the convoy spends on the road, on which it does nothing else. Unless the
-// promoter has given them, they're estimated from the distance.
-pub fn Fleet.travel_days(self, convoy: Convoy, from: Site, to: Site) -> Int {
-  // The plans' claims call this too, so only this one would notice a mistake in it.
-  claim if @known_hauls.get(ends(from.id, to.id)) is some(given) {
-    result == match convoy {
+// Whether this many days on the road are enough.
+pub spec fn Fleet.can_haul(self, convoy: Convoy, from: Site, to: Site, days: Int) -> Bool {
+  if @known_hauls.get(ends(from.id, to.id)) is some(given) {
+    days >= match convoy {
       :stage => given.stage
       :sound => given.sound
       :band => given.band
@@ -79,8 +80,14 @@ pub fn Fleet.travel_days(self, convoy: Convoy, from: Site, to: Site) -> Int {
       :band => @km_per_day.band
     }
 
-    (result - 1) * speed < geography.km_between(from.place, to.place) <= result * speed
+    geography.haversine_km(from.place, to.place) is some(km) and km <= days * speed
   }
+}
+
+// The whole days that the convoy spends on the road, on which it does nothing else. Unless the
+// promoter has given them, they're estimated from the distance.
+pub fn Fleet.travel_days(self, convoy: Convoy, from: Site, to: Site) -> Int {
+  claim every days: Int { @can_haul(convoy, from, to, days) == (days >= result) }
 
   if @known_hauls.get(ends(from.id, to.id)) is some(days) {
     return match convoy {

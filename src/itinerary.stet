@@ -74,8 +74,8 @@ pub spec fn Itinerary.serves(self, fleet: Fleet, convoy: Convoy, show: Show) -> 
 pub spec fn Itinerary.can_be_driven(self, fleet: Fleet, convoy: Convoy) -> Bool {
   every i in 0..@visits.size {
     from = if i == 0 { fleet.home() } else { @visits[i - 1].stay.site }
-    @visits[i].sets_out + fleet.travel_days(convoy, from, @visits[i].stay.site)
-      <= @visits[i].stay.first_day
+    visit = @visits[i]
+    fleet.can_haul(convoy, from, visit.stay.site, visit.stay.first_day - visit.sets_out)
   }
 }
 
@@ -108,6 +108,10 @@ fn Stay.widened(self, first_day: Day, last_day: Day) -> Stay {
 // Returns the day to set out on for `stay`, from the `previous` one or else from the depot. Returns
 // none if the convoy is still busy on that day.
 pub fn departure(fleet: Fleet, convoy: Convoy, previous: read Stay?, stay: Stay) -> Day? {
+  claim if result is some(sets_out) {
+    fleet.can_haul(convoy, previous?.site else fleet.home(), stay.site, stay.first_day - sets_out)
+  }
+
   before = previous else return stay.first_day - fleet.travel_days(convoy, fleet.home(), stay.site)
   if before.last_day >= stay.first_day { return none }
   sets_out = stay.first_day - fleet.travel_days(convoy, before.site, stay.site)

@@ -33,17 +33,14 @@ pub type Plan {
       and @sound.serves(@fleet, :sound, show)
       and @band.serves(@fleet, :band, show)
   }
+  // Every convoy has time for each of its hauls.
+  claim every stage in @stages { stage.can_be_driven(@fleet, :stage) }
+  claim @sound.can_be_driven(@fleet, :sound) and @band.can_be_driven(@fleet, :band)
 
 pub Plan is store.Row
 
-pub spec fn Plan.can_be_driven(self) -> Bool {
-  (every stage in @stages { stage.can_be_driven(@fleet, :stage) })
-    and @sound.can_be_driven(@fleet, :sound)
-    and @band.can_be_driven(@fleet, :band)
-}
-
 pub fn Plan.new(fleet: Fleet) -> Plan {
-  claim result.shows.is_empty() and result.can_be_driven()
+  claim result.shows.is_empty()
 
   idle = Itinerary.idle()
   Plan { fleet, shows: [], stages: List.filled(fleet.stages, idle), sound: idle, band: idle }
@@ -92,7 +89,7 @@ pub fn Plan.venue_days(self) -> Set<(Text, Day)> {
 
 // Returns the plan with one more show, or fails with a Refusal.
 pub fn Plan.with_show(self, show: Show, today: Day) -> Plan {
-  claim if succeeds { result.can_be_driven() and result.keeps_past(self, today) }
+  claim if succeeds { result.keeps_past(self, today) }
   claim if succeeds {
     is_permutation(result.shows, @shows + [show]) and identical(result.fleet, @fleet)
   }
@@ -107,7 +104,7 @@ pub fn Plan.with_show(self, show: Show, today: Day) -> Plan {
 
 // Returns the plan without that day's show, or fails with a Refusal.
 pub fn Plan.without_show(self, day: Day, today: Day) -> Plan {
-  claim if succeeds { result.can_be_driven() and result.keeps_past(self, today) }
+  claim if succeeds { result.keeps_past(self, today) }
   claim if succeeds {
     identical(result.shows, @shows.filter(show => show.day != day))
   }
@@ -120,7 +117,7 @@ pub fn Plan.without_show(self, day: Day, today: Day) -> Plan {
 
 // Returns the plan with new travel times between two sites, or fails with a Refusal.
 pub fn Plan.with_haul(self, a: Str, b: Str, days: HaulDays, today: Day) -> Plan {
-  claim if succeeds { result.can_be_driven() and result.keeps_past(self, today) }
+  claim if succeeds { result.keeps_past(self, today) }
   claim if succeeds { identical(result.shows, @shows) }
   claim if succeeds {
     result.fleet.known_hauls.get(fleet.ends(a, b)) == days
@@ -143,7 +140,7 @@ pub fn Plan.keeps_past(self, earlier: Plan, today: Day) -> Bool {
 
 // Every change to a plan is made here.
 fn Plan.replanned(self, fleet: Fleet, take shows: List<Show>, today: Day) -> Plan {
-  claim if succeeds { result.can_be_driven() and result.keeps_past(self, today) }
+  claim if succeeds { result.keeps_past(self, today) }
   claim if succeeds {
     identical(result.shows, shows) and identical(result.fleet, fleet)
   }
