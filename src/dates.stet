@@ -7,7 +7,14 @@ import server/http
 // Days since 1970-01-01.
 pub type Day = Int
 
-pub fn day_of(now: Moment) -> Day { time.date(now).day_number() }
+const days_until_year_10000 = 2_932_897
+
+pub fn day_of(now: Moment) -> Day {
+  // The routes and the rule on the stored past both call this. A day begins at midnight in UTC.
+  claim if 0 <= now.seconds() < days_until_year_10000 * 86_400 { result == now.seconds() / 86_400 }
+
+  time.date(now).day_number()
+}
 
 pub fn date_of(day: Day) -> Date { Date.from_day_number(day) }
 

@@ -135,23 +135,125 @@ pub fn route(fleet: Fleet, convoy: Convoy, stays: [Stay]) -> Itinerary? {
   Itinerary { visits }
 }
 
+type Activity = driving | building | standing | dismantling
+
+// What the convoy does for this visit on that day, if anything.
+spec fn Visit.activity(self, fleet: Fleet, convoy: Convoy, day: Day) -> Activity? {
+  if day < @sets_out or day > @stay.last_day { return none }
+  if day < @stay.first_day { return :driving }
+  if day < @stay.first_day + fleet.days_before(convoy) { return :building }
+  if day <= @stay.last_day - fleet.days_after(convoy) { :standing } else { :dismantling }
+}
+
+// Whether the convoy does the same for both visits on each day until today's end. A haul that it
+// has begun also ends on the same day.
+spec fn Visit.is_kept_by(self, other: Visit, fleet: Fleet, convoy: Convoy, today: Day) -> Bool {
+  other.stay.site.id == @stay.site.id
+    and other.stay.first_day == @stay.first_day
+    and every day: Day {
+      if day <= today {
+        other.activity(fleet, convoy, day) == @activity(fleet, convoy, day)
+      }
+    }
+}
+
+// Whether each visit that either convoy has set out on is kept by the other.
+pub spec fn Itinerary.agrees_until(
+  self,
+  other: Itinerary,
+  fleet: Fleet,
+  convoy: Convoy,
+  today: Day,
+) -> Bool {
+  @is_kept_by(other, fleet, convoy, today) and other.is_kept_by(self, fleet, convoy, today)
+}
+
+spec fn Itinerary.is_kept_by(
+  self,
+  other: Itinerary,
+  fleet: Fleet,
+  convoy: Convoy,
+  today: Day,
+) -> Bool {
+  every i, visit in @visits {
+    if visit.sets_out <= today {
+      i < other.visits.size and visit.is_kept_by(other.visits[i], fleet, convoy, today)
+    }
+  }
+}
+
 // What can no longer be changed about a visit that the convoy has set out on.
-pub data PastVisit {
+data PastVisit {
   venue_id: Text,
   sets_out: Day,
   arrives: Day,
   last_show: Day?,  // Until the day after it, a stay can still be made longer or shorter.
 }
 
-pub fn Itinerary.past(self, fleet: Fleet, convoy: Convoy, today: Day) -> List<PastVisit> {
-  @visits.filter_map(visit => {
-    if visit.sets_out > today { return none }
+spec fn PastVisit.records(self, visit: Visit, fleet: Fleet, convoy: Convoy, today: Day) -> Bool {
+  @venue_id == visit.stay.site.id
+    and @sets_out == visit.sets_out
+    and @arrives == visit.stay.first_day
+    and match @last_show {
+      some(day) => day < today and day + fleet.days_after(convoy) == visit.stay.last_day
+      none => today + fleet.days_after(convoy) <= visit.stay.last_day
+    }
+}
+
+// A PastVisit neither lets the past change, nor fixes anything that's still open.
+pub proof fn records_just_what_has_happened(
+  past: PastVisit,
+  a: Visit,
+  b: Visit,
+  fleet: Fleet,
+  convoy: Convoy,
+  today: Day,
+) {
+  require a.sets_out <= today, past.records(a, fleet, convoy, today)
+  require a.stay.has_room_for_a_show(fleet, convoy), b.stay.has_room_for_a_show(fleet, convoy)
+  claim past.records(b, fleet, convoy, today) == a.is_kept_by(b, fleet, convoy, today)
+
+  // If the two visits' records differ, it shows on one of these days.
+  if a.is_kept_by(b, fleet, convoy, today) {
+    prove b.activity(fleet, convoy, a.sets_out) == a.activity(fleet, convoy, a.sets_out)
+    prove b.activity(fleet, convoy, b.sets_out) == a.activity(fleet, convoy, b.sets_out)
+    parting = min(today, min(a.stay.last_day, b.stay.last_day) - fleet.days_after(convoy) + 1)
+    prove b.activity(fleet, convoy, parting) == a.activity(fleet, convoy, parting)
+  }
+}
+
+spec fn Stay.has_room_for_a_show(self, fleet: Fleet, convoy: Convoy) -> Bool {
+  @first_day + fleet.days_before(convoy) + fleet.days_after(convoy) <= @last_day
+}
+
+fn Itinerary.past(self, fleet: Fleet, convoy: Convoy, today: Day) -> List<PastVisit> {
+  claim result.size <= @visits.size
+  claim every i, visit in @visits { (visit.sets_out <= today) == (i < result.size) }
+  claim every i, past in result { past.records(@visits[i], fleet, convoy, today) }
+
+  var past = List<PastVisit>()
+  for visit in @visits {
+    if visit.sets_out > today { break }
     last_show = visit.stay.last_day - fleet.days_after(convoy)
-    PastVisit {
+    past.push(PastVisit {
       venue_id: visit.stay.site.id,
       sets_out: visit.sets_out,
       arrives: visit.stay.first_day,
       last_show: if last_show < today { last_show } else { none },
-    }
-  })
+    })
+  }
+
+  past
+}
+
+pub fn Itinerary.has_same_past(
+  self,
+  other: Itinerary,
+  fleet: Fleet,
+  convoy: Convoy,
+  today: Day,
+) -> Bool {
+  claim if result { @agrees_until(other, fleet, convoy, today) }
+
+  @past(fleet, convoy, today) == other.past(fleet, convoy, today)
 }

@@ -132,10 +132,22 @@ pub fn Plan.with_haul(self, a: Str, b: Str, days: HaulDays, today: Day) -> Plan 
 
 // Whether every convoy does just what it did in `earlier`, up to the end of today.
 pub fn Plan.keeps_past(self, earlier: Plan, today: Day) -> Bool {
-  @stages.map(stage => stage.past(@fleet, :stage, today))
-      == earlier.stages.map(stage => stage.past(@fleet, :stage, today))
-    and @sound.past(@fleet, :sound, today) == earlier.sound.past(@fleet, :sound, today)
-    and @band.past(@fleet, :band, today) == earlier.band.past(@fleet, :band, today)
+  claim if result {
+    @stages.size == earlier.stages.size
+      and (every i, stage in @stages {
+        stage.agrees_until(earlier.stages[i], @fleet, :stage, today)
+      })
+      and @sound.agrees_until(earlier.sound, @fleet, :sound, today)
+      and @band.agrees_until(earlier.band, @fleet, :band, today)
+  }
+
+  if @stages.size != earlier.stages.size { return false }
+  for i, stage in @stages {
+    if not stage.has_same_past(earlier.stages[i], @fleet, :stage, today) { return false }
+  }
+
+  @sound.has_same_past(earlier.sound, @fleet, :sound, today)
+    and @band.has_same_past(earlier.band, @fleet, :band, today)
 }
 
 // Every change to a plan is made here.
