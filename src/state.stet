@@ -3,7 +3,7 @@ import server/private_rows { Private, Reader }
 import server/saved_state { Tx }
 import server/store
 import ./dates { Day }
-import ./fleet { Site }
+import ./fleet { Fleet, Site }
 import ./geography { Place }
 import ./plan { Plan }
 
@@ -114,6 +114,16 @@ pub State is saved_state.Stored {
 
     kept_no_more = tx.keeps_rule("a tour holds no day that it doesn't need", held_days_are_needed)
     proved require kept_no_more
+
+    // The next rule reads the old itineraries with the new fleet's days of work.
+    fleets_are_fixed = tours.all_changes(before.tours, (_, was, now) => {
+      old_plan = plan_in(was, reader) else return true
+      plan_in(now, reader) is some(plan)
+        and plan.fleet == Fleet { ..old_plan.fleet, known_hauls: plan.fleet.known_hauls }
+    })
+
+    kept_fleets = tx.keeps_rule("a tour keeps its fleet", fleets_are_fixed)
+    proved require kept_fleets
 
     past_is_fixed = tours.all_changes(before.tours, (_, was, now) => {
       old_plan = plan_in(was, reader) else return true

@@ -118,3 +118,13 @@ test "what a convoy has done stays done" {
     booking.save(edit state, anns_tour, tour, Plan(fleet_of(1)))
   })
 }
+
+test "a tour keeps its fleet, apart from its own times for hauls" {
+  var before = State {}, hauled = fleet_of(1)
+  before.tours.put(anns_tour, new_tour("ann"))
+  hauled.known_hauls[("a", "b")] = fleet.HaulDays { stage: 1, sound: 1, band: 1 }
+  changed = each(hauled, fleet_of(2), Fleet { ..fleet_of(1), dismantle_days: 2 })
+  expect (changed == hauled) == is_allowed(before, "ann", state => {
+    state.tours.put(anns_tour, Private("ann", Tour { name: "Tour", plan: Plan(changed) }))
+  })
+}
