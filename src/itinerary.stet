@@ -34,6 +34,11 @@ pub fn Stay.includes(self, venue_id: Str, day: Day) -> Bool {
   @first_day <= day <= @last_day and @site.id == venue_id
 }
 
+// Whether the two stays never have the same venue on the same day.
+pub spec fn Stay.is_apart_from(self, other: Stay) -> Bool {
+  @last_day < other.first_day or other.last_day < @first_day or @site.id != other.site.id
+}
+
 pub fn Itinerary.stay_at(self, venue_id: Str, day: Day) -> Stay? {
   @visits.first_where(visit => visit.stay.includes(venue_id, day))?.stay
 }
@@ -70,6 +75,41 @@ pub spec fn Itinerary.serves(self, fleet: Fleet, convoy: Convoy, show: Show) -> 
   any visit in @visits { visit.stay.serves(fleet, convoy, show) }
 }
 
+// Whether the show needs the convoy at this venue on this day.
+pub spec fn Show.needs(self, fleet: Fleet, convoy: Convoy, venue_id: Str, day: Day) -> Bool {
+  needs_day = match convoy {
+    :stage => @day - fleet.build_days - fleet.sound_setup_days <= day <= @day + fleet.dismantle_days
+    :sound => @day - fleet.sound_setup_days <= day <= @day
+    :band => day == @day
+  }
+
+  needs_day and @site.id == venue_id
+}
+
+// Whether each day of the stay is needed by one of the shows.
+pub spec fn Stay.is_needed(self, fleet: Fleet, convoy: Convoy, shows: [Show]) -> Bool {
+  // This usual case adds nothing, but it saves the store's reader from trying each day.
+  is_for_one_show = any show in shows {
+    show.needs(fleet, convoy, @site.id, @first_day)
+      and show.needs(fleet, convoy, @site.id, @last_day)
+  }
+
+  is_for_one_show or every day in @first_day..=@last_day {
+    any show in shows { show.needs(fleet, convoy, @site.id, day) }
+  }
+}
+
+pub spec fn Itinerary.is_needed(self, fleet: Fleet, convoy: Convoy, shows: [Show]) -> Bool {
+  every visit in @visits { visit.stay.is_needed(fleet, convoy, shows) }
+}
+
+// So no two are on one day.
+pub spec fn are_in_order(shows: [Show]) -> Bool {
+  every later in 0..shows.size {
+    every earlier in 0..later { shows[earlier].day < shows[later].day }
+  }
+}
+
 // Whether the convoy has time for each trip, starting with the one from the depot.
 pub spec fn Itinerary.can_be_driven(self, fleet: Fleet, convoy: Convoy) -> Bool {
   every i in 0..@visits.size {
@@ -82,12 +122,32 @@ pub spec fn Itinerary.can_be_driven(self, fleet: Fleet, convoy: Convoy) -> Bool 
 // Returns the shortest stays that serve these shows, in the order of the shows. If there's no time
 // to take everything down and put it up again between two shows at a venue, they share a stay.
 pub fn stays_for(fleet: Fleet, convoy: Convoy, shows: [Show]) -> List<Stay> {
+  proved require are_in_order(shows)
+  claim every stay in result { stay.is_needed(fleet, convoy, shows) }
   claim every show in shows {
     any stay in result { stay.serves(fleet, convoy, show) }
   }
 
+  claim every later in 0..result.size {
+    every earlier in 0..later { result[earlier].is_apart_from(result[later]) }
+  }
+
   var stays = List<Stay>()
-  for show in shows {
+  for done, show in shows {
+    invariant every stay in stays { stay.is_needed(fleet, convoy, shows) }
+    invariant every stay in stays {
+      every later in done..shows.size {
+        stay.first_day + fleet.days_before(convoy) < shows[later].day
+      }
+    }
+
+    invariant every later in 0..stays.size {
+      every earlier in 0..later {
+        stays[earlier].last_day < stays[later].first_day
+          or stays[earlier].site.id != stays[later].site.id
+      }
+    }
+
     first_day = show.day - fleet.days_before(convoy)
     last_day = show.day + fleet.days_after(convoy)
     match stays.find_last_where(

@@ -21,7 +21,7 @@ pub type Refusal =
 
 pub type Plan {
   pub readonly fleet: Fleet,
-  pub readonly shows: List<Show>,  // in order of their days
+  pub readonly shows: List<Show>,
   pub readonly stages: List<Itinerary>,
   pub readonly sound: Itinerary,
   pub readonly band: Itinerary,
@@ -36,6 +36,22 @@ pub type Plan {
   // Every convoy has time for each of its hauls.
   claim every stage in @stages { stage.can_be_driven(@fleet, :stage) }
   claim @sound.can_be_driven(@fleet, :sound) and @band.can_be_driven(@fleet, :band)
+  // allow(slow-guard): as above.
+  claim itinerary.are_in_order(@shows)
+  // No convoy is at a venue on a day when no show there needs it.
+  // allow(slow-guard): as above.
+  claim (every stage in @stages { stage.is_needed(@fleet, :stage, @shows) })
+    and @sound.is_needed(@fleet, :sound, @shows)
+    and @band.is_needed(@fleet, :band, @shows)
+  // Two stages are never at one venue.
+  // allow(slow-guard): as above.
+  claim every a in 0..@stages.size {
+    every b in 0..a {
+      every visit in @stages[a].visits {
+        every other in @stages[b].visits { visit.stay.is_apart_from(other.stay) }
+      }
+    }
+  }
 
 pub Plan is store.Row
 
@@ -98,7 +114,7 @@ pub fn Plan.with_show(self, show: Show, today: Day) -> Plan {
   if @shows.any(other => other.day == show.day) { fail Refusal.date_taken }
   if @shows.size >= max_shows { fail Refusal.too_many_shows }
   var shows = copy @shows
-  shows.insert(shows.count(other => other.day < show.day), show)
+  shows.insert(shows.find_where(other => other.day > show.day) else shows.size, show)
   @replanned(@fleet, shows, today)
 }
 
@@ -152,6 +168,7 @@ pub fn Plan.keeps_past(self, earlier: Plan, today: Day) -> Bool {
 
 // Every change to a plan is made here.
 fn Plan.replanned(self, fleet: Fleet, take shows: List<Show>, today: Day) -> Plan {
+  proved require itinerary.are_in_order(shows)
   claim if succeeds { result.keeps_past(self, today) }
   claim if succeeds {
     identical(result.shows, shows) and identical(result.fleet, fleet)
@@ -174,11 +191,19 @@ fn Plan.replanned(self, fleet: Fleet, take shows: List<Show>, today: Day) -> Pla
 
 // Takes one convoy to every show.
 fn follow(fleet: Fleet, convoy: Convoy, shows: [Show]) -> Itinerary? {
+  proved require itinerary.are_in_order(shows)
+  claim if result is some(found) { found.is_needed(fleet, convoy, shows) }
   claim if result is some(found) {
     found.can_be_driven(fleet, convoy) and every show in shows { found.serves(fleet, convoy, show) }
   }
 
   itinerary.route(fleet, convoy, itinerary.stays_for(fleet, convoy, shows))
+}
+
+spec fn is_chosen(stays: [Stay], chosen: [Size], stage: Int, stay: Stay) -> Bool {
+  any i in 0..stays.size {
+    i < chosen.size and chosen[i] == stage and identical(stays[i], stay)
+  }
 }
 
 // Sends each stay's `chosen` stage to it. The choice isn't trusted, since `route` tests each haul.
@@ -191,12 +216,20 @@ fn route_stages(fleet: Fleet, stays: [Stay], chosen: [Size]) -> List<Itinerary> 
     }
   }
 
+  claim every number, stage in result {
+    every visit in stage.visits { is_chosen(stays, chosen, number, visit.stay) }
+  }
+
   var stays_of = List.filled(fleet.stages, List<Stay>())
   for done, stay in stays {
     invariant every i in 0..done {
       i < chosen.size
         and chosen[i] < stays_of.size
         and any own in stays_of[chosen[i]] { identical(own, stays[i]) }
+    }
+
+    invariant every number, own in stays_of {
+      every given in own { is_chosen(stays, chosen, number, given) }
     }
 
     stays_of[chosen[done]].push(stay)
