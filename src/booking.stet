@@ -3,17 +3,43 @@ import server/private_rows { Private, Reader }
 import ./dates { Day }
 import ./itinerary { Show }
 import ./plan { Plan, Refusal }
-import ./state { Slots, State, Tour, TourKey }
+import ./state { Slot, Slots, State, Tour, TourKey }
+
+// Whether the tour may have this day.
+pub spec fn is_open(slots: Slots, key: TourKey, day: (Text, Day)) -> Bool {
+  slots.row(day) == :free or slots.row(day) == :held(key)
+}
+
+// Whether the tour may have each day that its `new` plan adds.
+spec fn has_room(slots: Slots, key: TourKey, current: Plan, new: Plan) -> Bool {
+  every day: (Text, Day) {
+    if new.needs(day.0, day.1) { current.needs(day.0, day.1) or is_open(slots, key, day) }
+  }
+}
 
 // Returns the tour's plan with one more show, or fails with a Refusal. It changes nothing.
-pub fn propose(state: State, key: TourKey, plan: Plan, show: Show, today: Day) -> Plan {
-  claim if succeeds { result.keeps_past(plan, today) }
+pub fn propose(slots: Slots, key: TourKey, plan: Plan, show: Show, today: Day) -> Plan {
+  claim if succeeds {
+    result.keeps_past(plan, today) and has_room(slots, key, plan, result)
+  }
+
+  // The calendar refuses a show exactly when it lacks a day. Otherwise the planner decides.
+  claim if every day: Day {
+    if show.needs(plan.fleet, :stage, show.site.id, day) {
+      is_open(slots, key, (show.site.id, day))
+    }
+  } {
+    (if plan.with_show(show, today) returns new { succeeds and identical(result, new) })
+      and (if plan.with_show(show, today) fails refusal { fails refusal })
+  } else {
+    fails Refusal.venue_unavailable
+  }
 
   // The stage's stay is these days, and any that the tour already holds next to them.
   first = show.day - plan.fleet.days_before(:stage)
   last = show.day + plan.fleet.days_after(:stage)
   for day in first..=last {
-    slot = state.slots.get((show.site.id, day))
+    slot = slots.get((show.site.id, day))
     if slot != :free and slot != :held(key) { fail Refusal.venue_unavailable }
   }
 
@@ -22,6 +48,7 @@ pub fn propose(state: State, key: TourKey, plan: Plan, show: Show, today: Day) -
 
 // Saves a tour with its new plan, holds the days that it needs, and frees those that it doesn't.
 pub fn save(edit state: State, key: TourKey, tour: Tour, take plan: Plan) {
+  proved require has_room(state.slots, key, tour.plan, plan)
   claim identical(state.venues, old state.venues)
   claim state.tours.differs_only_at(old state.tours, key)
   claim state.tours.row(key) is some(saved) and saved.owner == key.0 and every reader: Reader {
@@ -39,41 +66,20 @@ pub fn save(edit state: State, key: TourKey, tour: Tour, take plan: Plan) {
     }
   }
 
-  needed = plan.venue_days()
-  hold(edit state.slots, key, needed)
-  release(edit state.slots, key, tour.plan.venue_days().difference(needed))
+  (held, needed) = (tour.plan.venue_days(), plan.venue_days())
+  for day in held {
+    if state.slots.get(day) != :held(key) { panic("a stored tour holds every day that it needs") }
+  }
+
+  mark(edit state.slots, needed.difference(held), :held(key))
+  mark(edit state.slots, held.difference(needed), :free)
   state.tours.put(key, Private(key.0, Tour { name: tour.name, plan }))
 }
 
-fn hold(edit slots: Slots, key: TourKey, days: Set<(Text, Day)>) {
+fn mark(edit slots: Slots, days: Set<(Text, Day)>, slot: Slot) {
   claim every day: (Text, Day) {
-    if days.has(day) {
-      slots.row(day) == :held(key)
-        and ((old slots).row(day) == :free or (old slots).row(day) == :held(key))
-    } else {
-      slots.row(day) == (old slots).row(day)
-    }
+    if days.has(day) { slots.row(day) == slot } else { slots.row(day) == (old slots).row(day) }
   }
 
-  for day in days {
-    slot = slots.get(day)
-    if slot == :held(key) { continue }
-    if slot != :free { panic("a plan only needs days that were found to be free") }
-    slots.put(day, :held(key))
-  }
-}
-
-fn release(edit slots: Slots, key: TourKey, days: Set<(Text, Day)>) {
-  claim every day: (Text, Day) {
-    if days.has(day) {
-      slots.row(day) == :free and (old slots).row(day) == :held(key)
-    } else {
-      slots.row(day) == (old slots).row(day)
-    }
-  }
-
-  for day in days {
-    if slots.get(day) != :held(key) { panic("a tour holds every day that it needed") }
-    slots.put(day, :free)
-  }
+  for day in days { slots.put(day, slot) }
 }

@@ -45,7 +45,7 @@ fn search(caller: SignedIn<Text>, request: Request, id: Str, query: Search) -> E
       var workable = List<Date>()
       for day in first..=last {
         // This is the test that a request for the show would have to pass.
-        _ = booking.propose(state, viewer.key(id), plan, Show { site, day }, today) catch _ {
+        _ = booking.propose(state.slots, viewer.key(id), plan, Show { site, day }, today) catch _ {
           continue
         }
 

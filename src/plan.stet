@@ -82,6 +82,8 @@ pub fn Plan.needs(self, venue_id: Str, day: Day) -> Bool {
     any visit in stage.visits { visit.stay.includes(venue_id, day) }
   }
 
+  claim result == any show in @shows { show.needs(@fleet, :stage, venue_id, day) }
+
   @stages.any(stage => stage.stay_at(venue_id, day) is not none)
 }
 
@@ -108,6 +110,14 @@ pub fn Plan.with_show(self, show: Show, today: Day) -> Plan {
   claim if succeeds { result.keeps_past(self, today) }
   claim if succeeds {
     is_permutation(result.shows, @shows + [show]) and identical(result.fleet, @fleet)
+  }
+
+  claim if succeeds {
+    every day: (Text, Day) {
+      if result.needs(day.0, day.1) {
+        @needs(day.0, day.1) or show.needs(@fleet, :stage, day.0, day.1)
+      }
+    }
   }
 
   if show.day <= today { fail Refusal.too_late }

@@ -60,7 +60,7 @@ fn request_show(caller: SignedIn<Text>, request: Request, id: Str, new: NewShow)
     site = error.check_field("venue", state.site(new.venue), "isn't a venue")
     show = Show { site, day: new.date.day_number() }
     plan = booking.propose(
-      state,
+      state.slots,
       viewer.key(id),
       tour.plan,
       show,
