@@ -115,6 +115,11 @@ pub State is saved_state.Stored {
     kept_no_more = tx.keeps_rule("a tour holds no day that it doesn't need", held_days_are_needed)
     proved require kept_no_more
 
+    // Those two rules look at what has changed. This is what they're meant to add up to.
+    if not tx.skips_proof {
+      proved require if before.holds_match_plans() { after.holds_match_plans() }
+    }
+
     // The next rule reads the old itineraries with the new fleet's days of work.
     fleets_are_fixed = tours.all_changes(before.tours, (_, was, now) => {
       old_plan = plan_in(was, reader) else return true
@@ -146,6 +151,20 @@ pub State is saved_state.Stored {
     )
   }
 }
+
+// Each tour holds just the days that it needs, and no other day is held.
+spec fn State.holds_match_plans(self) -> Bool {
+  every key: TourKey {
+    every reader: Reader {
+      every day: (Text, Day) {
+        is_needed = plan_in(@tours.row(key), reader) is some(plan) and plan.needs(day.0, day.1)
+        if reader.owner == key.0 { (@slots.row(day) == :held(key)) == is_needed }
+      }
+    }
+  }
+}
+
+pub proof fn holds_match_plans_at_first() { claim State {}.holds_match_plans() }
 
 fn plan_in(stored: Private<Tour>?, reader: Reader) -> Plan? { (try stored).read(reader)?.plan }
 
