@@ -1,6 +1,7 @@
 // Keeps the venues' calendars in step with the tours' plans.
 import server/private_rows { Private, Reader }
 import ./dates { Day }
+import ./fleet { Fleet }
 import ./itinerary { Show }
 import ./plan { Plan, Refusal }
 import ./state { Slot, Slots, State, Tour, TourKey }
@@ -17,32 +18,37 @@ spec fn has_room(slots: Slots, key: TourKey, current: Plan, new: Plan) -> Bool {
   }
 }
 
+// Whether the tour may have every day that the show needs its venue for.
+pub fn is_available(slots: Slots, key: TourKey, fleet: Fleet, show: Show) -> Bool {
+  claim result == every day: Day {
+    if show.needs(fleet, :stage, show.site.id, day) { is_open(slots, key, (show.site.id, day)) }
+  }
+
+  for day in show.day - fleet.days_before(:stage)..=show.day + fleet.days_after(:stage) {
+    slot = slots.get((show.site.id, day))
+    if slot != :free and slot != :held(key) { return false }
+  }
+
+  true
+}
+
 // Returns the tour's plan with one more show, or fails with a Refusal. It changes nothing.
 pub fn propose(slots: Slots, key: TourKey, plan: Plan, show: Show, today: Day) -> Plan {
   claim if succeeds {
-    result.keeps_past(plan, today) and has_room(slots, key, plan, result)
+    result.keeps_past(plan, today) and identical(result.fleet, plan.fleet)
   }
 
+  claim if succeeds { has_room(slots, key, plan, result) }
+
   // The calendar refuses a show exactly when it lacks a day. Otherwise the planner decides.
-  claim if every day: Day {
-    if show.needs(plan.fleet, :stage, show.site.id, day) {
-      is_open(slots, key, (show.site.id, day))
-    }
-  } {
+  claim if is_available(slots, key, plan.fleet, show) {
     (if plan.with_show(show, today) returns new { succeeds and identical(result, new) })
       and (if plan.with_show(show, today) fails refusal { fails refusal })
   } else {
     fails Refusal.venue_unavailable
   }
 
-  // The stage's stay is these days, and any that the tour already holds next to them.
-  first = show.day - plan.fleet.days_before(:stage)
-  last = show.day + plan.fleet.days_after(:stage)
-  for day in first..=last {
-    slot = slots.get((show.site.id, day))
-    if slot != :free and slot != :held(key) { fail Refusal.venue_unavailable }
-  }
-
+  if not is_available(slots, key, plan.fleet, show) { fail Refusal.venue_unavailable }
   plan.with_show(show, today)
 }
 

@@ -3,17 +3,17 @@ import json { Json }
 import time { Date }
 import server/http { Request, SignedIn }
 import server/verbs { Verbs }
-import ./access
+import ./access { Viewer }
 import ./dates { Day, Period, date_of }
 import ./fleet { Convoy }
 import ./geography
 import ./itinerary { Itinerary }
 import ./plan { Plan }
-import ./state { database, State }
+import ./state { database, State, Venues, venue_name }
 
 pub fn add_routes(edit router: http.Router<Text>) { router.read("GET /tours/:id/itinerary", show) }
 
-data VisitView is Json {
+pub data VisitView is Json {
   from: Text,
   venue: Text,
   venue_name: Text,
@@ -25,28 +25,33 @@ data VisitView is Json {
   dismantle: Period?,
 }
 
-data StageView is Json { stage: Int, visits: List<VisitView> }
+pub data StageView is Json { stage: Int, visits: List<VisitView> }
 
-data ItineraryView is Json {
+pub data ItineraryView is Json {
   stages: List<StageView>,
   sound: List<VisitView>,
   band: List<VisitView>,
 }
 
 fn show(caller: SignedIn<Text>, request: Request, id: Str) -> ItineraryView {
-  database.read(request, state => {
-    plan = access.tour(state, access.viewer_for(caller), id).plan
-    ItineraryView {
-      stages: List.filled_by(plan.stages.size, i => {
-        StageView { stage: i + 1, visits: visits(state, plan, :stage, plan.stages[i]) }
-      }),
-      sound: visits(state, plan, :sound, plan.sound),
-      band: visits(state, plan, :band, plan.band),
-    }
-  })
+  database.read(request, state => itinerary_for(state, access.viewer_for(caller), id))
 }
 
-fn visits(state: State, plan: Plan, convoy: Convoy, itinerary: Itinerary) -> List<VisitView> {
+pub fn itinerary_for(state: State, viewer: Viewer, id: Str) -> ItineraryView {
+  view(state.venues, access.tour(state, viewer, id).plan)
+}
+
+fn view(venues: Venues, plan: Plan) -> ItineraryView {
+  ItineraryView {
+    stages: List.filled_by(plan.stages.size, i => {
+      StageView { stage: i + 1, visits: visits(venues, plan, :stage, plan.stages[i]) }
+    }),
+    sound: visits(venues, plan, :sound, plan.sound),
+    band: visits(venues, plan, :band, plan.band),
+  }
+}
+
+fn visits(venues: Venues, plan: Plan, convoy: Convoy, itinerary: Itinerary) -> List<VisitView> {
   build_days = match convoy {
     :stage => plan.fleet.build_days
     :sound | :band => plan.fleet.days_before(convoy)
@@ -59,7 +64,7 @@ fn visits(state: State, plan: Plan, convoy: Convoy, itinerary: Itinerary) -> Lis
     views.push(VisitView {
       from: from.id,
       venue: stay.site.id,
-      venue_name: state.venue_name(stay.site.id),
+      venue_name: venue_name(venues, stay.site.id),
       km: geography.km_between(from.place, stay.site.place),
       sets_out: date_of(visit.sets_out),
       arrives: date_of(stay.first_day),

@@ -5,11 +5,12 @@ import time { Date }
 import server/http { Request, SignedIn }
 import server/store
 import server/verbs { Verbs }
-import ./access
+import ./access { Viewer }
 import ./booking
-import ./dates { Period }
+import ./dates { Day, Period }
 import ./itinerary { Show }
-import ./state { database }
+import ./plan { Plan }
+import ./state { database, site_of, Slots, State, TourKey, venue_name, Venues }
 
 pub fn add_routes(edit router: http.Router<Text>) {
   router.read("GET /tours/:id/extra-dates", search)
@@ -20,46 +21,57 @@ pub fn add_routes(edit router: http.Router<Text>) {
 const work_per_page = 400_000
 const max_venues_per_page = 100
 
-data Search is http.Query { from: Date, through: Date, venue: Text?, cursor: Text = "" }
-data VenueDates is Json { venue: Text, venue_name: Text, dates: List<Date> }
-data ExtraDates is Json { venues: List<VenueDates>, next: Text? }
+pub data Search is http.Query { from: Date, through: Date, venue: Text?, cursor: Text = "" }
+pub data VenueDates is Json { venue: Text, venue_name: Text, dates: List<Date> }
+pub data ExtraDates is Json { venues: List<VenueDates>, next: Text? }
 
 fn search(caller: SignedIn<Text>, request: Request, id: Str, query: Search) -> ExtraDates {
-  (first, last) = Period { from: query.from, through: query.through }.days()
   today = dates.day_of(Clock.now())
-  database.read(request, state => {
-    viewer = access.viewer_for(caller)
-    plan = access.tour(state, viewer, id).plan
-    page = match query.venue {
-      some(venue_id) => store.Page<Text> { items: [venue_id] }
-      none => {
-        work_per_venue = (last - first + 1) * (plan.shows.size + 1)
-        page_size = min(work_per_page.ceil_div(work_per_venue), max_venues_per_page)
-        state.venues.all().page<Text>(query.cursor, page_size, (venue_id, _) => venue_id)
-      }
+  database.read(request, state => search_for(state, access.viewer_for(caller), id, query, today))
+}
+
+pub fn search_for(state: State, viewer: Viewer, id: Str, query: Search, today: Day) -> ExtraDates {
+  days = Period { from: query.from, through: query.through }.days()
+  plan = access.tour(state, viewer, id).plan
+  find(state.venues, state.slots, viewer.key(id), plan, query, days, today)
+}
+
+fn find(
+  venues: Venues,
+  slots: Slots,
+  key: TourKey,
+  plan: Plan,
+  query: Search,
+  days: (Day, Day),
+  today: Day,
+) -> ExtraDates {
+  (first, last) = days
+  page = match query.venue {
+    some(venue_id) => store.Page<Text> { items: [venue_id] }
+    none => {
+      work_per_venue = (last - first + 1) * (plan.shows.size + 1)
+      page_size = min(work_per_page.ceil_div(work_per_venue), max_venues_per_page)
+      venues.all().page<Text>(query.cursor, page_size, (venue_id, _) => venue_id)
+    }
+  }
+
+  var found = List<VenueDates>()
+  for venue_id in page.items {
+    site = error.check_field("venue", site_of(venues, venue_id), "isn't a venue")
+    var workable = List<Date>()
+    for day in first..=last {
+      // This is the test that a request for the show would have to pass.
+      _ = booking.propose(slots, key, plan, Show { site, day }, today) catch _ { continue }
+      workable.push(dates.date_of(day))
     }
 
-    var venues = List<VenueDates>()
-    for venue_id in page.items {
-      site = error.check_field("venue", state.site(venue_id), "isn't a venue")
-      var workable = List<Date>()
-      for day in first..=last {
-        // This is the test that a request for the show would have to pass.
-        _ = booking.propose(state.slots, viewer.key(id), plan, Show { site, day }, today) catch _ {
-          continue
-        }
+    if workable.is_empty() { continue }
+    found.push(VenueDates {
+      venue: venue_id,
+      venue_name: venue_name(venues, venue_id),
+      dates: workable,
+    })
+  }
 
-        workable.push(dates.date_of(day))
-      }
-
-      if workable.is_empty() { continue }
-      venues.push(VenueDates {
-        venue: venue_id,
-        venue_name: state.venue_name(venue_id),
-        dates: workable,
-      })
-    }
-
-    ExtraDates { venues, next: page.next }
-  })
+  ExtraDates { venues: found, next: page.next }
 }

@@ -3,12 +3,12 @@ import error
 import json { Json }
 import server/http { Request, Response, SignedIn }
 import server/verbs { Verbs }
-import ./access
+import ./access { Viewer }
 import ./booking
-import ./dates
+import ./dates { Day }
 import ./fleet { HaulDays }
 import ./shows
-import ./state { database }
+import ./state { database, State }
 
 pub fn add_routes(edit router: http.Router<Text>) {
   router.write("POST /tours/:id/hauls", set)
@@ -16,7 +16,7 @@ pub fn add_routes(edit router: http.Router<Text>) {
 }
 
 // Each end is a venue's id, or "depot". The days hold in both directions.
-data Haul is Json { from: Text, to: Text, days: HaulDays }
+pub data Haul is Json { from: Text, to: Text, days: HaulDays }
 
 fn set(caller: SignedIn<Text>, request: Request, id: Str, haul: Haul) -> Response {
   if haul.from == haul.to {
@@ -24,28 +24,33 @@ fn set(caller: SignedIn<Text>, request: Request, id: Str, haul: Haul) -> Respons
   }
 
   database.write(request, caller, (state, tx) => {
-    viewer = access.writer_for(tx)
-    tour = access.tour(state, viewer, id)
-    for end in [haul.from, haul.to] {
-      if end != fleet.depot_id and not state.venues.has(end) {
-        fail error.bad_request("Each end has to be a venue or the depot.", code: "bad_haul")
-      }
-    }
-
-    plan = tour.plan.with_haul(haul.from, haul.to, haul.days, dates.day_of(tx.now)) catch refusal {
-      fail shows.refused(refusal)
-    }
-
-    booking.save(edit state, viewer.key(id), tour, plan)
+    correct(edit state, access.writer_for(tx), id, haul, dates.day_of(tx.now))
     http.empty(204)
   })
 }
 
-data HaulList is Json { hauls: List<Haul> }
+pub fn correct(edit state: State, viewer: Viewer, id: Str, haul: Haul, today: Day) {
+  tour = access.tour(state, viewer, id)
+  if not is_site(state, haul.from) or not is_site(state, haul.to) {
+    fail error.bad_request("Each end has to be a venue or the depot.", code: "bad_haul")
+  }
+
+  plan = tour.plan.with_haul(haul.from, haul.to, haul.days, today) catch refusal {
+    fail shows.refused(refusal)
+  }
+
+  booking.save(edit state, viewer.key(id), tour, plan)
+}
+
+fn is_site(state: State, id: Str) -> Bool { id == fleet.depot_id or state.venues.has(id) }
+
+pub data HaulList is Json { hauls: List<Haul> }
 
 fn list(caller: SignedIn<Text>, request: Request, id: Str) -> HaulList {
-  database.read(request, state => {
-    known = access.tour(state, access.viewer_for(caller), id).plan.fleet.known_hauls
-    HaulList { hauls: known.map((ends, days) => Haul { from: ends.0, to: ends.1, days }) }
-  })
+  database.read(request, state => list_for(state, access.viewer_for(caller), id))
+}
+
+pub fn list_for(state: State, viewer: Viewer, id: Str) -> HaulList {
+  known = access.tour(state, viewer, id).plan.fleet.known_hauls
+  HaulList { hauls: known.map((ends, days) => Haul { from: ends.0, to: ends.1, days }) }
 }

@@ -15,6 +15,7 @@ import ./accounts
 import ./convoys
 import ./extra_dates
 import ./hauls
+import ./privacy
 import ./shows
 import ./state { database }
 import ./tours

@@ -4,17 +4,17 @@ import json { Json }
 import time { Date }
 import server/http { Created, Reply, Request, Response, SignedIn }
 import server/verbs { Verbs }
-import ./access
+import ./access { Viewer }
 import ./booking
-import ./dates
+import ./dates { Day }
 import ./itinerary { Show }
 import ./plan { Plan, Refusal }
-import ./state { database }
+import ./state { database, site_of, State }
 
 pub fn add_routes(edit router: http.Router<Text>) {
   router.write("POST /tours/:id/shows", request_show)
   router.read("GET /tours/:id/shows", list)
-  router.write("DELETE /tours/:id/shows/:date", cancel)
+  router.write("DELETE /tours/:id/shows/:date", request_cancellation)
 }
 
 table explanation(refusal: Refusal) -> error.Sentence {
@@ -32,7 +32,7 @@ pub fn refused(refusal: Refusal) -> error.Error {
   error.conflict(explanation(refusal), code: "{refusal}")
 }
 
-data ShowView is Json {
+pub data ShowView is Json {
   venue: Text,
   date: Date,
   stage: Int,  // from 1
@@ -51,48 +51,47 @@ fn view(plan: Plan, show: Show) -> ShowView {
   }
 }
 
-data NewShow is Json { venue: Text, date: Date }
+pub data NewShow is Json { venue: Text, date: Date }
 
 fn request_show(caller: SignedIn<Text>, request: Request, id: Str, new: NewShow) -> Response {
   database.write(request, caller, (state, tx) => {
-    viewer = access.writer_for(tx)
-    tour = access.tour(state, viewer, id)
-    site = error.check_field("venue", state.site(new.venue), "isn't a venue")
-    show = Show { site, day: new.date.day_number() }
-    plan = booking.propose(
-      state.slots,
-      viewer.key(id),
-      tour.plan,
-      show,
-      dates.day_of(tx.now),
-    ) catch refusal {
-      fail refused(refusal)
-    }
-
-    booking.save(edit state, viewer.key(id), tour, plan)
-    Created(view(plan, show)).respond()
+    Created(confirm(edit state, access.writer_for(tx), id, new, dates.day_of(tx.now))).respond()
   })
 }
 
-data ShowList is Json { shows: List<ShowView> }
+pub fn confirm(edit state: State, viewer: Viewer, id: Str, new: NewShow, today: Day) -> ShowView {
+  tour = access.tour(state, viewer, id)
+  site = error.check_field("venue", site_of(state.venues, new.venue), "isn't a venue")
+  show = Show { site, day: new.date.day_number() }
+  plan = booking.propose(state.slots, viewer.key(id), tour.plan, show, today) catch refusal {
+    fail refused(refusal)
+  }
+
+  booking.save(edit state, viewer.key(id), tour, plan)
+  view(plan, show)
+}
+
+pub data ShowList is Json { shows: List<ShowView> }
 
 fn list(caller: SignedIn<Text>, request: Request, id: Str) -> ShowList {
-  database.read(request, state => {
-    plan = access.tour(state, access.viewer_for(caller), id).plan
-    ShowList { shows: plan.shows.map(show => view(plan, show)) }
+  database.read(request, state => list_for(state, access.viewer_for(caller), id))
+}
+
+pub fn list_for(state: State, viewer: Viewer, id: Str) -> ShowList {
+  plan = access.tour(state, viewer, id).plan
+  ShowList { shows: plan.shows.map(show => view(plan, show)) }
+}
+
+fn request_cancellation(caller: SignedIn<Text>, request: Request, id: Str, date: Date) -> Response {
+  database.write(request, caller, (state, tx) => {
+    cancel(edit state, access.writer_for(tx), id, date, dates.day_of(tx.now))
+    http.empty(204)
   })
 }
 
-fn cancel(caller: SignedIn<Text>, request: Request, id: Str, date: Date) -> Response {
-  database.write(request, caller, (state, tx) => {
-    viewer = access.writer_for(tx)
-    tour = access.tour(state, viewer, id)
-    show = error.found(tour.plan.shows.first_where(other => other.day == date.day_number()))
-    plan = tour.plan.without_show(show.day, dates.day_of(tx.now)) catch refusal {
-      fail refused(refusal)
-    }
-
-    booking.save(edit state, viewer.key(id), tour, plan)
-    http.empty(204)
-  })
+pub fn cancel(edit state: State, viewer: Viewer, id: Str, date: Date, today: Day) {
+  tour = access.tour(state, viewer, id)
+  show = error.found(tour.plan.shows.first_where(other => other.day == date.day_number()))
+  plan = tour.plan.without_show(show.day, today) catch refusal { fail refused(refusal) }
+  booking.save(edit state, viewer.key(id), tour, plan)
 }

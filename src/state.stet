@@ -22,6 +22,8 @@ pub VenueIndexes is store.Indexes<Text, Venue> {
   fn add_keys(edit self, _id: Text, venue: Venue) { @manager.add(venue.manager) }
 }
 
+pub type Venues = store.Table<Text, Venue, store.InMemory, VenueIndexes>
+
 pub data Tour { name: Name, plan: Plan }
 
 // A tour's promoter, and its id.
@@ -34,7 +36,7 @@ pub type Slot = free | held(TourKey)
 pub type Slots = store.Table<(Text, Day), Slot>
 
 pub type State {
-  pub venues: store.Table<Text, Venue, store.InMemory, VenueIndexes> = store.Table(),
+  pub venues: Venues = store.Table(),
   pub slots: Slots = store.Table(),
   pub tours: store.Table<TourKey, Private<Tour>> = store.Table(),
 }
@@ -43,12 +45,12 @@ pub State is store.Tables
 
 pub const database = saved_state.Database<State>.new()
 
-pub fn State.site(self, venue_id: Str) -> Site? {
-  Site { id: venue_id, place: (try @venues.get(venue_id)).place }
+pub fn site_of(venues: Venues, venue_id: Str) -> Site? {
+  Site { id: venue_id, place: (try venues.get(venue_id)).place }
 }
 
-pub fn State.venue_name(self, venue_id: Str) -> Text {
-  @venues.get(venue_id)?.name else panic("a venue is never removed")
+pub fn venue_name(venues: Venues, venue_id: Str) -> Text {
+  venues.get(venue_id)?.name else panic("a venue is never removed")
 }
 
 pub State is saved_state.Stored {

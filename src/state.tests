@@ -82,7 +82,7 @@ fn with_booking() -> State {
 }
 
 fn plan_for(day: Day) -> Plan {
-  site = with_arena().site("arena") else panic("it has an arena")
+  site = site_of(with_arena().venues, "arena") else panic("it has an arena")
   Plan(fleet_of(1)).with_show(Show { site, day }, 0)
 }
 
