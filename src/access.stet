@@ -55,9 +55,26 @@ pub fn check_manages(state: State, viewer: Viewer, venue_id: Str) {
 // All that a manager learns of a tour.
 pub data Hold { tour_name: Text, first_day: Day, last_day: Day, shows: List<Day> }
 
+spec fn Hold.is_about(self, holder: Tour, venue_id: Str) -> Bool {
+  @tour_name == holder.name
+    and (every day in @first_day..=@last_day { holder.plan.needs(venue_id, day) })
+    and every day in @shows {
+      any show in holder.plan.shows { show.day == day and show.site.id == venue_id }
+    }
+}
+
 // Returns the hold that includes this day at one of the viewer's venues, if there is one.
 pub fn hold_on(state: State, viewer: Viewer, venue_id: Str, day: Day) -> Hold? {
   claim if succeeds { state.venues.row(venue_id)?.manager == viewer.reader.owner }
+
+  // It only names days for which the holder needs this venue, and shows that are at this venue.
+  claim if succeeds and result is some(hold) {
+    state.slots.row((venue_id, day)) is some(:held(key))
+      and state.tours.row(key) is some(stored)
+      and every reader: Reader {
+        if stored.read(reader) is some(holder) { hold.is_about(holder, venue_id) }
+      }
+  }
 
   check_manages(state, viewer, venue_id)
   some(:held(key)) = state.slots.get((venue_id, day)) else return none
