@@ -8,6 +8,7 @@ import server/verbs { Verbs }
 import ./access { Viewer }
 import ./booking
 import ./dates { Day, Period }
+import ./fleet { Site }
 import ./itinerary { Show }
 import ./plan { Plan }
 import ./state { database, site_of, Slots, State, TourKey, venue_name, Venues }
@@ -58,20 +59,39 @@ fn find(
   var found = List<VenueDates>()
   for venue_id in page.items {
     site = error.check_field("venue", site_of(venues, venue_id), "isn't a venue")
-    var workable = List<Date>()
-    for day in first..=last {
-      // This is the test that a request for the show would have to pass.
-      _ = booking.propose(slots, key, plan, Show { site, day }, today) catch _ { continue }
-      workable.push(dates.date_of(day))
-    }
-
+    workable = workable_days(slots, key, plan, site, first, last, today)
     if workable.is_empty() { continue }
     found.push(VenueDates {
       venue: venue_id,
       venue_name: venue_name(venues, venue_id),
-      dates: workable,
+      dates: workable.map(day => dates.date_of(day)),
     })
   }
 
   ExtraDates { venues: found, next: page.next }
+}
+
+fn workable_days(
+  slots: Slots,
+  key: TourKey,
+  plan: Plan,
+  site: Site,
+  first: Day,
+  last: Day,
+  today: Day,
+) -> List<Day> {
+  // They're just the days that pass the test that a request for the show would have to pass.
+  claim every day: Day {
+    result.has(day)
+      == (first <= day <= last
+        and booking.propose(slots, key, plan, Show { site, day }, today) succeeds)
+  }
+
+  var workable = List<Day>()
+  for day in first..last + 1 {
+    _ = booking.propose(slots, key, plan, Show { site, day }, today) catch _ { continue }
+    workable.push(day)
+  }
+
+  workable
 }

@@ -288,6 +288,19 @@ test "each convoy's itinerary has its hauls, its work and its shows" {
 
 // ## Extra dates
 
+// Books each date that it can, and cancels it again.
+fn bookable_in_june(promoter: TestClient, tour: Str, venue: Str) -> List<Text> {
+  var confirmed = List<Text>()
+  for date in 1..=30 {
+    reply = book(promoter, tour, venue, date)
+    if reply.status() == 409 { continue }
+    confirmed.push(reply.text_at("date"))
+    expect promoter.delete("/tours/{tour}/shows/{reply.text_at("date")}").status() == 204
+  }
+
+  confirmed
+}
+
 test "the extra dates are just those that can be booked" {
   with_server(() => {
     (meg, ann) = (sign_up("meg"), sign_up("ann"))
@@ -303,17 +316,26 @@ test "the extra dates are just those that can be booked" {
     expect meg.get(path).status() == 404
     venue = each(arena, bowl)
     offered = ann.get("{path}&venue={venue}").json_at("venues.0.dates")
-    var confirmed = List<Text>()
-    for date in 1..=30 {
-      reply = book(ann, tour, venue, date)
-      if reply.status() == 409 { continue }
-      confirmed.push(reply.text_at("date"))
-      expect ann.delete("/tours/{tour}/shows/{reply.text_at("date")}").status() == 204
-    }
+    confirmed = bookable_in_june(ann, tour, venue)
 
     // At the Bowl, they're June 4, 5 and 19 to 24.
     expect offered == json.encode(confirmed)
       and confirmed.size == if venue == bowl { 8 } else { 25 }
+  })
+}
+
+test "extra dates leave out what it's too late for, and what another tour holds" {
+  with_server(() => {
+    (meg, bo) = (sign_up("meg"), sign_up("bo"))
+    (arena, tour) = (add_venue(meg, "Arena", 1), add_tour(sign_up("ann"), "Steel", 1))
+    expect book(bo, add_tour(bo, "Iron", 1), arena, 24).status() == 201
+
+    // On June 12, the stage can set out on the 13th, and needs three days there before a show.
+    wait(day * 103)
+    ann = log_in("ann")
+    offered = ann.get("/tours/{tour}/extra-dates?{june}").json_at("venues.0.dates")
+    expect offered == `["2027-06-17","2027-06-18","2027-06-19","2027-06-29"]`
+    expect offered == json.encode(bookable_in_june(ann, tour, arena))
   })
 }
 
