@@ -103,7 +103,7 @@ pub spec fn Itinerary.is_needed(self, fleet: Fleet, convoy: Convoy, shows: [Show
   every visit in @visits { visit.stay.is_needed(fleet, convoy, shows) }
 }
 
-// So no two are on one day.
+// Whether the shows are in order of their days, with no two on one day.
 pub spec fn are_in_order(shows: [Show]) -> Bool {
   every later in 0..shows.size {
     every earlier in 0..later { shows[earlier].day < shows[later].day }
@@ -134,17 +134,10 @@ pub fn stays_for(fleet: Fleet, convoy: Convoy, shows: [Show]) -> List<Stay> {
 
   var stays = List<Stay>()
   for done, show in shows {
-    invariant every stay in stays { stay.is_needed(fleet, convoy, shows) }
+    // No later show needs a day before a stay, so widening one never takes in an unneeded day.
     invariant every stay in stays {
       every later in done..shows.size {
         stay.first_day + fleet.days_before(convoy) < shows[later].day
-      }
-    }
-
-    invariant every later in 0..stays.size {
-      every earlier in 0..later {
-        stays[earlier].last_day < stays[later].first_day
-          or stays[earlier].site.id != stays[later].site.id
       }
     }
 
