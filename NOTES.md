@@ -10,12 +10,15 @@
 
 ## Rules that must always hold
 1. A show is confirmed only when a stage, the sound equipment and the band can all arrive in time.
-2. No stage is ever in two places, and nor is the sound equipment or the band.
+2. No stage is ever in two places, and nor is the sound equipment or the band. Two stages are never
+   at one venue.
 3. The venue is held for every day from first delivery to final removal, and for no other day.
 4. A venue's day is held only if its manager offered it, and never for two tours.
 5. Nobody is told today that a convoy should have done something else yesterday.
 6. A date that can be played isn't refused, and every extra date that's offered can be booked.
 7. Only its promoter sees or changes a tour, and only its manager changes a venue's free days.
+8. A manager sees a tour's name, and its held days and shows at their own venue. Other members only
+   see that the days aren't free. No reply or refusal tells them more.
 
 ## Other rules
 - Time is counted in whole days, and "today" is the date in UTC. A tour has one show a day.
@@ -35,8 +38,6 @@
   on it. A convoy goes directly, even if a way by another venue would be quicker.
 - Each extra date can be added by itself, and booking one may rule out others. A page of them may
   be empty and still have a `next`.
-- A manager sees a tour's name, and its held days and shows at their own venue. Other members only
-  see that the days aren't free.
 - Venues, tours and accounts can't be removed, and a venue's place and a tour's fleet are fixed.
 - A period has at most 366 days, and free days go from today to five years ahead.
 - A member has at most 100 venues and 1,000 tours. A tour has at most 12 stages, 500 shows and
