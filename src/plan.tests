@@ -49,6 +49,19 @@ test "a night can't be canceled if the sound would then have been packed and set
   expect plan.without_show(23, each(21, 22)) fails Refusal.too_late
 }
 
+// The days of each stage's shows.
+fn shows_by_stage(plan: Plan) -> List<List<Day>> {
+  plan.stages.map(stage => stage.visits.flat_map(visit => plan.shows_during(visit.stay)))
+}
+
+test "a run of nights keeps its stage when one is added or canceled" {
+  plan = planned(2, [show(9, 20), show(10, 40), show(10, 43), show(10, 46), show(9, 60)])
+  expect shows_by_stage(plan) == [[20, 40, 43, 46, 60], []]
+  expect shows_by_stage(plan.without_show(40, 0)) == [[20, 43, 46, 60], []]
+  expect shows_by_stage(plan.without_show(43, 0)) == [[20, 40, 46, 60], []]
+  expect shows_by_stage(plan.with_show(show(10, 39), 0)) == [[20, 39, 40, 43, 46, 60], []]
+}
+
 test "a tour has at most 500 shows" {
   plan = planned(2, List.filled_by(500, i => show(i % 3, 10 + 4 * i)))
   expect plan.with_show(show(0, 3_000), 0) fails Refusal.too_many_shows
