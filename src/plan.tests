@@ -87,15 +87,16 @@ fn bookings_of(shows: [Show]) -> List<Booking> {
 
 fn longitude_of(venue: Site) -> Int { venue.place.longitude.to_int() else panic("it's a number") }
 
+fn stage_for(plan: Plan, wanted: Show) -> Int {
+  plan.stages.find_where(stage => stage.visits.any(visit => {
+    visit.stay.site == wanted.site and visit.stay.first_day <= wanted.day <= visit.stay.last_day
+  })) else panic("a show has no stage")
+}
+
 // Returns the model's diaries for the stages that the plan has chosen, and expects the plan's
 // itineraries to fill the same days.
 fn checked_diaries(plan: Plan, terms: Terms) -> List<Diary> {
-  stage_of = plan.shows.map(next => {
-    plan.stages.find_where(stage => stage.visits.any(visit => {
-      visit.stay.site == next.site and visit.stay.first_day <= next.day <= visit.stay.last_day
-    })) else panic("a show has no stage")
-  })
-
+  stage_of = plan.shows.map(next => stage_for(plan, next))
   diaries =
     model.diaries(terms, bookings_of(plan.shows), stage_of) else panic("the plan can't be played")
 
@@ -130,6 +131,27 @@ fn Trial.new(terms: Terms) -> Trial {
   Trial { plan: Plan(own), terms }
 }
 
+// The stages that could take the new one of these shows, if there is one, while each of the others
+// keeps the stage that it has.
+fn Trial.free_stages(self, shows: [Show], terms: Terms, so_far: [Diary]) -> List<Int> {
+  var free = List<Int>()
+  for stage in 0..terms.stages {
+    stage_of = shows.map(next => if @plan.shows.has(next) { stage_for(@plan, next) } else { stage })
+    diaries = model.diaries(terms, bookings_of(shows), stage_of) else continue
+    if model.agree_until(@today, so_far, diaries) { free.push(stage) }
+  }
+
+  free
+}
+
+// Expects no show to change its stage, unless one has to.
+fn Trial.check_choice(self, changed: Plan, terms: Terms, so_far: [Diary]) {
+  if @free_stages(changed.shows, terms, so_far).is_empty() { return }
+  for next in changed.shows {
+    if @plan.shows.has(next) { expect stage_for(changed, next) == stage_for(@plan, next) }
+  }
+}
+
 // Expects the planner's `answer` to a request for these shows and terms to be the model's.
 fn Trial.settle(edit self, shows: [Show], terms: Terms, answer: Plan?) {
   so_far = checked_diaries(@plan, @terms)
@@ -137,6 +159,7 @@ fn Trial.settle(edit self, shows: [Show], terms: Terms, answer: Plan?) {
   changed = answer else return
   expect bookings_of(changed.shows) == bookings_of(shows)
   expect model.agree_until(@today, so_far, checked_diaries(changed, terms))
+  @check_choice(changed, terms, so_far)
   @plan = changed
   @terms = terms
 }
