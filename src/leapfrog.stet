@@ -34,7 +34,8 @@ pub fn assign(fleet: Fleet, stays: [Stay], current: [Itinerary], today: Day) -> 
     is_spent: List.filled(sources, false),
   }
 
-  for stage, planned in current { matching.keep(stage, planned.visits) }
+  for stage, planned in current { matching.keep_past(stage, planned.visits) }
+  for stage, planned in current { matching.keep_plans(stage, planned.visits) }
   for stay in 0..stays.size {
     if matching.source_of[stay] is none and not matching.make_room(stay) { fail Shortfall.no_stage }
   }
@@ -46,32 +47,57 @@ fn Matching.departure(self, source: Source, stay: Size) -> Day? {
   itinerary.departure(@fleet, :stage, @stays.get(source - @fleet.stages), @stays[stay])
 }
 
+// The same, if it isn't too late to send that stage.
+fn Matching.open_departure(self, source: Source, stay: Size) -> Day? {
+  if @is_spent[source] { return none }
+  sets_out = try @departure(source, stay)
+  if sets_out > @today { sets_out } else { none }
+}
+
 fn Matching.link(edit self, source: Source, stay: Size) {
   @source_of[stay] = source
   @next_stay[source] = stay
 }
 
-// Keeps a stage on each of its visits that's still wanted, and that it can still reach.
-fn Matching.keep(edit self, stage: Size, visits: [Visit]) {
+// Ties a stage to each of the visits that it has set out on.
+fn Matching.keep_past(edit self, stage: Size, visits: [Visit]) {
   var source: Source = stage
   for visit in visits {
-    is_under_way = visit.sets_out <= @today
-    if @stay_of(visit) is some(stay)
-        and @departure(source, stay) is some(sets_out)
-        and (sets_out == visit.sets_out or (not is_under_way and sets_out > @today)) {
-      @link(source, stay)
-      @is_spent[source] = is_under_way
-      source = @fleet.stages + stay
-    } else if is_under_way {
-      fail Shortfall.stage_under_way
+    if visit.sets_out > @today { return }
+    stay = @stay_beginning(visit.stay.first_day) else fail Shortfall.stage_under_way
+    if @departure(source, stay) != visit.sets_out { fail Shortfall.stage_under_way }
+    @link(source, stay)
+    @is_spent[source] = true
+    source = @fleet.stages + stay
+  }
+}
+
+// Keeps a stage on what its visits have become, wherever it can still reach that.
+fn Matching.keep_plans(edit self, stage: Size, visits: [Visit]) {
+  var source: Source = stage
+  for visit in visits {
+    for part in @parts_of(visit.stay) {
+      stay = part else continue
+      if @source_of[stay] is none and @open_departure(source, stay) is not none {
+        @link(source, stay)
+      }
+
+      if @source_of[stay] == source { source = @fleet.stages + stay }
     }
   }
 }
 
-// A tour has one show a day, so no two stays begin on the same day.
-fn Matching.stay_of(self, visit: Visit) -> Size? {
-  at = @stays.partition_point(stay => stay.first_day < visit.stay.first_day)
-  if @stays.get(at)?.first_day == visit.stay.first_day { at } else { none }
+// Adding or canceling a night moves one end of a stay, or splits it in two. So what's left of it
+// begins or ends when it did. A tour has one show a day, so no other stay does.
+fn Matching.parts_of(self, former: Stay) -> [Size?; 2] {
+  first = @stay_beginning(former.first_day)
+  if first is some(at) and @stays[at].last_day >= former.last_day { return [first, none] }
+  [first, @stays.find_where(stay => stay.last_day == former.last_day)]
+}
+
+fn Matching.stay_beginning(self, day: Day) -> Size? {
+  at = @stays.partition_point(stay => stay.first_day < day)
+  if @stays.get(at)?.first_day == day { at } else { none }
 }
 
 // Finds a source for a stay that has none. It may take one from a second stay, if that can have
@@ -82,9 +108,8 @@ fn Matching.make_room(edit self, new_stay: Size) -> Bool {
   while waiting.pop_front() is some(stay) {
     var unused = List<(Source, Day)>()
     for source in 0..@fleet.stages + stay {
-      if @is_spent[source] or wanted_by[source] is not none { continue }
-      sets_out = @departure(source, stay) else continue
-      if sets_out <= @today { continue }
+      if wanted_by[source] is not none { continue }
+      sets_out = @open_departure(source, stay) else continue
       wanted_by[source] = stay
       match @next_stay[source] {
         some(other) => waiting.push_back(other)
