@@ -62,6 +62,16 @@ test "a run of nights keeps its stage when one is added or canceled" {
   expect shows_by_stage(plan.with_show(show(10, 39), 0)) == [[20, 39, 40, 43, 46, 60], []]
 }
 
+test "a stage that's idle between two shows takes a new one nearby" {
+  plan = planned(2, [show(9, 20), show(9, 60), show(10, 40)])
+  expect shows_by_stage(plan) == [[20, 40, 60], []]
+}
+
+test "a stage that takes an earlier show keeps its later one" {
+  plan = planned(2, [show(3, 40), show(3, 10), show(-3, 17)])
+  expect shows_by_stage(plan) == [[17, 40], [10]]
+}
+
 test "a tour has at most 500 shows" {
   plan = planned(2, List.filled_by(500, i => show(i % 3, 10 + 4 * i)))
   expect plan.with_show(show(0, 3_000), 0) fails Refusal.too_many_shows
