@@ -15,7 +15,7 @@ pub data Haul { from: Int?, to: Int, stage: Int, sound: Int, band: Int }
 pub data Terms { stages: Int, build: Int, setup: Int, dismantle: Int, hauls: List<Haul> = [] }
 
 data Needs { before: Int, after: Int, degrees_per_day: Int }
-type Kind = stage | sound | band
+pub type Kind = stage | sound | band
 
 fn Terms.needs(self, kind: Kind) -> Needs {
   match kind {
@@ -25,7 +25,7 @@ fn Terms.needs(self, kind: Kind) -> Needs {
   }
 }
 
-fn Terms.travel(self, kind: Kind, from: Int?, to: Int) -> Int {
+pub fn Terms.travel(self, kind: Kind, from: Int?, to: Int) -> Int {
   own = @hauls.last_where(haul => {
     (haul.from == from and haul.to == to) or (haul.from == to and from == haul.to)
   }) else return (to - (from else 0)).abs().ceil_div(@needs(kind).degrees_per_day)

@@ -154,11 +154,24 @@ fn Trial.free_stages(self, shows: [Show], terms: Terms, so_far: [Diary]) -> List
   free
 }
 
-// Expects no show to change its stage, unless one has to.
+// How many days the stage would drive to a new show, from wherever it is by then.
+fn Trial.days_away(self, stage: Int, new: Show) -> Int {
+  previous =
+    @plan.shows.last_where(other => other.day < new.day and stage_for(@plan, other) == stage)
+  @terms.travel(:stage, previous.map(other => longitude_of(other.site)), longitude_of(new.site))
+}
+
+// Expects no show to change its stage unless one has to, and a new one to get the nearest.
 fn Trial.check_choice(self, changed: Plan, terms: Terms, so_far: [Diary]) {
-  if @free_stages(changed.shows, terms, so_far).is_empty() { return }
+  free = @free_stages(changed.shows, terms, so_far)
+  if free.is_empty() { return }
   for next in changed.shows {
-    if @plan.shows.has(next) { expect stage_for(changed, next) == stage_for(@plan, next) }
+    chosen = stage_for(changed, next)
+    if @plan.shows.has(next) {
+      expect chosen == stage_for(@plan, next)
+    } else {
+      expect free.map(stage => @days_away(stage, next)).min() == @days_away(chosen, next)
+    }
   }
 }
 
