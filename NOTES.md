@@ -29,8 +29,9 @@
 - Every convoy starts at the tour's depot, and can't set out before tomorrow. It sets out as late as
   it can, and until then waits on its trucks, outside the last venue. No trip home is planned.
 - A stage stays up between two shows at a venue if there's no time to dismantle and rebuild it.
-- The nearest free stage goes to a new show. A later change may give a show another stage, until
-  its stage sets out. A confirmed show's date never moves.
+- The nearest free stage goes to a new show, counting in days on the road. A stage is free if it can
+  keep all of its other shows. A later change gives a show another stage only if the shows can't all
+  keep theirs, and only until its stage sets out. A confirmed show's date never moves.
 - A show can't be canceled once a convoy has set out for it. But later nights on the same stage can
   be added or canceled until the dismantling would have begun.
 - A cancellation or a new travel time is refused if the remaining shows couldn't then be played.

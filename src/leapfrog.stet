@@ -37,7 +37,8 @@ pub fn assign(fleet: Fleet, stays: [Stay], current: [Itinerary], today: Day) -> 
   for stage, planned in current { matching.keep_past(stage, planned.visits) }
   for stage, planned in current { matching.keep_plans(stage, planned.visits) }
   for stay in 0..stays.size {
-    if matching.source_of[stay] is none and not matching.make_room(stay) { fail Shortfall.no_stage }
+    if matching.source_of[stay] is not none { continue }
+    if not matching.fit_in(stay) and not matching.make_room(stay) { fail Shortfall.no_stage }
   }
 
   matching.stages()
@@ -98,6 +99,37 @@ fn Matching.parts_of(self, former: Stay) -> [Size?; 2] {
 fn Matching.stay_beginning(self, day: Day) -> Size? {
   at = @stays.partition_point(stay => stay.first_day < day)
   if @stays.get(at)?.first_day == day { at } else { none }
+}
+
+// Sends the nearest stage that can take this stay and keep all of its others, if there is one.
+fn Matching.fit_in(edit self, stay: Size) -> Bool {
+  onward: Source = @fleet.stages + stay
+  var free = List<(Source, Day)>()
+  for stage in 0..@fleet.stages {
+    source = @source_before(stage, stay)
+    sets_out = @open_departure(source, stay) else continue
+    if @next_stay[source] is some(next)
+        and (@next_stay[onward] is not none or @open_departure(onward, next) is none) {
+      continue
+    }
+
+    free.push((source, sets_out))
+  }
+
+  // In a tie, a stage with nothing later goes, since that changes no other haul.
+  (nearest, _) = free.min_by(((source, sets_out)) => (-sets_out, @next_stay[source] is not none))
+    else return false
+
+  if @next_stay[nearest] is some(next) { @link(onward, next) }
+  @link(nearest, stay)
+  true
+}
+
+// Where the stage would come from for this stay.
+fn Matching.source_before(self, stage: Size, stay: Size) -> Source {
+  var source: Source = stage
+  while @next_stay[source] is some(next) and next < stay { source = @fleet.stages + next }
+  source
 }
 
 // Finds a source for a stay that has none. It may take one from a second stay, if that can have
