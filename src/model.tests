@@ -5,7 +5,8 @@
 
 pub data Booking { longitude: Int, day: Int }
 
-pub type Doing = driving_to(Int) | building_at(Int) | standing_at(Int) | dismantling_at(Int)
+// A day's driving says when the haul ends, since that can't change once it has begun.
+pub type Doing = driving_to(longitude: Int, arrives: Int) | building_at(Int) | standing_at(Int) | dismantling_at(Int)
 pub type Diary = Map<Int, Doing>
 
 // A promoter's own days for a haul. A `from` of none is the depot.
@@ -39,7 +40,7 @@ pub fn Terms.travel(self, kind: Kind, from: Int?, to: Int) -> Int {
 
 pub fn Doing.venue(self) -> Int? {
   match self {
-    :driving_to(_) => none
+    :driving_to(_, _) => none
     :building_at(longitude) | :standing_at(longitude) | :dismantling_at(longitude) => longitude
   }
 }
@@ -53,7 +54,7 @@ fn diary_of(terms: Terms, kind: Kind, shows: [Booking]) -> Diary? {
     arrives = show.day - needs.before
     for day in arrives - terms.travel(kind, previous?.longitude, at)..arrives {
       if diary.has(day) { return none }
-      diary[day] = :driving_to(at)
+      diary[day] = :driving_to(at, arrives)
     }
 
     // What wouldn't be down in time to go up again stays up from the last show.

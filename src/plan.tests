@@ -115,7 +115,7 @@ fn checked_diaries(plan: Plan, terms: Terms) -> List<Diary> {
     for visit in convoy.visits {
       at = longitude_of(visit.stay.site)
       for day in visit.sets_out..visit.stay.first_day {
-        expect diaries[i].get(day) == :driving_to(at)
+        expect diaries[i].get(day) == :driving_to(at, visit.stay.first_day)
       }
 
       for day in visit.stay.first_day..=visit.stay.last_day {
@@ -266,4 +266,16 @@ test "the quickest and the slowest fleets agree with the model on every day near
     if day != 120 { trial.cancel(day) }
     expect trial.plan.shows.size == 1
   }
+}
+
+test "a haul that has begun can't be made longer, even to end in time for a later show" {
+  var trial = Trial(Terms { stages: 2, build: 1, setup: 0, dismantle: 1 })
+  trial.set_haul(Haul { from: -3, to: 3, stage: 9, sound: 0, band: 0 })
+  for next in [show(-3, 8), show(3, 13), show(3, 17)] { trial.book(next) }
+  trial.set_haul(Haul { from: -3, to: 3, stage: 0, sound: 0, band: 0 })
+
+  // The second stage left the depot on day 9, and the first could take its place on day 13.
+  trial.today = 11
+  trial.set_haul(Haul { from: none, to: 3, stage: 7, sound: 0, band: 0 })
+  expect shows_by_stage(trial.plan) == [[8], [13, 17]]
 }
