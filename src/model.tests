@@ -6,7 +6,12 @@
 pub data Booking { longitude: Int, day: Int }
 
 // A day's driving says when the haul ends, since that can't change once it has begun.
-pub type Doing = driving_to(longitude: Int, arrives: Int) | building_at(Int) | standing_at(Int) | dismantling_at(Int)
+pub type Doing =
+  | driving_to(longitude: Int, arrives: Int)
+  | building_at(Int)
+  | standing_at(Int)
+  | dismantling_at(Int)
+
 pub type Diary = Map<Int, Doing>
 
 // A promoter's own days for a haul. A `from` of none is the depot.

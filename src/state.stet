@@ -133,8 +133,12 @@ pub State is saved_state.Stored {
     proved require kept_fleets
 
     past_is_fixed = tours.all_changes(before.tours, (_, was, now) => {
-      old_plan = plan_in(was, reader) else return true
-      plan_in(now, reader) is some(plan) and plan.keeps_past(old_plan, dates.day_of(tx.now))
+      plan = plan_in(now, reader) else return false
+      today = dates.day_of(tx.now)
+      match plan_in(was, reader) {
+        some(old_plan) => plan.keeps_past(old_plan, today)
+        none => plan.shows.is_empty() or plan.keeps_past(Plan(plan.fleet), today)
+      }
     })
 
     kept_past = tx.keeps_rule("what a convoy has done stays done", past_is_fixed)

@@ -119,6 +119,12 @@ test "what a convoy has done stays done" {
   })
 }
 
+test "a new tour has no past" {
+  today = each(11, 12)  // Its stage would arrive on day 12.
+  expect (today == 11)
+    == is_allowed_on(today, with_booking(), "bo", state => force(edit state, "bo", 15, 12, 16))
+}
+
 test "a tour keeps its fleet, apart from its own times for hauls" {
   var before = State {}, hauled = fleet_of(1)
   before.tours.put(anns_tour, new_tour("ann"))
