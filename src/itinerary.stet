@@ -86,8 +86,10 @@ pub spec fn Show.needs(self, fleet: Fleet, convoy: Convoy, venue_id: Str, day: D
   needs_day and @site.id == venue_id
 }
 
-// Whether each day of the stay is needed by one of the shows.
+// Whether the stay is in the place of one of the shows, and each of its days is needed by one.
 pub spec fn Stay.is_needed(self, fleet: Fleet, convoy: Convoy, shows: [Show]) -> Bool {
+  if not any show in shows { show.site == @site } { return false }
+
   // This usual case adds nothing, but it saves the store's reader from trying each day.
   is_for_one_show = any show in shows {
     show.needs(fleet, convoy, @site.id, @first_day)

@@ -38,7 +38,7 @@ pub type Plan {
   claim @sound.can_be_driven(@fleet, :sound) and @band.can_be_driven(@fleet, :band)
   // allow(slow-guard): as above.
   claim itinerary.are_in_order(@shows)
-  // No convoy is at a venue on a day when no show there needs it.
+  // No convoy is sent anywhere but to a show's place, or is there on a day when no show needs it.
   // allow(slow-guard): as above.
   claim (every stage in @stages { stage.is_needed(@fleet, :stage, @shows) })
     and @sound.is_needed(@fleet, :sound, @shows)

@@ -122,6 +122,17 @@ pub State is saved_state.Stored {
       proved require if before.holds_match_plans() { after.holds_match_plans() }
     }
 
+    // A plan keeps a copy of each venue's place, from which its travel times come.
+    places_are_real = tours.all_changes(before.tours, (_, was, now) => {
+      old_shows = plan_in(was, reader)?.shows else []
+      plan_in(now, reader) is some(plan) and plan.shows.all(show => {
+        venues.get(show.site.id)?.place == show.site.place or old_shows.has(show)
+      })
+    })
+
+    kept_places = tx.keeps_rule("a new show is planned for where its venue is", places_are_real)
+    proved require kept_places
+
     // The next rule reads the old itineraries with the new fleet's days of work.
     fleets_are_fixed = tours.all_changes(before.tours, (_, was, now) => {
       old_plan = plan_in(was, reader) else return true

@@ -134,3 +134,10 @@ test "a tour keeps its fleet, apart from its own times for hauls" {
     state.tours.put(anns_tour, Private("ann", Tour { name: "Tour", plan: Plan(changed) }))
   })
 }
+
+test "a new show is planned for where its venue is" {
+  latitude = each(0.0, 50.0)  // The plan has the arena on the equator.
+  var before = with_booking()
+  before.venues.put("arena", venue_of("meg", latitude))
+  expect (latitude == 0.0) == is_allowed(before, "bo", state => force(edit state, "bo", 15, 12, 16))
+}
