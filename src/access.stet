@@ -66,6 +66,9 @@ spec fn Hold.is_about(self, holder: Tour, venue_id: Str) -> Bool {
 // Returns the hold that includes this day at one of the viewer's venues, if there is one.
 pub fn hold_on(state: State, viewer: Viewer, venue_id: Str, day: Day) -> Hold? {
   claim if succeeds { state.venues.row(venue_id)?.manager == viewer.reader.owner }
+  claim if succeeds {
+    (result is not none) == (state.slots.row((venue_id, day)) is some(:held(_)))
+  }
 
   // It only names days for which the holder needs this venue, and shows that are at this venue.
   claim if succeeds and result is some(hold) {

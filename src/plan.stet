@@ -56,7 +56,7 @@ pub type Plan {
 pub Plan is store.Row
 
 pub fn Plan.new(fleet: Fleet) -> Plan {
-  claim result.shows.is_empty()
+  claim result.shows.is_empty() and identical(result.fleet, fleet)
 
   idle = Itinerary.idle()
   Plan { fleet, shows: [], stages: List.filled(fleet.stages, idle), sound: idle, band: idle }
@@ -120,6 +120,8 @@ pub fn Plan.with_show(self, show: Show, today: Day) -> Plan {
     }
   }
 
+  claim never fails Refusal.venue_unavailable  // That's for the calendar to say.
+
   if show.day <= today { fail Refusal.too_late }
   if @shows.any(other => other.day == show.day) { fail Refusal.date_taken }
   if @shows.size >= max_shows { fail Refusal.too_many_shows }
@@ -148,6 +150,14 @@ pub fn Plan.with_haul(self, a: Str, b: Str, days: HaulDays, today: Day) -> Plan 
   claim if succeeds {
     result.fleet.known_hauls.get(fleet.ends(a, b)) == days
       and identical(result.fleet, Fleet { ..@fleet, known_hauls: result.fleet.known_hauls })
+  }
+
+  // No other haul goes back to its estimate, or changes at all.
+  claim if succeeds {
+    every other: (Text, Text) {
+      other == fleet.ends(a, b)
+        or result.fleet.known_hauls.get(other) == @fleet.known_hauls.get(other)
+    }
   }
 
   var corrected = copy @fleet

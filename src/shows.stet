@@ -3,6 +3,7 @@ import error
 import json { Json }
 import time { Date }
 import server/http { Created, Reply, Request, Response, SignedIn }
+import server/private_rows { Reader }
 import server/verbs { Verbs }
 import ./access { Viewer }
 import ./booking
@@ -60,6 +61,17 @@ fn request_show(caller: SignedIn<Text>, request: Request, id: Str, new: NewShow)
 }
 
 pub fn confirm(edit state: State, viewer: Viewer, id: Str, new: NewShow, today: Day) -> ShowView {
+  // A show that's confirmed is saved, for the venue and the date that were asked for.
+  claim if succeeds {
+    state.tours.row(viewer.key(id)) is some(saved) and every reader: Reader {
+      if saved.read(reader) is some(booked) {
+        any kept in booked.plan.shows {
+          kept.site.id == new.venue and kept.day == new.date.day_number()
+        }
+      }
+    }
+  }
+
   tour = access.tour(state, viewer, id)
   site = error.check_field("venue", site_of(state.venues, new.venue), "isn't a venue")
   show = Show { site, day: new.date.day_number() }
@@ -90,6 +102,14 @@ fn request_cancellation(caller: SignedIn<Text>, request: Request, id: Str, date:
 }
 
 pub fn cancel(edit state: State, viewer: Viewer, id: Str, date: Date, today: Day) {
+  claim if succeeds {
+    state.tours.row(viewer.key(id)) is some(saved) and every reader: Reader {
+      if saved.read(reader) is some(left) {
+        every kept in left.plan.shows { kept.day != date.day_number() }
+      }
+    }
+  }
+
   tour = access.tour(state, viewer, id)
   show = error.found(tour.plan.shows.first_where(other => other.day == date.day_number()))
   plan = tour.plan.without_show(show.day, today) catch refusal { fail refused(refusal) }
