@@ -2,7 +2,20 @@
 
 ## Open questions about the spec
 - **Who may book a venue?** The spec has no step in which a manager approves a show. So entering a
-  free day offers it to every signed-in promoter, and the first to ask gets it.
+  free day offers it to every signed-in promoter, and the first to ask gets it. Anyone can sign up,
+  and 26 requests can hold nearly all of a venue's five years. Its manager can't release those days,
+  or see who the promoter is. Should managers approve promoters, or each hold?
+- **Who may list a venue?** Any member may, under any name, and promoters don't see who. So a show
+  can be confirmed at a copy of a stadium whose real manager knows nothing of it. Should an operator
+  approve venues?
+- **Are dates local to each venue?** Time zones are ignored. A show in Los Angeles on June 7 and one
+  in Sydney on June 9 are taken to have a whole day between them, but by local dates it's 7 hours.
+  And "tomorrow" in UTC may be half over in Auckland. A promoter has to allow for both. The
+  alternative is to give each venue and depot a time zone.
+- **What if a promoter learns that a haul is slower?** The new time is refused if it would strand a
+  show, which stays confirmed until it's canceled. It's also refused once a convoy has set out on
+  that haul in either direction, and later trips on it are then still confirmed by the old time. The
+  alternative is a time that only applies to trips that haven't begun.
 - **Where do travel times come from?** They're estimated from the straight line between two places,
   and from how far the promoter says that each convoy gets in a day. The service knows nothing of seas
   or borders, so a promoter has to enter their own days for a haul where the estimate is wrong.
