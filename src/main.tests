@@ -353,8 +353,16 @@ test "extra dates come in pages of venues" {
 
 // ## Hauls
 
-fn set_haul(promoter: TestClient, tour: Str, from: Str, to: Str, stage_days: Int) -> Reply {
-  days = json.object().put("stage", stage_days).put("sound", 0).put("band", 0)
+fn set_haul(
+  promoter: TestClient,
+  tour: Str,
+  from: Str,
+  to: Str,
+  stage: Int,
+  sound: Int = 0,
+  band: Int = 0,
+) -> Reply {
+  days = json.object().put("stage", stage).put("sound", sound).put("band", band)
   haul = json.object().put("from", from).put("to", to).object("days", days)
   promoter.post("/tours/{tour}/hauls", haul.finish())
 }
@@ -376,6 +384,84 @@ test "a promoter's own travel times count, but can't strand a confirmed show" {
     expect set_haul(ann, tour, arena, bowl, 6).text_at("error") == "no_stage"
     expect ann.get("/tours/{tour}/hauls").int_at("hauls.0.days.stage") == 5
     expect ann.get("/tours/{tour}/itinerary").text_at("stages.0.visits.0.sets_out") == "2027-06-04"
+  })
+}
+
+// Ann's tour has one stage, and plays the Arena on June 10 and the Bowl on June 16. So the stage
+// sets out for the Bowl on June 12, the sound on June 14 and the band on June 15, each for a day.
+data Summer { ann: TestClient, tour: Text, arena: Text, bowl: Text }
+
+fn Summer.new(today_in_june: Int) -> Summer {
+  (meg, ann) = (sign_up("meg"), sign_up("ann"))
+  (arena, bowl) = (add_venue(meg, "Arena", 1), add_venue(meg, "Bowl", 2))
+  tour = add_tour(ann, "Steel", 1)
+  confirm(ann, tour, arena, [10])
+  confirm(ann, tour, bowl, [16])
+  wait(day * (91 + today_in_june))
+  Summer { ann: log_in("ann"), tour, arena, bowl }
+}
+
+fn Summer.page(self, name: Str) -> Reply { @ann.get("/tours/{@tour}/{name}") }
+
+// The days in June on which a trip sets out and arrives. `visit` is its path in the itinerary.
+fn Summer.trip(self, visit: Str) -> List<Int?> {
+  reply = @page("itinerary")
+  ["sets_out", "arrives"].map(
+    end => reply.text_at("{visit}.{end}").trim_prefix("2027-06-").to_int()
+  )
+}
+
+test "a haul that has been driven can be corrected, and the return trip takes the new time" {
+  with_server(() => {
+    summer = Summer(16)
+    Summer { ann, tour, arena, bowl } = summer
+    driven = summer.page("itinerary").body
+    expect set_haul(ann, tour, arena, bowl, 4, 1, 1).status() == 204
+    expect summer.page("itinerary").body == driven
+    extra = summer.page("extra-dates?from=2027-06-17&through=2027-06-30&venue={arena}")
+    expect extra.json_at("venues.0.dates") == json.encode(List.filled_by(5, i => in_june(25 + i)))
+    for date in [22, 24] {
+      expect book(ann, tour, arena, date).text_at("error") == "no_stage"
+    }
+
+    back = book(ann, tour, arena, 25)
+    expect back.text_at("held_from") == in_june(22) and back.text_at("held_through") == in_june(26)
+    expect summer.trip("stages.0.visits.2") == [18, 22]
+
+    planned = summer.page("itinerary").body
+    kill()
+    start([])
+    expect summer.page("itinerary").body == planned
+    expect set_haul(ann, tour, bowl, arena, 2, 1, 1).status() == 204
+    expect summer.trip("stages.0.visits.2") == [20, 22]
+    expect summer.trip("stages.0.visits.1") == [12, 13]
+  })
+}
+
+test "a convoy's days for a haul can't change while it's on that road, but can once it arrives" {
+  with_server(() => {
+    summer = Summer(12)
+    Summer { ann, tour, arena, bowl } = summer
+    expect set_haul(ann, tour, arena, bowl, 4, 1, 1).text_at("error") == "too_late"
+    expect summer.trip("band.1") == [15, 16]
+    wait(day)
+    expect set_haul(ann, tour, arena, bowl, 4, 1, 2).status() == 204
+    expect summer.trip("stages.0.visits.1") == [12, 13]
+    expect summer.trip("band.1") == [14, 16]
+  })
+}
+
+test "a return show has to be canceled before a time that would strand it is accepted" {
+  with_server(() => {
+    summer = Summer(1)
+    Summer { ann, tour, arena, bowl } = summer
+    confirm(ann, tour, arena, [22])
+    wait(day * 15)
+    (hauls, planned) = (summer.page("hauls").body, summer.page("itinerary").body)
+    expect set_haul(ann, tour, arena, bowl, 4, 1, 1).text_at("error") == "no_stage"
+    expect summer.page("hauls").body == hauls and summer.page("itinerary").body == planned
+    expect ann.delete("/tours/{tour}/shows/2027-06-22").status() == 204
+    expect set_haul(ann, tour, arena, bowl, 4, 1, 1).status() == 204
   })
 }
 
