@@ -14,8 +14,8 @@ pub type Doing =
 
 pub type Diary = Map<Int, Doing>
 
-// A promoter's own days for a haul. A `from` of none is the depot.
-pub data Haul { from: Int?, to: Int, stage: Int, sound: Int, band: Int }
+// A promoter's own days for a haul, and when they gave them. A `from` of none is the depot.
+pub data Haul { from: Int?, to: Int, stage: Int, sound: Int, band: Int, given_on: Int = 0 }
 
 // All that the promoter has said about the tour, with the latest haul last.
 pub data Terms { stages: Int, build: Int, setup: Int, dismantle: Int, hauls: List<Haul> = [] }
@@ -31,9 +31,11 @@ fn Terms.needs(self, kind: Kind) -> Needs {
   }
 }
 
-pub fn Terms.travel(self, kind: Kind, from: Int?, to: Int) -> Int {
+// A trip takes the last days that were given for its haul before the day on which it arrives.
+pub fn Terms.travel(self, kind: Kind, from: Int?, to: Int, arrives: Int) -> Int {
   own = @hauls.last_where(haul => {
-    (haul.from == from and haul.to == to) or (haul.from == to and from == haul.to)
+    haul.given_on < arrives
+      and ((haul.from == from and haul.to == to) or (haul.from == to and from == haul.to))
   }) else return (to - (from else 0)).abs().ceil_div(@needs(kind).degrees_per_day)
 
   match kind {
@@ -57,7 +59,7 @@ fn diary_of(terms: Terms, kind: Kind, shows: [Booking]) -> Diary? {
   for i, show in shows {
     (previous, at) = (shows.get(i - 1), show.longitude)
     arrives = show.day - needs.before
-    for day in arrives - terms.travel(kind, previous?.longitude, at)..arrives {
+    for day in arrives - terms.travel(kind, previous?.longitude, at, arrives)..arrives {
       if diary.has(day) { return none }
       diary[day] = :driving_to(at, arrives)
     }

@@ -158,7 +158,8 @@ fn Trial.free_stages(self, shows: [Show], terms: Terms, so_far: [Diary]) -> List
 fn Trial.days_away(self, stage: Int, new: Show) -> Int {
   previous =
     @plan.shows.last_where(other => other.day < new.day and stage_for(@plan, other) == stage)
-  @terms.travel(:stage, previous.map(other => longitude_of(other.site)), longitude_of(new.site))
+  from = previous.map(other => longitude_of(other.site))
+  @terms.travel(:stage, from, longitude_of(new.site), new.day - @terms.build - @terms.setup)
 }
 
 // Expects no show to change its stage unless one has to, and a new one to get the nearest.
@@ -200,7 +201,8 @@ fn Trial.set_haul(edit self, haul: Haul) {
   from = haul.from.map(longitude => site(longitude).id) else fleet.depot_id
   days = HaulDays { stage: haul.stage, sound: haul.sound, band: haul.band }
   answer = some(@plan.with_haul(from, site(haul.to).id, days, @today)) catch _ { none }
-  @settle(@plan.shows, Terms { ..@terms, hauls: @terms.hauls + [haul] }, answer)
+  hauls = @terms.hauls + [Haul { ..haul, given_on: @today }]
+  @settle(@plan.shows, Terms { ..@terms, hauls }, answer)
 }
 
 // One of five venues. The middle one is next door to the depot.
