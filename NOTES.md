@@ -12,10 +12,6 @@
   in Sydney on June 9 are taken to have a whole day between them, but by local dates it's 7 hours.
   And "tomorrow" in UTC may be half over in Auckland. A promoter has to allow for both. The
   alternative is to give each venue and depot a time zone.
-- **What if a promoter learns that a haul is slower?** The new time is refused if it would strand a
-  show, which stays confirmed until it's canceled. It's also refused once a convoy has set out on
-  that haul in either direction, and later trips on it are then still confirmed by the old time. The
-  alternative is a time that only applies to trips that haven't begun.
 - **Where do travel times come from?** They're estimated from the straight line between two places,
   and from how far the promoter says that each convoy gets in a day. The service knows nothing of seas
   or borders, so a promoter has to enter their own days for a haul where the estimate is wrong.
@@ -23,11 +19,13 @@
 
 ## Rules that must always hold
 1. A show is confirmed only when a stage, the sound equipment and the band can all arrive in time.
+   Every trip that isn't finished has all the days that its haul now needs.
 2. No stage is ever in two places, and nor is the sound equipment or the band. Two stages are never
    at one venue.
 3. The venue is held for every day from first delivery to final removal, and for no other day.
 4. A venue's day is held only if its manager offered it, and never for two tours.
-5. Nobody is told today that a convoy should have done something else yesterday.
+5. Nobody is told today that a convoy should have done something else yesterday. No trip that has
+   set out ever changes its dates.
 6. A date that can be played isn't refused, and every extra date that's offered can be booked.
 7. Only its promoter sees or changes a tour, and only its manager changes a venue's free days.
 8. A manager sees a tour's name, and its held days and shows at their own venue. Other members only
@@ -48,8 +46,10 @@
 - A show can't be canceled once a convoy has set out for it. But later nights on the same stage can
   be added or canceled until the dismantling would have begun.
 - A cancellation or a new travel time is refused if the remaining shows couldn't then be played.
-- A promoter's days for a haul hold in both directions, and can't change once a convoy has set out
-  on it. A convoy goes directly, even if a way by another venue would be quicker.
+- A trip is finished once its `arrives` is today or earlier. A promoter's days for a haul hold in
+  both directions, for every trip that hasn't set out, and can be changed again. While a convoy is
+  on that road, other days for that convoy get `too_late`, even if they'd also strand a show.
+- A convoy goes directly, even if a way by another venue would be quicker.
 - Each extra date can be added by itself, and booking one may rule out others. A page of them may
   be empty and still have a `next`.
 - Venues, tours and accounts can't be removed, and a venue's place and a tour's fleet are fixed.

@@ -35,7 +35,7 @@ pub fn is_available(slots: Slots, key: TourKey, fleet: Fleet, show: Show) -> Boo
 // Returns the tour's plan with one more show, or fails with a Refusal. It changes nothing.
 pub fn propose(slots: Slots, key: TourKey, plan: Plan, show: Show, today: Day) -> Plan {
   claim if succeeds {
-    result.keeps_past(plan, today) and identical(result.fleet, plan.fleet)
+    result.keeps_past(plan, today) and result.as_of == today and identical(result.fleet, plan.fleet)
   }
 
   claim if succeeds { has_room(slots, key, plan, result) }

@@ -11,6 +11,9 @@ pub data Stay { site: Site, first_day: Day, last_day: Day } where first_day <= l
 // The convoy is on the road from `sets_out` until the day before its stay.
 pub data Visit { sets_out: Day, stay: Stay } where sets_out <= stay.first_day
 
+// Whether the trip to the venue is over.
+fn Visit.has_arrived(self, today: Day) -> Bool { @stay.first_day <= today }
+
 // Between visits, a convoy waits on its trucks near the last venue. It sets out as late as it can,
 // which leaves its plans open for as long as possible.
 pub type Itinerary { pub readonly visits: List<Visit> = [] }
@@ -112,13 +115,22 @@ pub spec fn are_in_order(shows: [Show]) -> Bool {
   }
 }
 
-// Whether the convoy has time for each trip, starting with the one from the depot.
-pub spec fn Itinerary.can_be_driven(self, fleet: Fleet, convoy: Convoy) -> Bool {
+// Whether the convoy has time for each trip that isn't finished. The first is from the depot.
+pub spec fn Itinerary.can_be_driven(self, fleet: Fleet, convoy: Convoy, today: Day) -> Bool {
   every i in 0..@visits.size {
     from = if i == 0 { fleet.home() } else { @visits[i - 1].stay.site }
     visit = @visits[i]
-    fleet.can_haul(convoy, from, visit.stay.site, visit.stay.first_day - visit.sets_out)
+    visit.stay.first_day <= today
+      or fleet.can_haul(convoy, from, visit.stay.site, visit.stay.first_day - visit.sets_out)
   }
+}
+
+// Whether the convoy is on the road, and `fleet` has other days for that haul than it set out with.
+pub fn Itinerary.is_retimed_on_the_road(self, fleet: Fleet, convoy: Convoy, today: Day) -> Bool {
+  at = @visits.find_where(visit => not visit.has_arrived(today)) else return false
+  visit = @visits[at]
+  visit.sets_out <= today
+    and departure(fleet, convoy, @visits.get(at - 1)?.stay, visit.stay) != visit.sets_out
 }
 
 // Returns the shortest stays that serve these shows, in the order of the shows. If there's no time
@@ -173,17 +185,45 @@ pub fn departure(fleet: Fleet, convoy: Convoy, previous: read Stay?, stay: Stay)
   if before.last_day < sets_out { sets_out } else { none }
 }
 
-// Takes one convoy through these stays, or returns none if it can't reach one of them in time.
-pub fn route(fleet: Fleet, convoy: Convoy, stays: [Stay]) -> Itinerary? {
+// The same for a trip that may have been `planned` before. If it's finished, it keeps its dates,
+// whatever its haul takes now.
+pub fn revised_departure(
+  fleet: Fleet,
+  convoy: Convoy,
+  previous: read Stay?,
+  stay: Stay,
+  planned: read Visit?,
+  today: Day,
+) -> Day? {
+  if planned is some(visit)
+      and visit.has_arrived(today)
+      and visit.stay.first_day == stay.first_day {
+    if previous is some(before) and before.last_day >= visit.sets_out { return none }
+    return visit.sets_out
+  }
+
+  departure(fleet, convoy, previous, stay)
+}
+
+// Takes one convoy through these stays, in place of its `current` itinerary. Returns none if it
+// can't reach one of them in time.
+pub fn route(
+  fleet: Fleet,
+  convoy: Convoy,
+  stays: [Stay],
+  current: Itinerary,
+  today: Day,
+) -> Itinerary? {
   claim if result is some(itinerary) {
-    itinerary.can_be_driven(fleet, convoy)
+    itinerary.can_be_driven(fleet, convoy, today)
       and itinerary.visits.size == stays.size
       and every i in 0..stays.size { identical(itinerary.visits[i].stay, stays[i]) }
   }
 
   var visits = List<Visit>()
   for i, stay in stays {
-    sets_out = try departure(fleet, convoy, stays.get(i - 1), stay)
+    planned = current.visits.get(i)
+    sets_out = try revised_departure(fleet, convoy, stays.get(i - 1), stay, planned, today)
     visits.push(Visit { sets_out, stay })
   }
 

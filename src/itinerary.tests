@@ -5,7 +5,7 @@ import ./samples { fleet_of, site }
 fn visits_for(convoy: Convoy, shows: [(Int, Day)]) -> List<(Day, Day, Day)>? {
   fleet = fleet_of(1)
   stays = stays_for(fleet, convoy, shows.map(((at, day)) => Show { site: site(at), day }))
-  itinerary = try route(fleet, convoy, stays)
+  itinerary = try route(fleet, convoy, stays, Itinerary.idle(), 0)
   itinerary.visits.map(visit => (visit.sets_out, visit.stay.first_day, visit.stay.last_day))
 }
 

@@ -44,14 +44,11 @@ pub fn assign(fleet: Fleet, stays: [Stay], current: [Itinerary], today: Day) -> 
   matching.stages()
 }
 
-fn Matching.departure(self, source: Source, stay: Size) -> Day? {
-  itinerary.departure(@fleet, :stage, @stays.get(source - @fleet.stages), @stays[stay])
-}
-
-// The same, if it isn't too late to send that stage.
+// The day on which the source's stage would set out for this stay, if it isn't too late to send it.
 fn Matching.open_departure(self, source: Source, stay: Size) -> Day? {
   if @is_spent[source] { return none }
-  sets_out = try @departure(source, stay)
+  sets_out =
+    try itinerary.departure(@fleet, :stage, @stays.get(source - @fleet.stages), @stays[stay])
   if sets_out > @today { sets_out } else { none }
 }
 
@@ -66,7 +63,9 @@ fn Matching.keep_past(edit self, stage: Size, visits: [Visit]) {
   for visit in visits {
     if visit.sets_out > @today { return }
     stay = @stay_beginning(visit.stay.first_day) else fail Shortfall.stage_under_way
-    if @departure(source, stay) != visit.sets_out { fail Shortfall.stage_under_way }
+    previous = @stays.get(source - @fleet.stages)
+    sets_out = itinerary.revised_departure(@fleet, :stage, previous, @stays[stay], visit, @today)
+    if sets_out != visit.sets_out { fail Shortfall.stage_under_way }
     @link(source, stay)
     @is_spent[source] = true
     source = @fleet.stages + stay

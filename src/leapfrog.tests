@@ -15,7 +15,8 @@ fn stages_for(
   today: Day = 0,
 ) -> List<Size> {
   itineraries = current.map(planned => {
-    itinerary.route(fleet_of(count), :stage, stays_at(planned)) else panic("it can be driven")
+    itinerary.route(fleet_of(count), :stage, stays_at(planned), Itinerary.idle(), 0)
+      else panic("it can be driven")
   })
 
   assign(fleet_of(count), stays_at(shows), itineraries, today)

@@ -25,6 +25,9 @@ pub type Plan {
   pub readonly stages: List<Itinerary>,
   pub readonly sound: Itinerary,
   pub readonly band: Itinerary,
+
+  // When it last changed. A trip that was finished by then may have taken its haul's old days.
+  pub readonly as_of: Day = Int.min_value(),
 }
   claim @stages.size == @fleet.stages
   // allow(slow-guard): a tour has at most 500 shows, and only the store reads this.
@@ -33,9 +36,9 @@ pub type Plan {
       and @sound.serves(@fleet, :sound, show)
       and @band.serves(@fleet, :band, show)
   }
-  // Every convoy has time for each of its hauls.
-  claim every stage in @stages { stage.can_be_driven(@fleet, :stage) }
-  claim @sound.can_be_driven(@fleet, :sound) and @band.can_be_driven(@fleet, :band)
+  // Every trip that isn't finished has all the days that its haul now needs.
+  claim every stage in @stages { stage.can_be_driven(@fleet, :stage, @as_of) }
+  claim @sound.can_be_driven(@fleet, :sound, @as_of) and @band.can_be_driven(@fleet, :band, @as_of)
   // allow(slow-guard): as above.
   claim itinerary.are_in_order(@shows)
   // No convoy is sent anywhere but to a show's place, or is there on a day when no show needs it.
@@ -107,7 +110,7 @@ pub fn Plan.venue_days(self) -> Set<(Text, Day)> {
 
 // Returns the plan with one more show, or fails with a Refusal.
 pub fn Plan.with_show(self, show: Show, today: Day) -> Plan {
-  claim if succeeds { result.keeps_past(self, today) }
+  claim if succeeds { result.keeps_past(self, today) and result.as_of == today }
   claim if succeeds {
     is_permutation(result.shows, @shows + [show]) and identical(result.fleet, @fleet)
   }
@@ -132,7 +135,7 @@ pub fn Plan.with_show(self, show: Show, today: Day) -> Plan {
 
 // Returns the plan without that day's show, or fails with a Refusal.
 pub fn Plan.without_show(self, day: Day, today: Day) -> Plan {
-  claim if succeeds { result.keeps_past(self, today) }
+  claim if succeeds { result.keeps_past(self, today) and result.as_of == today }
   claim if succeeds {
     identical(result.shows, @shows.filter(show => show.day != day))
   }
@@ -145,7 +148,7 @@ pub fn Plan.without_show(self, day: Day, today: Day) -> Plan {
 
 // Returns the plan with new travel times between two sites, or fails with a Refusal.
 pub fn Plan.with_haul(self, a: Str, b: Str, days: HaulDays, today: Day) -> Plan {
-  claim if succeeds { result.keeps_past(self, today) }
+  claim if succeeds { result.keeps_past(self, today) and result.as_of == today }
   claim if succeeds { identical(result.shows, @shows) }
   claim if succeeds {
     result.fleet.known_hauls.get(fleet.ends(a, b)) == days
@@ -163,6 +166,12 @@ pub fn Plan.with_haul(self, a: Str, b: Str, days: HaulDays, today: Day) -> Plan 
   var corrected = copy @fleet
   corrected.known_hauls[fleet.ends(a, b)] = days
   if corrected.known_hauls.size > max_known_hauls { fail Refusal.too_many_hauls }
+  if @stages.any(stage => stage.is_retimed_on_the_road(corrected, :stage, today))
+      or @sound.is_retimed_on_the_road(corrected, :sound, today)
+      or @band.is_retimed_on_the_road(corrected, :band, today) {
+    fail Refusal.too_late
+  }
+
   @replanned(corrected, @shows, today)
 }
 
@@ -189,13 +198,13 @@ pub fn Plan.keeps_past(self, earlier: Plan, today: Day) -> Bool {
 // Every change to a plan is made here.
 fn Plan.replanned(self, fleet: Fleet, take shows: List<Show>, today: Day) -> Plan {
   proved require itinerary.are_in_order(shows)
-  claim if succeeds { result.keeps_past(self, today) }
+  claim if succeeds { result.keeps_past(self, today) and result.as_of == today }
   claim if succeeds {
     identical(result.shows, shows) and identical(result.fleet, fleet)
   }
 
-  band = follow(fleet, :band, shows) else fail Refusal.band_cannot_arrive
-  sound = follow(fleet, :sound, shows) else fail Refusal.sound_cannot_arrive
+  band = follow(fleet, :band, shows, @band, today) else fail Refusal.band_cannot_arrive
+  sound = follow(fleet, :sound, shows, @sound, today) else fail Refusal.sound_cannot_arrive
   stays = itinerary.stays_for(fleet, :stage, shows)
   chosen = leapfrog.assign(fleet, stays, @stages, today) catch shortfall {
     fail match shortfall {
@@ -204,20 +213,28 @@ fn Plan.replanned(self, fleet: Fleet, take shows: List<Show>, today: Day) -> Pla
     }
   }
 
-  plan = Plan { fleet, shows, stages: route_stages(fleet, stays, chosen), sound, band }
+  stages = route_stages(fleet, stays, chosen, @stages, today)
+  plan = Plan { fleet, shows, stages, sound, band, as_of: today }
   if not plan.keeps_past(self, today) { fail Refusal.too_late }
   plan
 }
 
 // Takes one convoy to every show.
-fn follow(fleet: Fleet, convoy: Convoy, shows: [Show]) -> Itinerary? {
+fn follow(
+  fleet: Fleet,
+  convoy: Convoy,
+  shows: [Show],
+  current: Itinerary,
+  today: Day,
+) -> Itinerary? {
   proved require itinerary.are_in_order(shows)
   claim if result is some(found) { found.is_needed(fleet, convoy, shows) }
   claim if result is some(found) {
-    found.can_be_driven(fleet, convoy) and every show in shows { found.serves(fleet, convoy, show) }
+    found.can_be_driven(fleet, convoy, today)
+      and every show in shows { found.serves(fleet, convoy, show) }
   }
 
-  itinerary.route(fleet, convoy, itinerary.stays_for(fleet, convoy, shows))
+  itinerary.route(fleet, convoy, itinerary.stays_for(fleet, convoy, shows), current, today)
 }
 
 spec fn is_chosen(stays: [Stay], chosen: [Size], stage: Int, stay: Stay) -> Bool {
@@ -227,9 +244,15 @@ spec fn is_chosen(stays: [Stay], chosen: [Size], stage: Int, stay: Stay) -> Bool
 }
 
 // Sends each stay's `chosen` stage to it. The choice isn't trusted, since `route` tests each haul.
-fn route_stages(fleet: Fleet, stays: [Stay], chosen: [Size]) -> List<Itinerary> {
+fn route_stages(
+  fleet: Fleet,
+  stays: [Stay],
+  chosen: [Size],
+  current: [Itinerary],
+  today: Day,
+) -> List<Itinerary> {
   claim result.size == fleet.stages
-  claim every stage in result { stage.can_be_driven(fleet, :stage) }
+  claim every stage in result { stage.can_be_driven(fleet, :stage, today) }
   claim every stay in stays {
     any stage in result {
       any visit in stage.visits { identical(visit.stay, stay) }
@@ -255,7 +278,8 @@ fn route_stages(fleet: Fleet, stays: [Stay], chosen: [Size]) -> List<Itinerary> 
     stays_of[chosen[done]].push(stay)
   }
 
-  stays_of.map(own => {
-    itinerary.route(fleet, :stage, own) else panic("a stage is only chosen if it can arrive")
+  List.filled_by(fleet.stages, stage => {
+    itinerary.route(fleet, :stage, stays_of[stage], current[stage], today)
+      else panic("a stage is only chosen if it can arrive")
   })
 }

@@ -49,6 +49,23 @@ test "a night can't be canceled if the sound would then have been packed and set
   expect plan.without_show(23, each(21, 22)) fails Refusal.too_late
 }
 
+test "while a convoy is on the road, any other days for its haul are too late" {
+  // From the first show, the stage drives on days 35 and 36, the sound on 38 and the band on 39.
+  plan = planned(1, [show(0, 20), show(2, 40)])
+  (a, b, days) = (site(0).id, site(2).id, each(0, 3, 366))
+  same = HaulDays { stage: 2, sound: 1, band: 1 }
+  (today, other) = each(
+    (35, HaulDays { ..same, stage: days }),
+    (36, HaulDays { ..same, stage: days, band: 366 }),
+    (38, HaulDays { ..same, sound: days }),
+    (39, HaulDays { ..same, band: days }),
+  )
+
+  expect plan.with_haul(a, b, other, today) fails Refusal.too_late
+  expect plan.with_haul(a, b, same, today).stages == plan.stages
+  expect plan.with_haul(a, b, other, 40).keeps_past(plan, 40)
+}
+
 // The days of each stage's shows.
 fn shows_by_stage(plan: Plan) -> List<List<Day>> {
   plan.stages.map(stage => stage.visits.flat_map(visit => plan.shows_during(visit.stay)))

@@ -155,6 +155,14 @@ pub State is saved_state.Stored {
     kept_past = tx.keeps_rule("what a convoy has done stays done", past_is_fixed)
     proved require kept_past
 
+    // A plan's claims on travel times leave out the trips that had arrived by its `as_of`.
+    none_is_postdated = tours.all_changes(before.tours, (_, _, now) => {
+      plan_in(now, reader) is some(plan) and plan.as_of <= dates.day_of(tx.now)
+    })
+
+    kept_dates = tx.keeps_rule("a trip isn't finished until it arrives", none_is_postdated)
+    proved require kept_dates
+
     tx.guard_rule(
       "a promoter has at most 1,000 tours",
       tours.count_under(tx.user_id) <= max_tours_per_promoter,

@@ -119,6 +119,15 @@ test "what a convoy has done stays done" {
   })
 }
 
+test "a trip isn't finished until it arrives" {
+  planned_on = each(5, 6)
+  days = fleet.HaulDays { stage: 1, sound: 1, band: 1 }
+  plan = plan_for(10).with_haul("a", "b", days, planned_on)
+  expect (planned_on == 5) == is_allowed_on(5, with_booking(), "ann", state => {
+    state.tours.put(anns_tour, Private("ann", Tour { name: "Tour", plan }))
+  })
+}
+
 test "a new tour has no past" {
   today = each(11, 12)  // Its stage would arrive on day 12.
   expect (today == 11)
