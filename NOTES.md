@@ -1,21 +1,7 @@
 # Notes
 
 ## Open questions about the spec
-- **Who may book a venue?** The spec has no step in which a manager approves a show. So entering a
-  free day offers it to every signed-in promoter, and the first to ask gets it. Anyone can sign up,
-  and 26 requests can hold nearly all of a venue's five years. Its manager can't release those days,
-  or see who the promoter is. Should managers approve promoters, or each hold?
-- **Who may list a venue?** Any member may, under any name, and promoters don't see who. So a show
-  can be confirmed at a copy of a stadium whose real manager knows nothing of it. Should an operator
-  approve venues?
-- **Are dates local to each venue?** Time zones are ignored. A show in Los Angeles on June 7 and one
-  in Sydney on June 9 are taken to have a whole day between them, but by local dates it's 7 hours.
-  And "tomorrow" in UTC may be half over in Auckland. A promoter has to allow for both. The
-  alternative is to give each venue and depot a time zone.
-- **Where do travel times come from?** They're estimated from the straight line between two places,
-  and from how far the promoter says that each convoy gets in a day. The service knows nothing of seas
-  or borders, so a promoter has to enter their own days for a haul where the estimate is wrong.
-- **Are a tour's stages alike?** They're taken to be, so any stage can serve any show.
+None.
 
 ## Rules that must always hold
 1. A show is confirmed only when a stage, the sound equipment and the band can all arrive in time.
@@ -30,6 +16,9 @@
 7. Only its promoter sees or changes a tour, and only its manager changes a venue's free days.
 8. A manager sees a tour's name, and its held days and shows at their own venue. Other members only
    see that the days aren't free. No reply or refusal tells them more.
+9. A show is only confirmed at a venue whose manager allows that promoter at that moment.
+10. Only a venue's manager sees or changes its list of promoters, and changing it never takes away a
+    confirmed show or a held day.
 
 ## Other rules
 - Time is counted in whole days, and "today" is the date in UTC. A tour has one show a day.
@@ -50,6 +39,11 @@
   both directions, for every trip that hasn't set out, and can be changed again. While a convoy is
   on that road, other days for that convoy get `too_late`, even if they'd also strand a show.
 - A convoy goes directly, even if a way by another venue would be quicker.
+- A venue is open to every member until its manager closes it. Then only the manager and the listed
+  members get new shows or extra dates there, even for a night beside a confirmed one. Confirmed
+  shows can still be canceled, and the rest of their tour changed.
+- A list may have 100 names as it's sent, counting repeats. It's read back with each name as its
+  member signed up with it, in Unicode's order, so "Zoe" comes before "ann".
 - Each extra date can be added by itself, and booking one may rule out others. A page of them may
   be empty and still have a `next`.
 - Venues, tours and accounts can't be removed, and a venue's place and a tour's fleet are fixed.
