@@ -4,7 +4,7 @@ import server/http
 import server/private_rows { Private, Reader }
 import server/saved_state { Tx }
 import ./dates { Day }
-import ./state { State, Tour, TourKey }
+import ./state { Approval, State, Tour, TourKey }
 
 // Who is asking. The field is private, so that handlers can't read a row themselves.
 pub check Viewer { reader: Reader }
@@ -50,6 +50,15 @@ pub fn check_manages(state: State, viewer: Viewer, venue_id: Str) {
   if error.found(state.venues.get(venue_id)).manager != viewer.reader.owner {
     fail error.forbidden("Only the venue's manager can do that.", code: "not_manager")
   }
+}
+
+// Only a venue's manager sees who may book it.
+pub fn approval(state: State, viewer: Viewer, venue_id: Str) -> Approval {
+  claim succeeds == (state.venues.row(venue_id)?.manager == viewer.reader.owner)
+
+  check_manages(state, viewer, venue_id)
+  stored = state.approvals.get(venue_id) else return Approval { is_open: true, promoters: Set() }
+  stored.read(viewer.reader) else panic("a venue's list is its manager's")
 }
 
 // All that a manager learns of a tour.

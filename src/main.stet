@@ -16,12 +16,14 @@ import ./convoys
 import ./extra_dates
 import ./hauls
 import ./privacy
+import ./promoters
 import ./shows
 import ./state { database }
 import ./tours
 import ./venues
 
-// A tour that isn't on sale yet is a secret, so a saved one can only be read through access.stet.
+// A tour that isn't on sale yet is a secret, and so is a venue's list of promoters. So a saved one
+// can only be read through access.stet.
 claim never uses private_rows.read_as except [
   access.viewer_for,
   access.writer_for,
@@ -32,6 +34,7 @@ claim never uses private_rows.read_as except [
 fn add_routes(edit router: http.Router<Text>) {
   accounts.add_routes(edit router)
   venues.add_routes(edit router)
+  promoters.add_routes(edit router)
   tours.add_routes(edit router)
   shows.add_routes(edit router)
   convoys.add_routes(edit router)

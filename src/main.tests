@@ -465,6 +465,100 @@ test "a return show has to be canceled before a time that would strand it is acc
   })
 }
 
+// ## Who may book
+
+fn set_promoters(manager: TestClient, venue: Str, is_open: Bool, names: List<Text>) -> Reply {
+  setting = json.object().put("open", is_open).put("promoters", names)
+  manager.post("/venues/{venue}/promoters", setting.finish())
+}
+
+fn close(manager: TestClient, venue: Str, except: List<Text>) {
+  expect set_promoters(manager, venue, false, except).status() == 204
+}
+
+fn promoters_of(manager: TestClient, venue: Str) -> Reply {
+  manager.get("/venues/{venue}/promoters")
+}
+
+test "a venue is open until its manager closes it, and only they read or change its list" {
+  with_server(() => {
+    (meg, ann, _) = (sign_up("meg"), sign_up("ann"), sign_up("bo"))
+    arena = add_venue(meg, "Arena", 1)
+    expect promoters_of(meg, arena).body.trim() == `{"open":true,"promoters":[]}`
+    close(meg, arena, ["ann", "ann"])
+    for refusal in [
+      promoters_of(ann, arena),
+      set_promoters(ann, arena, true, []),
+      set_promoters(ann, arena, true, ["nobody"]),
+      ann.post("/venues/{arena}/promoters", `{}`),
+    ] {
+      expect refusal.status() == 403 and refusal.text_at("error") == "not_manager"
+    }
+
+    expect set_promoters(meg, arena, false, ["bo", "nobody"]).status() == 400
+    for partial in [`{"open":true}`, `{"promoters":[]}`] {
+      expect meg.post("/venues/{arena}/promoters", partial).status() == 400
+    }
+
+    expect promoters_of(meg, "nowhere").status() == 404
+    expect set_promoters(meg, "nowhere", true, []).status() == 404
+
+    kill()
+    start([])
+    expect promoters_of(meg, arena).body.trim() == `{"open":false,"promoters":["ann"]}`
+    expect set_promoters(meg, arena, true, ["bo"]).status() == 204
+    expect promoters_of(meg, arena).body.trim() == `{"open":true,"promoters":["bo"]}`
+  })
+}
+
+fn post_login(path: Str, name: Str) -> Reply {
+  anonymous()
+    .post(path, json.object().put("name", name).put("password", "a long password").finish())
+}
+
+test "a list's names are matched as at login, and read back in order" {
+  with_server(() => {
+    meg = sign_up("meg")
+    arena = add_venue(meg, "Arena", 1)
+    names: List<Text> = ["zoé", "bo@example.com", "ann", "Cy Young"]
+    for name in names { expect post_login("/join", name).status() == 200 }
+    close(meg, arena, names + ["ANN"])
+    expect promoters_of(meg, arena).json_at("promoters") == json.encode(names.reversed())
+
+    for typed in [
+      "ANN",
+      " ann\t",
+      "\u{a0}ann",
+      "ZOE\u{301}",
+      "zoe",
+      "Bo@Example.com",
+      "cy  young",
+      "",
+    ] {
+      (login, listed) = (post_login("/login", typed), set_promoters(meg, arena, false, [typed]))
+      expect listed.status() == if login.status() == 200 { 204 } else { 400 }
+      if login.status() == 200 {
+        expect promoters_of(meg, arena).text_at("promoters.0") == login.text_at("name")
+      }
+    }
+  })
+}
+
+test "a list has at most 100 names" {
+  with_server(() => {
+    meg = sign_up("meg")
+    arena = add_venue(meg, "Arena", 1)
+    names = List.filled_by(100, i => "member{i}")
+    for name in names { _ = sign_up(name) }
+    close(meg, arena, names)
+    for extra in ["meg", "member0"] {
+      expect set_promoters(meg, arena, false, names + [extra]).status() == 400
+    }
+
+    expect promoters_of(meg, arena).json_at("promoters") == json.encode(names.sorted())
+  })
+}
+
 // ## Secrets
 // The access test below has to exempt the calendars, which tours share. These tests cover them.
 
@@ -634,6 +728,7 @@ fn set_up_customer(name: Str) -> Customer {
   expect offer(owner, venue, "2027-06-01", "2027-06-30").status() == 204
   expect withdraw(owner, venue, "2027-06-30", "2027-06-30").status() == 204
   expect free_in_june(owner, venue).status() == 200
+  expect set_promoters(owner, venue, true, [name]).status() == 204
   tour = add_tour(owner, "{name} tour", 2)
   for date in [10, 12, 20] { expect book(owner, tour, venue, date).status() == 201 }
   expect owner.delete("/tours/{tour}/shows/2027-06-20").status() == 204
@@ -651,6 +746,7 @@ test "each route keeps customers apart" {
     :shared("GET /venues"),
     :shared("GET /venues/:id/free-days"),
     :shared_table("slots"),
+    :shared_input("POST /venues/:id/promoters", ""),  // A list's item, which may name any member.
     :shared_input("POST /tours/:id/hauls", "from"),
     :shared_input("POST /tours/:id/hauls", "to"),
     :shared_reply("GET /tours/:id/extra-dates"),

@@ -24,6 +24,12 @@ pub VenueIndexes is store.Indexes<Text, Venue> {
 
 pub type Venues = store.Table<Text, Venue, store.InMemory, VenueIndexes>
 
+// Who may book a venue besides its manager: anyone while it's open, and otherwise these members.
+pub data Approval { is_open: Bool, promoters: Set<Text> }
+
+// By venue, and owned by its manager. A venue with no row is open.
+pub type Approvals = store.Table<Text, Private<Approval>>
+
 pub data Tour { name: Name, plan: Plan }
 
 // A tour's promoter, and its id.
@@ -39,6 +45,7 @@ pub type State {
   pub venues: Venues = store.Table(),
   pub slots: Slots = store.Table(),
   pub tours: store.Table<TourKey, Private<Tour>> = store.Table(),
+  pub approvals: Approvals = store.Table(),
 }
 
 pub State is store.Tables
@@ -58,13 +65,21 @@ pub State is saved_state.Stored {
 
   // This runs after every change, whichever route made it. If a rule is broken, nothing is saved.
   fn rules(before: State, after: State, edit tx: Tx) {
-    State { venues, slots, tours } = after
+    State { venues, slots, tours, approvals } = after
 
     // Confirmed shows depend on where their venues are.
     venues_are_fixed = venues.all_old_rows(before.venues, _ => false)
       and venues.all_new_values(before.venues, venue => venue.manager, id => id == tx.user_id)
     kept_venues = tx.keeps_rule("a venue keeps its place, and whoever added it", venues_are_fixed)
     proved require kept_venues
+
+    only_own_lists = approvals.all_changes(before.approvals, (venue_id, _, now) => {
+      venues.get(venue_id)?.manager == tx.user_id and (now is none or now?.owner == tx.user_id)
+    })
+
+    kept_lists =
+      tx.keeps_rule("only its manager changes a venue's list, and it stays theirs", only_own_lists)
+    proved require kept_lists
 
     days_change_fairly = slots.all_changes(
       before.slots,

@@ -53,6 +53,21 @@ test "only its manager offers a venue's days" {
   expect not is_allowed(before, user_id, state => state.slots.put(("nowhere", 2), :free))
 }
 
+fn closed_by(owner: Str, promoters: [Text] = []) -> Private<Approval> {
+  Private(owner, Approval { is_open: false, promoters: Set.of(promoters) })
+}
+
+test "only its manager changes a venue's list, and it stays theirs" {
+  var before = with_arena()
+  if each(false, true) { before.approvals.put("arena", closed_by("meg", ["bo"])) }
+  (user_id, owner, venue_id) = (each("meg", "bo"), each("meg", "bo"), each("arena", "nowhere"))
+  expect is_allowed(before, user_id, state => state.approvals.put(venue_id, closed_by(owner)))
+    == (user_id == "meg" and owner == "meg" and venue_id == "arena")
+  if before.approvals.has("arena") {
+    expect not is_allowed(before, "bo", state => state.approvals.remove("arena"))
+  }
+}
+
 fn new_tour(promoter: Str) -> Private<Tour> {
   Private(promoter, Tour { name: "Tour", plan: Plan(fleet_of(1)) })
 }
