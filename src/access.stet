@@ -4,7 +4,7 @@ import server/http
 import server/private_rows { Private, Reader }
 import server/saved_state { Tx }
 import ./dates { Day }
-import ./state { Approval, State, Tour, TourKey }
+import ./state { allows, Approval, Approvals, is_allowed_at, State, Tour, TourKey, Venues }
 
 // Who is asking. The field is private, so that handlers can't read a row themselves.
 pub check Viewer { reader: Reader }
@@ -59,6 +59,13 @@ pub fn approval(state: State, viewer: Viewer, venue_id: Str) -> Approval {
   check_manages(state, viewer, venue_id)
   stored = state.approvals.get(venue_id) else return Approval { is_open: true, promoters: Set() }
   stored.read(viewer.reader) else panic("a venue's list is its manager's")
+}
+
+// All that anyone else learns of a venue's list.
+pub fn may_book(venues: Venues, approvals: Approvals, viewer: Viewer, venue_id: Str) -> Bool {
+  claim result == is_allowed_at(venues, approvals, venue_id, viewer.reader.owner)
+
+  allows(venues, approvals, venue_id, viewer.id())
 }
 
 // All that a manager learns of a tour.

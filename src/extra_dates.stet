@@ -11,7 +11,7 @@ import ./dates { Day, Period }
 import ./fleet { Site }
 import ./itinerary { Show }
 import ./plan { Plan }
-import ./state { database, site_of, Slots, State, TourKey, venue_name, Venues }
+import ./state { Approvals, database, site_of, Slots, State, TourKey, venue_name, Venues }
 
 pub fn add_routes(edit router: http.Router<Text>) {
   router.read("GET /tours/:id/extra-dates", search)
@@ -34,12 +34,14 @@ fn search(caller: SignedIn<Text>, request: Request, id: Str, query: Search) -> E
 pub fn search_for(state: State, viewer: Viewer, id: Str, query: Search, today: Day) -> ExtraDates {
   days = Period { from: query.from, through: query.through }.days()
   plan = access.tour(state, viewer, id).plan
-  find(state.venues, state.slots, viewer.key(id), plan, query, days, today)
+  find(state.venues, state.approvals, state.slots, viewer, viewer.key(id), plan, query, days, today)
 }
 
 fn find(
   venues: Venues,
+  approvals: Approvals,
   slots: Slots,
+  viewer: Viewer,
   key: TourKey,
   plan: Plan,
   query: Search,
@@ -59,6 +61,7 @@ fn find(
   var found = List<VenueDates>()
   for venue_id in page.items {
     site = error.check_field("venue", site_of(venues, venue_id), "isn't a venue")
+    if not access.may_book(venues, approvals, viewer, venue_id) { continue }
     workable = workable_days(slots, key, plan, site, first, last, today)
     if workable.is_empty() { continue }
     found.push(VenueDates {
@@ -80,7 +83,7 @@ fn workable_days(
   last: Day,
   today: Day,
 ) -> List<Day> {
-  // They're just the days that pass the test that a request for the show would have to pass.
+  // They're just the days that pass the test that an approved promoter's request would have to.
   claim every day: Day {
     result.has(day)
       == (first <= day <= last

@@ -27,6 +27,7 @@ import ./venues
 claim never uses private_rows.read_as except [
   access.viewer_for,
   access.writer_for,
+  access.may_book,
   access.hold_on,
   state.State.rules,
 ]

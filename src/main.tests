@@ -559,6 +559,80 @@ test "a list has at most 100 names" {
   })
 }
 
+test "only its manager and the listed members get shows or extra dates at a closed venue" {
+  with_server(() => {
+    (meg, ann, bo) = (sign_up("meg"), sign_up("ann"), sign_up("bo"))
+    (arena, bowl) = (add_venue(meg, "Arena", 1), add_venue(meg, "Bowl", 2))
+    bos = add_tour(bo, "Iron", 1)
+    close(meg, arena, ["ann", "ann"])
+    kill()
+    start([])
+
+    // The second isn't offered, the third has passed, and Bo plays the Bowl on the fourth.
+    confirm(bo, bos, bowl, [25])
+    for date in ["2027-06-10", "2027-07-10", "2027-01-10", "2027-06-25"] {
+      show = json.object().put("venue", arena).put("date", date).finish()
+      refusal = bo.post("/tours/{bos}/shows", show)
+      expect refusal.status() == 409 and refusal.text_at("error") == "not_approved"
+    }
+
+    extra = bo.get("/tours/{bos}/extra-dates?{june}")
+    expect extra.int_at("venues.size") == 1 and extra.text_at("venues.0.venue") == bowl
+    expect bo.get("/tours/{bos}/extra-dates?{june}&venue={arena}").int_at("venues.size") == 0
+    expect bo.get("/venues").contains(arena)
+    expect free_in_june(bo, arena).int_at("free_days.size") == 30
+
+    // While it's open, the list doesn't matter.
+    promoter = each(ann, meg, bo)
+    if promoter == bo {
+      expect set_promoters(meg, arena, true, ["ann"]).status() == 204
+    }
+
+    tour = add_tour(promoter, "Steel", 1)
+    expect promoter.get("/tours/{tour}/extra-dates?{june}").int_at("venues.size") == 2
+    confirm(promoter, tour, arena, [10])
+  })
+}
+
+test "closing a venue leaves its shows and their held days, and only stops new ones" {
+  with_server(() => {
+    (meg, ann) = (sign_up("meg"), sign_up("ann"))
+    (arena, bowl) = (add_venue(meg, "Arena", 1), add_venue(meg, "Bowl", 2))
+    tour = add_tour(ann, "Steel", 1)
+    confirm(ann, tour, arena, [10, 25])
+    (shows, holds) = ("/tours/{tour}/shows", "/venues/{arena}/holds?{june}")
+    (confirmed, held) = (ann.get(shows).body, meg.get(holds).body)
+    close(meg, arena, [])
+    expect ann.get(shows).body == confirmed and meg.get(holds).body == held
+    expect book(ann, tour, arena, 11).text_at("error") == "not_approved"
+
+    confirm(ann, tour, bowl, [16])
+    expect set_haul(ann, tour, bowl, arena, 0).status() == 204
+    expect free_in_june(ann, arena).int_at("free_days.size") == 20
+    expect ann.delete("{shows}/2027-06-25").status() == 204
+    expect free_in_june(ann, arena).int_at("free_days.size") == 25
+    expect book(ann, tour, arena, 25).text_at("error") == "not_approved"
+    expect set_promoters(meg, arena, true, []).status() == 204
+    confirm(ann, tour, arena, [25])
+  })
+}
+
+test "a show that races with the closing of its venue is confirmed before that, or not at all" {
+  with_server(() => {
+    (meg, ann) = (sign_up("meg"), sign_up("ann"))
+    (arena, tour) = (add_venue(meg, "Arena", 1), add_tour(ann, "Steel", 1))
+    replies = simulate(only: [], () => tasks.map_index(2, i => {
+      if i == 0 { return book(ann, tour, arena, 10) }
+      close(meg, arena, [])
+      meg.get("/venues/{arena}/holds?{june}")
+    }))
+
+    holds = replies[1].int_at("holds.size")
+    expect replies[0].status() == if holds == 1 { 201 } else { 409 }
+    expect ann.get("/tours/{tour}/shows").int_at("shows.size") == holds
+  })
+}
+
 // ## Secrets
 // The access test below has to exempt the calendars, which tours share. These tests cover them.
 
@@ -728,7 +802,10 @@ fn set_up_customer(name: Str) -> Customer {
   expect offer(owner, venue, "2027-06-01", "2027-06-30").status() == 204
   expect withdraw(owner, venue, "2027-06-30", "2027-06-30").status() == 204
   expect free_in_june(owner, venue).status() == 200
-  expect set_promoters(owner, venue, true, [name]).status() == 204
+  for is_open in [false, true] {
+    expect set_promoters(owner, venue, is_open, [name]).status() == 204
+  }
+
   tour = add_tour(owner, "{name} tour", 2)
   for date in [10, 12, 20] { expect book(owner, tour, venue, date).status() == 201 }
   expect owner.delete("/tours/{tour}/shows/2027-06-20").status() == 204

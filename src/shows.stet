@@ -74,6 +74,10 @@ pub fn confirm(edit state: State, viewer: Viewer, id: Str, new: NewShow, today: 
 
   tour = access.tour(state, viewer, id)
   site = error.check_field("venue", site_of(state.venues, new.venue), "isn't a venue")
+  if not access.may_book(state.venues, state.approvals, viewer, site.id) {
+    fail error.conflict("The venue's manager hasn't approved you.", code: "not_approved")
+  }
+
   show = Show { site, day: new.date.day_number() }
   plan = booking.propose(state.slots, viewer.key(id), tour.plan, show, today) catch refusal {
     fail refused(refusal)

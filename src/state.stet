@@ -60,6 +60,29 @@ pub fn venue_name(venues: Venues, venue_id: Str) -> Text {
   venues.get(venue_id)?.name else panic("a venue is never removed")
 }
 
+// Whether the venue's manager lets this member have new shows there.
+pub fn allows(venues: Venues, approvals: Approvals, venue_id: Str, member: Str) -> Bool {
+  claim result == is_allowed_at(venues, approvals, venue_id, member)
+
+  stored = approvals.get(venue_id) else return true
+  approval = stored.read(private_rows.read_as(stored.owner)) else panic("its owner can read it")
+  approval.is_open or approval.promoters.has(member) or venues.get(venue_id)?.manager == member
+}
+
+// Only a closed venue keeps anyone out, and never its manager or a member on its list.
+pub spec fn is_allowed_at(
+  venues: Venues,
+  approvals: Approvals,
+  venue_id: Str,
+  member: Str,
+) -> Bool {
+  venues.row(venue_id)?.manager == member or every reader: Reader {
+    if approvals.row(venue_id) is some(stored) and stored.read(reader) is some(approval) {
+      approval.is_open or approval.promoters.has(member)
+    }
+  }
+}
+
 pub State is saved_state.Stored {
   keeps_members = true
 
@@ -147,6 +170,17 @@ pub State is saved_state.Stored {
 
     kept_places = tx.keeps_rule("a new show is planned for where its venue is", places_are_real)
     proved require kept_places
+
+    shows_are_allowed = tours.all_changes(before.tours, ((promoter, _), was, now) => {
+      old_shows = plan_in(was, reader)?.shows else []
+      plan_in(now, reader) is some(plan) and plan.shows.all(show => {
+        allows(venues, approvals, show.site.id, promoter) or old_shows.has(show)
+      })
+    })
+
+    kept_allowed =
+      tx.keeps_rule("a new show is at a venue that allows its promoter", shows_are_allowed)
+    proved require kept_allowed
 
     // The next rule reads the old itineraries with the new fleet's days of work.
     fleets_are_fixed = tours.all_changes(before.tours, (_, was, now) => {

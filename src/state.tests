@@ -159,6 +159,21 @@ test "a tour keeps its fleet, apart from its own times for hauls" {
   })
 }
 
+test "a new show is at a venue that allows its promoter, and an old one may stay" {
+  var before = with_booking()
+  before.approvals.put("arena", closed_by("meg", ["bo"]))
+  promoter = each("meg", "bo", "ann", "cy")
+  expect is_allowed(before, promoter, state => force(edit state, promoter, 15, 12, 16))
+    == (promoter == "meg" or promoter == "bo")
+
+  // Ann's tour can change, but not by another night.
+  tour = Tour { name: "Tour", plan: plan_for(10) }
+  hauled = tour.plan.with_haul("a", "b", fleet.HaulDays { stage: 1, sound: 1, band: 1 }, 0)
+  longer = tour.plan.with_show(Show { site: tour.plan.shows[0].site, day: 11 }, 0)
+  expect is_allowed(before, "ann", state => booking.save(edit state, anns_tour, tour, hauled))
+  expect not is_allowed(before, "ann", state => booking.save(edit state, anns_tour, tour, longer))
+}
+
 test "a new show is planned for where its venue is" {
   latitude = each(0.0, 50.0)  // The plan has the arena on the equator.
   var before = with_booking()
