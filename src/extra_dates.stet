@@ -11,7 +11,9 @@ import ./dates { Day, Period }
 import ./fleet { Site }
 import ./itinerary { Show }
 import ./plan { Plan }
-import ./state { Approvals, database, site_of, Slots, State, TourKey, venue_name, Venues }
+import ./state {
+  Approvals, database, is_allowed_at, site_of, Slots, State, TourKey, venue_name, Venues,
+}
 
 pub fn add_routes(edit router: http.Router<Text>) {
   router.read("GET /tours/:id/extra-dates", search)
@@ -48,6 +50,10 @@ fn find(
   days: (Day, Day),
   today: Day,
 ) -> ExtraDates {
+  claim if succeeds {
+    every offered in result.venues { is_allowed_at(venues, approvals, offered.venue, viewer.id()) }
+  }
+
   (first, last) = days
   page = match query.venue {
     some(venue_id) => store.Page<Text> { items: [venue_id] }

@@ -686,6 +686,9 @@ fn Town.probe(self, outsider: TestClient, secret_tour: Str) -> List<Reply> {
       replies.push(withdraw(outsider, venue, date, date))
       replies.push(offer(outsider, venue, date, date))
     }
+
+    replies.push(promoters_of(outsider, venue))
+    replies.push(set_promoters(outsider, venue, true, ["ann"]))
   }
 
   replies
@@ -792,6 +795,25 @@ test "a manager also learns its name and its shows at their own venue, but no mo
   } else {
     expect difference?.0.contains(name) == true
   }
+}
+
+// Returns all that Bo is told while the Arena has this setting.
+fn told_under(is_open: Bool, names: List<Text>) -> List<Text> {
+  told_to("bo", town => {
+    tour = town.add_steel_tour()
+    expect set_promoters(town.meg, town.arena, is_open, names).status() == 204
+    tour
+  })
+}
+
+test "a member learns nothing of a venue's list but whether they may book" {
+  (a, b) = if each(false, true) {
+    (told_under(true, []), told_under(false, ["ann", "bo"]))
+  } else {
+    (told_under(false, []), told_under(false, ["ann", "meg"]))
+  }
+
+  expect first_difference(a, b) is none
 }
 
 // ## Every route

@@ -104,6 +104,14 @@ pub State is saved_state.Stored {
       tx.keeps_rule("only its manager changes a venue's list, and it stays theirs", only_own_lists)
     proved require kept_lists
 
+    lists_change_alone = approvals.all_changes(before.approvals, (_, _, _) => {
+      tours.all_old_rows(before.tours, _ => false) and slots.all_old_rows(before.slots, _ => false)
+    })
+
+    kept_bookings =
+      tx.keeps_rule("changing a list takes away no show and no day", lists_change_alone)
+    proved require kept_bookings
+
     days_change_fairly = slots.all_changes(
       before.slots,
       ((venue_id, _), was, now) => match (was, now) {

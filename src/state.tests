@@ -159,6 +159,21 @@ test "a tour keeps its fleet, apart from its own times for hauls" {
   })
 }
 
+test "changing a list takes away no show and no day" {
+  var before = with_booking()
+  force(edit before, "meg", 15, 12, 16)
+  (changes_list, cancels) = (each(false, true), each(false, true))
+  expect changes_list != is_allowed(before, "meg", state => {
+    if changes_list { state.approvals.put("arena", closed_by("meg")) }
+    if cancels {
+      own = Tour { name: "Tour", plan: plan_for(15) }
+      booking.save(edit state, ("meg", "new"), own, Plan(fleet_of(1)))
+    } else {
+      state.slots.remove(("arena", 1))
+    }
+  })
+}
+
 test "a new show is at a venue that allows its promoter, and an old one may stay" {
   var before = with_booking()
   before.approvals.put("arena", closed_by("meg", ["bo"]))
