@@ -13,6 +13,7 @@ data Added is Json { id: Text }
 const venue_count = 46  // That's enough for 1,000 hauls.
 const max_shows = 500
 const max_hauls = 1_000
+const max_names = 100
 
 // With a show every three days, this keeps eleven of the stages busy.
 const largest_tour = `
@@ -60,6 +61,17 @@ fn add_venue(api: web.Client, number: Int) -> Text {
   id
 }
 
+// Closes the venues to all but the longest list of the longest names.
+fn close(api: web.Client, venues: [Text]) {
+  names = List.filled_by(max_names, i => "{i}".pad_end(64, 'x'))
+  for name in names {
+    post(api, "/join", json.object().put("name", name).put("password", "a long password").finish())
+  }
+
+  setting = json.object().put("open", false).put("promoters", names).finish()
+  for venue in venues { post(api, "/venues/{venue}/promoters", setting) }
+}
+
 fn add_hauls(api: web.Client, tour: Str, venues: [Text]) {
   var count = 0
   for i, to in venues {
@@ -81,6 +93,7 @@ fn main() {
 
   var venues = List<Text>()
   for number in 0..venue_count { venues.push(add_venue(api, number)) }
+  close(api, venues)
   tour = api.post_json<Added>("/tours", largest_tour).id
   add_hauls(api, tour, venues)
 
@@ -99,6 +112,7 @@ fn main() {
   read_list(api, "/tours/{tour}/shows", "shows", max_shows)
   read_list(api, "/tours/{tour}/itinerary", "band", max_shows)
   read_list(api, "/tours/{tour}/hauls", "hauls", max_hauls)
+  read_list(api, "/venues/{venues[0]}/promoters", "promoters", max_names)
   (from, through) = (after(1), after(366))
   read_list(api, "/venues/{venues[0]}/holds?from={from}&through={through}", "holds", 3)
 
