@@ -1,7 +1,10 @@
 # Notes
 
 ## Open questions about the spec
-None.
+- **What if a show would be stranded, but it's too late to cancel it?** Once its stage has set out,
+  a promoter may learn that the sound or the band can't get there in time. The new days are refused
+  because they'd strand the show, and canceling it gets `too_late`. So it stays confirmed, and that
+  haul can't be corrected until the trip is finished. Should such a show be cancelable?
 
 ## Rules that must always hold
 1. A show is confirmed only when a stage, the sound equipment and the band can all arrive in time.
@@ -12,7 +15,8 @@ None.
 4. A venue's day is held only if its manager offered it, and never for two tours.
 5. Nobody is told today that a convoy should have done something else yesterday. No trip that has
    set out ever changes its dates.
-6. A date that can be played isn't refused, and every extra date that's offered can be booked.
+6. A date that can be played isn't refused to a promoter who may book the venue, and every extra
+   date that's offered can be booked.
 7. Only its promoter sees or changes a tour, and only its manager changes a venue's free days.
 8. A manager sees a tour's name, and its held days and shows at their own venue. Other members only
    see that the days aren't free. No reply or refusal tells them more.
