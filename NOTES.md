@@ -1,10 +1,7 @@
 # Notes
 
 ## Open questions about the spec
-- **What if a show would be stranded, but it's too late to cancel it?** Once its stage has set out,
-  a promoter may learn that the sound or the band can't get there in time. The new days are refused
-  because they'd strand the show, and canceling it gets `too_late`. So it stays confirmed, and that
-  haul can't be corrected until the trip is finished. Should such a show be cancelable?
+None.
 
 ## Rules that must always hold
 1. A show is confirmed only when a stage, the sound equipment and the band can all arrive in time.
@@ -23,6 +20,10 @@
 9. A show is only confirmed at a venue whose manager allows that promoter at that moment.
 10. Only a venue's manager sees or changes its list of promoters, and changing it never takes away a
     confirmed show or a held day.
+11. A routing is confirmed whole or not at all, even in a race or a crash. It keeps every rule that
+    single requests keep, and tells a promoter nothing more about other tours.
+12. A trial changes nothing. It's playable exactly when confirming it then would succeed, with the
+    same shows and itinerary.
 
 ## Other rules
 - Time is counted in whole days, and "today" is the date in UTC. A tour has one show a day.
@@ -50,7 +51,13 @@
   member signed up with it, in Unicode's order, so "Zoe" comes before "ann".
 - Each extra date can be added by itself, and booking one may rule out others. A page of them may
   be empty and still have a `next`.
-- Venues, tours and accounts can't be removed, and a venue's place and a tour's fleet are fixed.
+- Only the tour that results from a routing is judged. A show that it cancels and adds again is left
+  alone, even at a closed venue or in the past. A show that it moves is a new one, and the days that
+  the tour already holds count as free. Its new shows get their stages in order of date.
+- In a trial, `too_late` is about the trips and stays that have begun. If a convoy that's waiting
+  would have had to set out by today, it can't arrive, and `days_short` counts from tomorrow.
+- Venues, tours and accounts can't be removed, and a venue's place is fixed. So is a tour's fleet,
+  but a routing may add stages. They take the next numbers, and start at the depot.
 - A period has at most 366 days, and free days go from today to five years ahead.
 - A member has at most 100 venues and 1,000 tours. A tour has at most 12 stages, 500 shows and
   1,000 hauls with its own times. Building and dismantling each take 1 to 30 days, setting up the
