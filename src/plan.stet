@@ -175,28 +175,34 @@ pub fn Plan.with_haul(self, a: Str, b: Str, days: HaulDays, today: Day) -> Plan 
   @replanned(corrected, @shows, today)
 }
 
-// Whether every convoy does just what it did in `earlier`, up to the end of today.
+// Whether every convoy does just what it did in `earlier`, up to the end of today. A stage that's
+// been added since then has been idle.
 pub fn Plan.keeps_past(self, earlier: Plan, today: Day) -> Bool {
   claim if result {
-    @stages.size == earlier.stages.size
+    @stages.size >= earlier.stages.size
       and (every i, stage in @stages {
-        stage.agrees_until(earlier.stages[i], @fleet, :stage, today)
+        if i < earlier.stages.size {
+          stage.agrees_until(earlier.stages[i], @fleet, :stage, today)
+        } else {
+          every visit in stage.visits { visit.sets_out > today }
+        }
       })
       and @sound.agrees_until(earlier.sound, @fleet, :sound, today)
       and @band.agrees_until(earlier.band, @fleet, :band, today)
   }
 
-  if @stages.size != earlier.stages.size { return false }
+  if @stages.size < earlier.stages.size { return false }
   for i, stage in @stages {
-    if not stage.has_same_past(earlier.stages[i], @fleet, :stage, today) { return false }
+    was = earlier.stages.get(i) else Itinerary.idle()
+    if not stage.has_same_past(was, @fleet, :stage, today) { return false }
   }
 
   @sound.has_same_past(earlier.sound, @fleet, :sound, today)
     and @band.has_same_past(earlier.band, @fleet, :band, today)
 }
 
-// Every change to a plan is made here.
-fn Plan.replanned(self, fleet: Fleet, take shows: List<Show>, today: Day) -> Plan {
+// Every change to a plan is made here. The fleet may have more stages, which start at the depot.
+pub fn Plan.replanned(self, fleet: Fleet, take shows: List<Show>, today: Day) -> Plan {
   proved require itinerary.are_in_order(shows)
   claim if succeeds { result.keeps_past(self, today) and result.as_of == today }
   claim if succeeds {
@@ -279,7 +285,7 @@ fn route_stages(
   }
 
   List.filled_by(fleet.stages, stage => {
-    itinerary.route(fleet, :stage, stays_of[stage], current[stage], today)
+    itinerary.route(fleet, :stage, stays_of[stage], current.get(stage) else Itinerary.idle(), today)
       else panic("a stage is only chosen if it can arrive")
   })
 }

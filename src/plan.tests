@@ -89,6 +89,15 @@ test "a stage that takes an earlier show keeps its later one" {
   expect shows_by_stage(plan) == [[17, 40], [10]]
 }
 
+test "a stage can be added on the road, and sets out from the depot no sooner than tomorrow" {
+  plan = planned(1, [show(1, 10), show(2, 16)])
+  expect plan.replanned(fleet_of(2), plan.shows + [show(4, 19)], 12) fails Refusal.no_stage
+  larger = plan.replanned(fleet_of(2), plan.shows + [show(4, 20)], 12)
+  expect larger.stages[0] == plan.stages[0] and larger.stages[1].visits[0].sets_out == 13
+  expect larger.keeps_past(plan, 12) and not larger.keeps_past(plan, 13)
+  expect not plan.keeps_past(larger, 0)
+}
+
 test "a tour has at most 500 shows" {
   plan = planned(2, List.filled_by(500, i => show(i % 3, 10 + 4 * i)))
   expect plan.with_show(show(0, 3_000), 0) fails Refusal.too_many_shows

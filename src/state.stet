@@ -193,11 +193,12 @@ pub State is saved_state.Stored {
     // The next rule reads the old itineraries with the new fleet's days of work.
     fleets_are_fixed = tours.all_changes(before.tours, (_, was, now) => {
       old_plan = plan_in(was, reader) else return true
-      plan_in(now, reader) is some(plan)
-        and plan.fleet == Fleet { ..old_plan.fleet, known_hauls: plan.fleet.known_hauls }
+      new = plan_in(now, reader)?.fleet else return false
+      new.stages >= old_plan.fleet.stages
+        and new == Fleet { ..old_plan.fleet, stages: new.stages, known_hauls: new.known_hauls }
     })
 
-    kept_fleets = tx.keeps_rule("a tour keeps its fleet", fleets_are_fixed)
+    kept_fleets = tx.keeps_rule("a tour keeps its fleet, and may add stages", fleets_are_fixed)
     proved require kept_fleets
 
     past_is_fixed = tours.all_changes(before.tours, (_, was, now) => {
