@@ -22,8 +22,15 @@ type Matching {
 }
 
 // Returns a stage for each of the stays, which are in order of their first days. It starts from the
-// stages' `current` itineraries, and changes those only to make room.
-pub fn assign(fleet: Fleet, stays: [Stay], current: [Itinerary], today: Day) -> List<Size> {
+// stages' `current` itineraries, and changes those only to make room. `nights_left` gives the days
+// of a current stay's shows that are still to be played there.
+pub fn assign(
+  fleet: Fleet,
+  stays: [Stay],
+  current: [Itinerary],
+  today: Day,
+  nights_left: fn(Stay) -> List<Day>,
+) -> List<Size> {
   sources = fleet.stages + stays.size
   var matching = Matching {
     fleet,
@@ -35,7 +42,12 @@ pub fn assign(fleet: Fleet, stays: [Stay], current: [Itinerary], today: Day) -> 
   }
 
   for stage, planned in current { matching.keep_past(stage, planned.visits) }
-  for stage, planned in current { matching.keep_plans(stage, planned.visits) }
+  for stage, planned in current {
+    var kept = List<Size>()
+    for visit in planned.visits { matching.add_parts_of(visit.stay, edit kept, nights_left) }
+    matching.keep_plans(stage, kept)
+  }
+
   for stay in 0..stays.size {
     if matching.source_of[stay] is not none { continue }
     if not matching.fit_in(stay) and not matching.make_room(stay) { fail Shortfall.no_stage }
@@ -73,26 +85,34 @@ fn Matching.keep_past(edit self, stage: Size, visits: [Visit]) {
 }
 
 // Keeps a stage on what its visits have become, wherever it can still reach that.
-fn Matching.keep_plans(edit self, stage: Size, visits: [Visit]) {
+fn Matching.keep_plans(edit self, stage: Size, kept: [Size]) {
   var source: Source = stage
-  for visit in visits {
-    for part in @parts_of(visit.stay) {
-      stay = part else continue
-      if @source_of[stay] is none and @open_departure(source, stay) is not none {
-        @link(source, stay)
-      }
-
-      if @source_of[stay] == source { source = @fleet.stages + stay }
+  for stay in kept {
+    if @source_of[stay] is none and @open_departure(source, stay) is not none {
+      @link(source, stay)
     }
+
+    if @source_of[stay] == source { source = @fleet.stages + stay }
   }
 }
 
-// Adding or canceling a night moves one end of a stay, or splits it in two. So what's left of it
-// begins or ends when it did. A tour has one show a day, so no other stay does.
-fn Matching.parts_of(self, former: Stay) -> [Size?; 2] {
-  first = @stay_beginning(former.first_day)
-  if first is some(at) and @stays[at].last_day >= former.last_day { return [first, none] }
-  [first, @stays.find_where(stay => stay.last_day == former.last_day)]
+// Adds the stays that have the `former` one's remaining shows. Adding and canceling nights may move
+// either of its ends, and split it. A show that's moved is a new one, with no stage to keep.
+fn Matching.add_parts_of(
+  self,
+  former: Stay,
+  edit parts: List<Size>,
+  nights_left: fn(Stay) -> List<Day>,
+) {
+  if @stay_beginning(former.first_day) is some(at)
+      and @stays[at].includes(former.site.id, former.last_day) {
+    return parts.push(at)
+  }
+
+  for day in nights_left(former) {
+    part = @stays.find_where(stay => stay.includes(former.site.id, day))
+    _ = parts.push_unique(part else panic("every show has a stay"))
+  }
 }
 
 fn Matching.stay_beginning(self, day: Day) -> Size? {

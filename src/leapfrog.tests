@@ -19,7 +19,9 @@ fn stages_for(
       else panic("it can be driven")
   })
 
-  assign(fleet_of(count), stays_at(shows), itineraries, today)
+  assign(fleet_of(count), stays_at(shows), itineraries, today, former => {
+    shows.filter_map(((at, day)) => if former.includes(site(at).id, day) { day } else { none })
+  })
 }
 
 test "two stages leapfrog where one can't keep up" {

@@ -212,7 +212,9 @@ pub fn Plan.replanned(self, fleet: Fleet, take shows: List<Show>, today: Day) ->
   band = follow(fleet, :band, shows, @band, today) else fail Refusal.band_cannot_arrive
   sound = follow(fleet, :sound, shows, @sound, today) else fail Refusal.sound_cannot_arrive
   stays = itinerary.stays_for(fleet, :stage, shows)
-  chosen = leapfrog.assign(fleet, stays, @stages, today) catch shortfall {
+  chosen = leapfrog.assign(fleet, stays, @stages, today, former => {
+    @shows_during(former).filter(day => shows.has(Show { site: former.site, day }))
+  }) catch shortfall {
     fail match shortfall {
       :stage_under_way => Refusal.too_late
       :no_stage => Refusal.no_stage

@@ -79,6 +79,17 @@ test "a run of nights keeps its stage when one is added or canceled" {
   expect shows_by_stage(plan.with_show(show(10, 39), 0)) == [[20, 39, 40, 43, 46, 60], []]
 }
 
+test "a run of nights keeps its stage when both of its ends move, and a moved show doesn't" {
+  plan = planned(2, [show(4, 20), show(3, 23), show(3, 40), show(3, 43), show(3, 46)])
+  expect shows_by_stage(plan) == [[20], [23, 40, 43, 46]]
+
+  // Without the show on day 23, the first stage is nearer than the second, which is at the depot.
+  (night, stages): (Show, List<List<Day>>) =
+    each((show(3, 43), [[20], [43]]), (show(3, 41), [[20, 41], []]), (show(5, 40), [[20, 40], []]))
+
+  expect shows_by_stage(plan.replanned(plan.fleet, [show(4, 20), night], 0)) == stages
+}
+
 test "a stage that's idle between two shows takes a new one nearby" {
   plan = planned(2, [show(9, 20), show(9, 60), show(10, 40)])
   expect shows_by_stage(plan) == [[20, 40, 60], []]
@@ -167,6 +178,13 @@ fn Trial.new(terms: Terms) -> Trial {
   Trial { plan: Plan(own), terms }
 }
 
+// What the convoys were to do, with a blank diary for each stage that these terms add.
+fn Trial.so_far(self, terms: Terms) -> List<Diary> {
+  var diaries = checked_diaries(@plan, @terms)
+  for stage in @terms.stages..terms.stages { diaries.insert(stage, Map()) }
+  diaries
+}
+
 // The stages that could take the new one of these shows, if there is one, while each of the others
 // keeps the stage that it has.
 fn Trial.free_stages(self, shows: [Show], terms: Terms, so_far: [Diary]) -> List<Int> {
@@ -181,15 +199,15 @@ fn Trial.free_stages(self, shows: [Show], terms: Terms, so_far: [Diary]) -> List
 }
 
 // How many days the stage would drive to a new show, from wherever it is by then.
-fn Trial.days_away(self, stage: Int, new: Show) -> Int {
-  previous =
-    @plan.shows.last_where(other => other.day < new.day and stage_for(@plan, other) == stage)
+fn days_away(plan: Plan, terms: Terms, stage: Int, new: Show) -> Int {
+  previous = plan.shows.last_where(other => other.day < new.day and stage_for(plan, other) == stage)
   from = previous.map(other => longitude_of(other.site))
-  @terms.travel(:stage, from, longitude_of(new.site), new.day - @terms.build - @terms.setup)
+  terms.travel(:stage, from, longitude_of(new.site), new.day - terms.build - terms.setup)
 }
 
 // Expects no show to change its stage unless one has to, and a new one to get the nearest.
 fn Trial.check_choice(self, changed: Plan, terms: Terms, so_far: [Diary]) {
+  if changed.shows.count(next => not @plan.shows.has(next)) > 1 { return }
   free = @free_stages(changed.shows, terms, so_far)
   if free.is_empty() { return }
   for next in changed.shows {
@@ -197,14 +215,15 @@ fn Trial.check_choice(self, changed: Plan, terms: Terms, so_far: [Diary]) {
     if @plan.shows.has(next) {
       expect chosen == stage_for(@plan, next)
     } else {
-      expect free.map(stage => @days_away(stage, next)).min() == @days_away(chosen, next)
+      nearest = free.map(stage => days_away(changed, terms, stage, next)).min()
+      expect nearest == days_away(changed, terms, chosen, next)
     }
   }
 }
 
 // Expects the planner's `answer` to a request for these shows and terms to be the model's.
 fn Trial.settle(edit self, shows: [Show], terms: Terms, answer: Plan?) {
-  so_far = checked_diaries(@plan, @terms)
+  so_far = @so_far(terms)
   expect (answer is not none) == model.can_play(terms, bookings_of(shows), so_far, @today)
   changed = answer else return
   expect bookings_of(changed.shows) == bookings_of(shows)
@@ -223,10 +242,17 @@ fn Trial.cancel(edit self, day: Day) {
   @settle(left, @terms, some(@plan.without_show(day, @today)) catch _ { none })
 }
 
+fn from_id(haul: Haul) -> Text {
+  haul.from.map(longitude => site(longitude).id) else fleet.depot_id
+}
+
+fn days_of(haul: Haul) -> HaulDays {
+  HaulDays { stage: haul.stage, sound: haul.sound, band: haul.band }
+}
+
 fn Trial.set_haul(edit self, haul: Haul) {
-  from = haul.from.map(longitude => site(longitude).id) else fleet.depot_id
-  days = HaulDays { stage: haul.stage, sound: haul.sound, band: haul.band }
-  answer = some(@plan.with_haul(from, site(haul.to).id, days, @today)) catch _ { none }
+  (from, to) = (from_id(haul), site(haul.to).id)
+  answer = some(@plan.with_haul(from, to, days_of(haul), @today)) catch _ { none }
   hauls = @terms.hauls + [Haul { ..haul, given_on: @today }]
   @settle(@plan.shows, Terms { ..@terms, hauls }, answer)
 }
@@ -274,6 +300,47 @@ test "as the days pass, a change is accepted exactly when the result can be play
   // Once the convoys have left the depot, it's too late for most hauls from there to matter.
   for _ in 0..rng.below(8) { trial.set_haul(any_haul(edit rng)) }
   trial.play(edit rng)
+}
+
+// Makes several changes at once. They often add a night beside a show, or move one.
+fn Trial.reroute(edit self, edit rng: random.Rng) {
+  var shows = @plan.shows.filter(other => other.day <= @today or rng.below(5) > 0)
+  for _ in 0..rng.below(4) {
+    near = rng.choice(@plan.shows) else show(0, 0)
+    next = match rng.below(5) {
+      0 => Show { ..near, day: near.day + rng.below(9) - 4 }
+      1 => show(any_venue(edit rng), near.day)
+      else => show(any_venue(edit rng), @today + 1 + rng.below(45))
+    }
+
+    if next.day > @today and not shows.any(other => other.day == next.day) { shows.push(next) }
+  }
+
+  shows.sort_by(next => next.day)
+  var terms = copy @terms, own = copy @plan.fleet
+  if terms.stages < 3 and rng.below(20) == 0 { terms.stages += 1 }
+  own.stages = terms.stages
+  for _ in 0..rng.below(1 + rng.below(3)) {
+    haul = any_haul(edit rng)
+    terms.hauls.push(Haul { ..haul, given_on: @today })
+    own.known_hauls[fleet.ends(from_id(haul), site(haul.to).id)] = days_of(haul)
+  }
+
+  @settle(shows, terms, some(@plan.replanned(own, shows, @today)) catch _ { none })
+}
+
+test "several changes at once are accepted exactly when the result can be played" (
+  stages: FewStages,
+  build: FewWorkDays,
+  setup: FewSetupDays,
+  dismantle: FewWorkDays,
+  seed: u64,
+) {
+  var rng = random.new(seed), trial = Trial(Terms { stages, build, setup, dismantle })
+  for _ in 0..70 {
+    trial.today += rng.below(2)
+    trial.reroute(edit rng)
+  }
 }
 
 test "the quickest and the slowest fleets agree with the model on every day near a show" {
