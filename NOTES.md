@@ -54,6 +54,9 @@ None.
 - Only the tour that results from a routing is judged. A show that it cancels and adds again is left
   alone, even at a closed venue or in the past. A show that it moves is a new one, and the days that
   the tour already holds count as free. Its new shows get their stages in order of date.
+- A routing's new show passes over the nearest stage if that lets every old show keep its own. The
+  search for that stops after 20,000 tries, and old shows may then change stages. That never makes a
+  routing unplayable.
 - In a trial, `too_late` is about the trips and stays that have begun. If a convoy that's waiting
   would have had to set out by today, it can't arrive, and `days_short` counts from tomorrow.
 - Venues, tours and accounts can't be removed, and a venue's place is fixed. So is a tour's fleet,

@@ -42,18 +42,25 @@ pub fn assign(
   }
 
   for stage, planned in current { matching.keep_past(stage, planned.visits) }
+  var kept = List.filled(fleet.stages, List<Size>())
   for stage, planned in current {
-    var kept = List<Size>()
-    for visit in planned.visits { matching.add_parts_of(visit.stay, edit kept, nights_left) }
-    matching.keep_plans(stage, kept)
+    for visit in planned.visits {
+      matching.add_parts_of(visit.stay, edit kept[stage], nights_left)
+    }
+
+    matching.keep_plans(stage, kept[stage])
   }
 
+  unplaced = matching.source_of.count(source => source is none)
   for stay in 0..stays.size {
     if matching.source_of[stay] is not none { continue }
     if not matching.fit_in(stay) and not matching.make_room(stay) { fail Shortfall.no_stage }
   }
 
-  matching.stages()
+  // `fit_in` tries every way to place one stay, but one of several may take what another needs.
+  stages = matching.stages()
+  if unplaced <= 1 or keeps_all(stages, kept) { return stages }
+  matching.stages_keeping(kept) else stages
 }
 
 // The day on which the source's stage would set out for this stay, if it isn't too late to send it.
@@ -198,4 +205,88 @@ fn Matching.stages(self) -> List<Size> {
   }
 
   stages
+}
+
+// ## Fitting several stays in among those that keep their stages
+
+// No quick way to do that is known, so the search gives up after this many tries.
+const max_tries = 20_000
+
+// `kept` has, for each stage, the stays whose shows it had before.
+fn keeps_all(stages: [Size], kept: [List<Size>]) -> Bool {
+  for stage, own in kept {
+    if own.any(stay => stages[stay] != stage) { return false }
+  }
+
+  true
+}
+
+type Search {
+  options: List<List<Size>>,  // by stay: the stages that may take it
+  last: List<Source>,         // by stage
+  chosen: List<Size> = [],    // by stay, so far
+  tries: Int = 0,
+}
+
+// Returns a stage for each stay such that no show changes its stage, if it finds that.
+fn Matching.stages_keeping(self, kept: [List<Size>]) -> List<Size>? {
+  var search = Search {
+    options: try @options(kept),
+    last: List.filled_by(@fleet.stages, stage => stage),
+  }
+
+  if @complete(edit search) { search.chosen } else { none }
+}
+
+// A new stay may have any stage that could go on from there to its next kept one, if need be by way
+// of other new stays. Returns none if a stay has joined the shows of two stages.
+fn Matching.options(self, kept: [List<Size>]) -> List<List<Size>>? {
+  var options = List.filled(@stays.size, List<Size>())
+  for stage, own in kept {
+    for stay in own { _ = options[stay].push_unique(stage) }
+  }
+
+  if options.any(stages => stages.size > 1) { return none }
+  for stay in reverse 0..@stays.size {
+    if not options[stay].is_empty() { continue }
+    for stage, own in kept {
+      next = own.first_where(other => other > stay)
+      if @can_go_on(stage, stay, next, options) { options[stay].push(stage) }
+    }
+  }
+
+  options
+}
+
+fn Matching.can_go_on(self, stage: Size, stay: Size, next: Size?, options: [List<Size>]) -> Bool {
+  for later in stay + 1..=(next else return true) {
+    if options[later].has(stage) and @open_departure(@fleet.stages + stay, later) is not none {
+      return true
+    }
+  }
+
+  false
+}
+
+// Chooses stages for the remaining stays, trying the nearest first.
+fn Matching.complete(self, edit search: Search) -> Bool {
+  stay = search.chosen.size
+  if stay == @stays.size { return true }
+  able = search.options[stay].filter_map(stage => {
+    source = search.last[stage]
+    has_set_out = @is_spent[source] and @next_stay[source] == stay
+    (stage, if has_set_out { @today } else { try @open_departure(source, stay) })
+  })
+
+  for (stage, _) in able.sorted_by(((_, sets_out)) => -sets_out) {
+    if search.tries == max_tries { return false }
+    search.tries += 1
+    source = replace(edit search.last[stage], @fleet.stages + stay)
+    search.chosen.push(stage)
+    if @complete(edit search) { return true }
+    search.chosen.truncate(stay)
+    search.last[stage] = source
+  }
+
+  false
 }

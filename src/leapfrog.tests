@@ -57,3 +57,10 @@ test "a stage that has set out isn't called back, even if another could take its
   expect stages_for(2, shows, current, today: 17) == [1, 0, 1]
   expect stages_for(2, shows, current, today: 18) fails Shortfall.no_stage
 }
+
+test "a new show leaves the nearest stage to another, if the old shows can then keep theirs" {
+  // Only the first stage can get to day 24, and then on to day 60.
+  current: List<List<(Int, Day)>> = [[(0, 10), (2, 60)], [(4, 13), (-4, 63)]]
+  shows = [(0, 10), (4, 13), (1, 22), (-8, 24), (2, 60), (-4, 63)]
+  expect stages_for(2, shows, current) == [0, 1, 1, 0, 0, 1]
+}

@@ -117,11 +117,13 @@ pub fn agree_until(today: Int, a: [Diary], b: [Diary]) -> Bool {
 }
 
 // Whether the shows can be played by convoys that have followed `so_far` up to the end of today.
+// `fixed` has the stage, by day, of each show that may have no other.
 pub fn can_play(
   terms: Terms,
   shows: [Booking],
   so_far: [Diary],
   today: Int,
+  fixed: Map<Int, Int> = Map(),
   chosen: List<Int> = [],
 ) -> Bool {
   found = diaries(terms, shows[..chosen.size], chosen) else return false
@@ -133,7 +135,8 @@ pub fn can_play(
   }
 
   for stage in 0..terms.stages {
-    if can_play(terms, shows, so_far, today, chosen + [stage]) { return true }
+    if fixed.get(shows[chosen.size].day) is some(own) and own != stage { continue }
+    if can_play(terms, shows, so_far, today, fixed, chosen + [stage]) { return true }
   }
 
   false

@@ -207,7 +207,13 @@ fn days_away(plan: Plan, terms: Terms, stage: Int, new: Show) -> Int {
 
 // Expects no show to change its stage unless one has to, and a new one to get the nearest.
 fn Trial.check_choice(self, changed: Plan, terms: Terms, so_far: [Diary]) {
-  if changed.shows.count(next => not @plan.shows.has(next)) > 1 { return }
+  kept = changed.shows.filter(next => @plan.shows.has(next))
+  fixed = Map.of(kept, next => (next.day, stage_for(@plan, next)))
+  if model.can_play(terms, bookings_of(changed.shows), so_far, @today, fixed) {
+    expect kept.all(next => stage_for(changed, next) == stage_for(@plan, next))
+  }
+
+  if changed.shows.size > kept.size + 1 { return @check_as_if_booked_in_order(changed) }
   free = @free_stages(changed.shows, terms, so_far)
   if free.is_empty() { return }
   for next in changed.shows {
@@ -219,6 +225,20 @@ fn Trial.check_choice(self, changed: Plan, terms: Terms, so_far: [Diary]) {
       expect nearest == days_away(changed, terms, chosen, next)
     }
   }
+}
+
+// Expects several new shows to get the stages that they would one at a time, if that moves no show.
+fn Trial.check_as_if_booked_in_order(self, changed: Plan) {
+  kept = changed.shows.filter(next => @plan.shows.has(next))
+  var plan = @plan.replanned(changed.fleet, kept, @today) catch _ { return }
+  if kept.any(next => stage_for(plan, next) != stage_for(@plan, next)) { return }
+  for new in changed.shows.filter(next => not kept.has(next)) {
+    longer = plan.with_show(new, @today) catch _ { return }
+    if plan.shows.any(next => stage_for(longer, next) != stage_for(plan, next)) { return }
+    plan = longer
+  }
+
+  expect shows_by_stage(changed) == shows_by_stage(plan)
 }
 
 // Expects the planner's `answer` to a request for these shows and terms to be the model's.
