@@ -352,3 +352,21 @@ pub fn Itinerary.has_same_past(
 
   @past(fleet, convoy, today) == other.past(fleet, convoy, today)
 }
+
+// Whether the convoy has set out for a stay that begins on that day.
+pub fn Itinerary.has_set_out_for(self, first_day: Day, today: Day) -> Bool {
+  @visits.any(visit => visit.sets_out <= today and visit.stay.first_day == first_day)
+}
+
+// Whether the first of these stays fit all that the convoy has done and set out on.
+pub fn Itinerary.can_keep_past(
+  self,
+  fleet: Fleet,
+  convoy: Convoy,
+  stays: [Stay],
+  today: Day,
+) -> Bool {
+  begun = stays.first_items(@visits.count(visit => visit.sets_out <= today))
+  route(fleet, convoy, begun, self, today) is some(new)
+    and new.has_same_past(self, fleet, convoy, today)
+}

@@ -6,8 +6,8 @@ import ./fleet { Convoy, Fleet, HaulDays }
 import ./itinerary { Itinerary, Show, Stay }
 import ./leapfrog
 
-const max_shows = 500
-const max_known_hauls = 1_000
+pub const max_shows = 500
+pub const max_known_hauls = 1_000
 
 pub type Refusal =
   | venue_unavailable

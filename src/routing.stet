@@ -1,0 +1,64 @@
+// A set of changes to one tour, and what would keep its convoys from playing the result.
+import ./dates { Day }
+import ./fleet { Convoy, Fleet, HaulDays, StageCount }
+import ./itinerary { Itinerary, Show }
+import ./plan { max_known_hauls, max_shows, Plan, Refusal }
+
+pub data Routing {
+  cancel: List<Day> = [],
+  add: List<Show> = [],
+  hauls: Map<(Text, Text), HaulDays> = Map(),  // by `fleet.ends`
+  stages: StageCount,
+}
+
+pub data Problem {
+  refusal: Refusal,
+  day: Day? = none,
+  venue_id: Text? = none,
+  days_short: Int? = none,  // how much later the show would have to be
+}
+
+// The tour that a routing would leave, which may not be playable.
+pub type Draft {
+  pub readonly fleet: Fleet,
+  pub readonly shows: List<Show>,
+  pub readonly new_shows: List<Show>,
+}
+  claim itinerary.are_in_order(@shows)
+
+// Fails with the first Problem that stops a trial.
+pub fn Draft.new(plan: Plan, routing: Routing, today: Day) -> Draft {
+  left = plan.shows.filter(show => not routing.cancel.has(show.day))
+  shows = (left + routing.add).sorted_by(show => show.day)
+  for i in 1..shows.size {
+    if shows[i - 1].day == shows[i].day { fail Problem { refusal: :date_taken, day: shows[i].day } }
+  }
+
+  if shows.size > max_shows { fail Problem { refusal: :too_many_shows } }
+  var fleet = Fleet { ..plan.fleet, stages: routing.stages }
+  for ends, days in routing.hauls { fleet.known_hauls[ends] = days }
+  if fleet.known_hauls.size > max_known_hauls { fail Problem { refusal: :too_many_hauls } }
+
+  draft = Draft { fleet, shows, new_shows: shows.filter(show => not plan.shows.has(show)) }
+  if draft.is_too_late(plan, today) { fail Problem { refusal: :too_late } }
+  draft
+}
+
+fn Draft.is_too_late(self, plan: Plan, today: Day) -> Bool {
+  if @shows.filter(show => show.day <= today) != plan.shows.filter(show => show.day <= today) {
+    return true
+  }
+
+  // A stage may leave a show to another stage, but the sound and the band go to every one.
+  stays = itinerary.stays_for(@fleet, :stage, @shows)
+  for stage in plan.stages {
+    own = stays.filter(stay => stage.has_set_out_for(stay.first_day, today))
+    if not stage.can_keep_past(@fleet, :stage, own, today) { return true }
+  }
+
+  not @can_keep_past(:sound, plan.sound, today) or not @can_keep_past(:band, plan.band, today)
+}
+
+fn Draft.can_keep_past(self, convoy: Convoy, current: Itinerary, today: Day) -> Bool {
+  current.can_keep_past(@fleet, convoy, itinerary.stays_for(@fleet, convoy, @shows), today)
+}
