@@ -6,7 +6,9 @@ import ./geography { Place }
 // A tour has a convoy for each of its stages, one for the sound equipment and one for the band.
 pub type Convoy = stage | sound | band
 
-pub type StageCount = Int where 1 <= it <= 12
+pub const max_stages = 12
+
+pub type StageCount = Int where 1 <= it <= max_stages
 pub type WorkDays = Int where 1 <= it <= 30
 pub type SetupDays = Int where 0 <= it <= 7
 

@@ -370,3 +370,22 @@ pub fn Itinerary.can_keep_past(
   route(fleet, convoy, begun, self, today) is some(new)
     and new.has_same_past(self, fleet, convoy, today)
 }
+
+// How many days later the show would have to be for the convoy to get there from the `previous`
+// one, or else from the depot. It's none if there's time, or if the convoy has already set out.
+pub fn Itinerary.days_short(
+  self,
+  fleet: Fleet,
+  convoy: Convoy,
+  previous: read Show?,
+  show: Show,
+  today: Day,
+) -> Int? {
+  first_day = show.day - fleet.days_before(convoy)
+  busy_through = previous.map(before => before.day + fleet.days_after(convoy)) else today
+  stays_up = previous?.site.id == show.site.id and busy_through >= first_day
+  if stays_up or @has_set_out_for(first_day, today) { return none }
+  travel_days = fleet.travel_days(convoy, previous?.site else fleet.home(), show.site)
+  arrives = max(busy_through, today) + 1 + travel_days
+  if arrives > first_day { arrives - first_day } else { none }
+}

@@ -4,7 +4,7 @@
 // no source can be used twice. That's a bipartite matching, so searching for augmenting paths finds
 // a choice whenever there is one. Sending the first stage that's free wouldn't.
 import ./dates { Day }
-import ./fleet { Fleet }
+import ./fleet { Fleet, max_stages }
 import ./itinerary { Itinerary, Stay, Visit }
 
 pub type Shortfall = stage_under_way | no_stage
@@ -18,7 +18,23 @@ type Matching {
   today: Day,
   source_of: List<Source?>,  // by stay
   next_stay: List<Size?>,    // by source
-  is_spent: List<Bool>,      // by source: its stage has set out, and can't be sent elsewhere
+  is_spent: List<Bool>,      // by source: its stage can't be sent, as when it has set out
+}
+
+// At first, only the stays that a stage has set out for have one.
+fn Matching.new(fleet: Fleet, stays: [Stay], current: [Itinerary], today: Day) -> Matching {
+  sources = fleet.stages + stays.size
+  var matching = Matching {
+    fleet,
+    stays,
+    today,
+    source_of: List.filled(stays.size, none),
+    next_stay: List.filled(sources, none),
+    is_spent: List.filled(sources, false),
+  }
+
+  for stage, planned in current { matching.keep_past(stage, planned.visits) }
+  matching
 }
 
 // Returns a stage for each of the stays, which are in order of their first days. It starts from the
@@ -31,17 +47,7 @@ pub fn assign(
   today: Day,
   nights_left: fn(Stay) -> List<Day>,
 ) -> List<Size> {
-  sources = fleet.stages + stays.size
-  var matching = Matching {
-    fleet,
-    stays,
-    today,
-    source_of: List.filled(stays.size, none),
-    next_stay: List.filled(sources, none),
-    is_spent: List.filled(sources, false),
-  }
-
-  for stage, planned in current { matching.keep_past(stage, planned.visits) }
+  var matching = Matching(fleet, stays, current, today)
   var kept = List.filled(fleet.stages, List<Size>())
   for stage, planned in current {
     for visit in planned.visits {
@@ -53,14 +59,40 @@ pub fn assign(
 
   unplaced = matching.source_of.count(source => source is none)
   for stay in 0..stays.size {
-    if matching.source_of[stay] is not none { continue }
-    if not matching.fit_in(stay) and not matching.make_room(stay) { fail Shortfall.no_stage }
+    if not matching.place(stay) { fail Shortfall.no_stage }
   }
 
   // `fit_in` tries every way to place one stay, but one of several may take what another needs.
   stages = matching.stages()
   if unplaced <= 1 or keeps_all(stages, kept) { return stages }
   matching.stages_keeping(kept) else stages
+}
+
+// Returns the fewest stages that will do for each stay together with all earlier ones, counting
+// from as many as are `current`. The list ends before the first stay for which no fleet has enough.
+pub fn stages_needed(fleet: Fleet, stays: [Stay], current: [Itinerary], today: Day) -> List<Size> {
+  largest = Fleet { ..fleet, stages: max_stages }
+  var matching = Matching(largest, stays, current, today)
+  var count = current.size, needed = List<Size>()
+  for unbought in count..max_stages { matching.is_spent[unbought] = true }
+  for stay in 0..stays.size {
+    if not matching.place(stay) {
+      // The stages at the depot are alike, so if one more doesn't help, none would.
+      if count == max_stages { break }
+      matching.is_spent[count] = false
+      count += 1
+      if not matching.place(stay) { break }
+    }
+
+    needed.push(count)
+  }
+
+  needed
+}
+
+// Returns false if the stay can't have a source along with all those that have one.
+fn Matching.place(edit self, stay: Size) -> Bool {
+  @source_of[stay] is not none or @fit_in(stay) or @make_room(stay)
 }
 
 // The day on which the source's stage would set out for this stay, if it isn't too late to send it.

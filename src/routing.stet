@@ -2,6 +2,7 @@
 import ./dates { Day }
 import ./fleet { Convoy, Fleet, HaulDays, StageCount }
 import ./itinerary { Itinerary, Show }
+import ./leapfrog
 import ./plan { max_known_hauls, max_shows, Plan, Refusal }
 
 pub data Routing {
@@ -16,6 +17,10 @@ pub data Problem {
   day: Day? = none,
   venue_id: Text? = none,
   days_short: Int? = none,  // how much later the show would have to be
+}
+
+pub fn Problem.of(show: Show, refusal: Refusal) -> Problem {
+  Problem { refusal, day: show.day, venue_id: show.site.id }
 }
 
 // The tour that a routing would leave, which may not be playable.
@@ -61,4 +66,50 @@ fn Draft.is_too_late(self, plan: Plan, today: Day) -> Bool {
 
 fn Draft.can_keep_past(self, convoy: Convoy, current: Itinerary, today: Day) -> Bool {
   current.can_keep_past(@fleet, convoy, itinerary.stays_for(@fleet, convoy, @shows), today)
+}
+
+pub data Travel {
+  problems: List<Problem>,  // the band's, then the sound's, then the stages'
+  stages_needed: Int?,
+}
+
+// Judges the draft as if every venue were available, for convoys that have followed `plan` so far.
+pub fn Draft.travel(self, plan: Plan, today: Day) -> Travel {
+  var problems = @late_arrivals(:band, plan.band, :band_cannot_arrive, today)
+    + @late_arrivals(:sound, plan.sound, :sound_cannot_arrive, today)
+
+  stays = itinerary.stays_for(@fleet, :stage, @shows)
+  needed = leapfrog.stages_needed(@fleet, stays, plan.stages, today) catch _ {
+    panic("a draft keeps the past")
+  }
+
+  // More nights never need another stage, so it's a stay's first show that lacks one.
+  if stays.get(needed.partition_point(count => count <= @fleet.stages)) is some(stay) {
+    day = stay.first_day + @fleet.days_before(:stage)
+    problems.push(Problem.of(Show { site: stay.site, day }, :no_stage))
+  }
+
+  stages_needed = if needed.size == stays.size {
+    some(needed.last() else plan.stages.size)
+  } else {
+    none
+  }
+
+  Travel { problems, stages_needed }
+}
+
+fn Draft.late_arrivals(
+  self,
+  convoy: Convoy,
+  current: Itinerary,
+  refusal: Refusal,
+  today: Day,
+) -> List<Problem> {
+  var problems = List<Problem>()
+  for i, show in @shows {
+    days_short = current.days_short(@fleet, convoy, @shows.get(i - 1), show, today) else continue
+    problems.push(Problem { ..Problem.of(show, refusal), days_short })
+  }
+
+  problems
 }

@@ -69,3 +69,36 @@ test "it's too late to change where a convoy is going, or when it gets there" {
   expect stop(plan, routing, today) == Problem { refusal: :too_late }
   expect stop(plan, routing, today - 1) is none
 }
+
+fn travel(plan: Plan, add: List<Show>, today: Day) -> Travel {
+  Draft(plan, changing([], add), today).travel(plan, today)
+}
+
+fn short(late: Show, refusal: Refusal, days_short: Int) -> Problem {
+  Problem { ..Problem.of(late, refusal), days_short }
+}
+
+test "a convoy that should have left by today is short of days, and it isn't too late" {
+  new = show(4, 12)  // The band drives for a day, and the sound for two.
+  expect travel(planned([]), [new], 11).problems == [
+    short(new, :band_cannot_arrive, 1),
+    short(new, :sound_cannot_arrive, 3),
+    Problem.of(new, :no_stage),
+  ]
+}
+
+test "a new show may leave an old one out of reach" {
+  former = show(4, 20)
+  expect travel(planned([former]), [show(0, 18)], 0)
+    == Travel { problems: [short(former, :sound_cannot_arrive, 2)], stages_needed: 2 }
+}
+
+test "the stages that are needed go from the tour's present number up to 12" {
+  // Each show needs a stage of its own.
+  slow = Plan(Fleet { ..fleet_of(2), build_days: 30, dismantle_days: 30 })
+  count = each(0, 1, 3, 12, 13)
+  shows = List.filled_by(count, i => show(i, 100 + 3 * i))
+  found = travel(slow, shows, 0)
+  expect found.stages_needed == if count <= 12 { some(max(count, 2)) } else { none }
+  expect found.problems == if count > 2 { [Problem.of(shows[2], :no_stage)] } else { [] }
+}
