@@ -6,11 +6,11 @@ import ./geography { Place }
 // A tour has a convoy for each of its stages, one for the sound equipment and one for the band.
 pub type Convoy = stage | sound | band
 
-pub const max_stages = 12
-
-pub type StageCount = Int where 1 <= it <= max_stages
+pub type StageCount = Int where 1 <= it <= 12
 pub type WorkDays = Int where 1 <= it <= 30
 pub type SetupDays = Int where 0 <= it <= 7
+
+pub const max_stages: StageCount = 12
 
 // Progress as the crow flies, after bends, borders and rests.
 pub type KmPerDay = Int where 1 <= it <= 20_016

@@ -84,7 +84,15 @@ fn diary_of(terms: Terms, kind: Kind, shows: [Booking]) -> Diary? {
 
 // Returns a diary for each stage, then the sound's and the band's, or none if they don't work.
 pub fn diaries(terms: Terms, shows: [Booking], stage_of: [Int]) -> List<Diary>? {
+  (try stage_diaries(terms, shows, stage_of)) + (try sound_and_band(terms, shows))
+}
+
+fn sound_and_band(terms: Terms, shows: [Booking]) -> List<Diary>? {
   if Set.of(shows.map(show => show.day)).size < shows.size { return none }  // One show a day.
+  [try diary_of(terms, :sound, shows), try diary_of(terms, :band, shows)]
+}
+
+fn stage_diaries(terms: Terms, shows: [Booking], stage_of: [Int]) -> List<Diary>? {
   var all = List<Diary>(), occupied = Set<(Int, Int)>()
   for stage in 0..terms.stages {
     var own = List<Booking>()
@@ -102,8 +110,6 @@ pub fn diaries(terms: Terms, shows: [Booking], stage_of: [Int]) -> List<Diary>? 
     all.push(diary)
   }
 
-  all.push(try diary_of(terms, :sound, shows))
-  all.push(try diary_of(terms, :band, shows))
   all
 }
 
@@ -124,9 +130,22 @@ pub fn can_play(
   so_far: [Diary],
   today: Int,
   fixed: Map<Int, Int> = Map(),
+) -> Bool {
+  sound_and_band(terms, shows) is some(found)
+    and agree_until(today, so_far[terms.stages..], found)
+    and can_stage(terms, shows, so_far[..terms.stages], today, fixed)
+}
+
+// The same for the stages alone.
+fn can_stage(
+  terms: Terms,
+  shows: [Booking],
+  so_far: [Diary],
+  today: Int,
+  fixed: Map<Int, Int> = Map(),
   chosen: List<Int> = [],
 ) -> Bool {
-  found = diaries(terms, shows[..chosen.size], chosen) else return false
+  found = stage_diaries(terms, shows[..chosen.size], chosen) else return false
   if chosen.size == shows.size { return agree_until(today, so_far, found) }
 
   // More shows only fill more days, so they can't mend a choice that has added to the past.
@@ -136,8 +155,86 @@ pub fn can_play(
 
   for stage in 0..terms.stages {
     if fixed.get(shows[chosen.size].day) is some(own) and own != stage { continue }
-    if can_play(terms, shows, so_far, today, fixed, chosen + [stage]) { return true }
+    if can_stage(terms, shows, so_far, today, fixed, chosen + [stage]) { return true }
+
+    // From here on, the stages are all at the depot with nothing to do, so they're alike.
+    if fixed.is_empty() and (found[stage..] + so_far[stage..]).all(diary => diary.is_empty()) {
+      break
+    }
   }
 
   false
+}
+
+// ## What a trial reports
+
+// Whether the diary has set out by today to be at the show's venue just in time for it.
+fn has_set_out_for(terms: Terms, kind: Kind, diary: Diary, show: Booking, today: Int) -> Bool {
+  (before, at) = (terms.needs(kind).before, show.longitude)
+  arrives = show.day - before
+  if arrives > today { return diary.get(today) == :driving_to(at, arrives) }
+  if before == 0 { return diary.get(arrives) == :standing_at(at) }
+  diary.get(arrives) == :building_at(at) and diary.get(arrives - 1) != :building_at(at)
+}
+
+// The shows that a convoy is tied to: those that it has set out for, and the nights that it would
+// stay up for after them. The sound and the band also have to play any show before one of those.
+fn tied_to(terms: Terms, kind: Kind, diary: Diary, shows: [Booking], today: Int) -> List<Booking> {
+  needs = terms.needs(kind)
+  begun = shows.filter(show => has_set_out_for(terms, kind, diary, show, today))
+  var tied = List<Booking>()
+  for show in shows {
+    last = shows.last_where(other => other.longitude == show.longitude and other.day < show.day)
+    is_tied = if last is some(night) and night.day + needs.after >= show.day - needs.before {
+      tied.has(night)
+    } else {
+      begun.has(show) or (kind != :stage and begun.any(other => other.day > show.day))
+    }
+
+    if is_tied { tied.push(show) }
+  }
+
+  tied
+}
+
+// Whether these shows would change what a convoy has done or set out on.
+pub fn is_too_late(terms: Terms, shows: [Booking], so_far: [Diary], today: Int) -> Bool {
+  kinds = List.filled(terms.stages, Kind.stage) + [Kind.sound, Kind.band]
+  for i, kind in kinds {
+    new = diary_of(terms, kind, tied_to(terms, kind, so_far[i], shows, today)) else return true
+    if not agree_until(today, [so_far[i]], [new]) { return true }
+  }
+
+  false
+}
+
+// Puts the last of these shows off, a day at a time, until the convoy can make its trip there.
+pub fn days_short(terms: Terms, kind: Kind, so_far: Diary, shows: [Booking], today: Int) -> Int {
+  (earlier, show) = (shows[..shows.size - 1].last_items(1), shows[shows.size - 1])
+  if has_set_out_for(terms, kind, so_far, show, today) { return 0 }
+  before = diary_of(terms, kind, earlier) else panic("one show can be reached")
+  var days = 0
+  loop {
+    if diary_of(terms, kind, earlier + [Booking { ..show, day: show.day + days }]) is some(diary)
+        and diary.all((day, doing) => day > today or before.has(day) or doing is :standing_at(_)) {
+      return days
+    }
+
+    days += 1
+  }
+}
+
+// Whether this many stages will do for the shows up to `last_day`, given the `stages`' diaries.
+pub fn has_stages(
+  terms: Terms,
+  count: Int,
+  shows: [Booking],
+  stages: [Diary],
+  last_day: Int,
+  today: Int,
+) -> Bool {
+  tied = stages.flat_map(diary => tied_to(terms, :stage, diary, shows, today))
+  counted = shows.filter(show => show.day <= last_day or tied.has(show))
+  so_far = stages + List.filled(count - stages.size, Map<Int, Doing>())
+  can_stage(Terms { ..terms, stages: count }, counted, so_far, today)
 }

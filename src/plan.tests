@@ -1,6 +1,7 @@
 import random
 import ./fleet { Site, StageCount }
 import ./model { Booking, Diary, Haul, Terms }
+import ./routing { Draft, Problem, Routing }
 import ./samples { fleet_of, site }
 
 fn show(longitude: Int, day: Day) -> Show { Show { site: site(longitude), day } }
@@ -346,10 +347,59 @@ fn Trial.reroute(edit self, edit rng: random.Rng) {
     own.known_hauls[fleet.ends(from_id(haul), site(haul.to).id)] = days_of(haul)
   }
 
-  @settle(shows, terms, some(@plan.replanned(own, shows, @today)) catch _ { none })
+  routing = Routing {
+    cancel: @plan.shows.filter_map(other => if shows.has(other) { none } else { other.day }),
+    add: shows.filter(next => not @plan.shows.has(next)).reversed(),
+    hauls: own.known_hauls,
+    stages: own.stages,
+  }
+
+  answer = some(@plan.replanned(own, shows, @today)) catch _ { none }
+  expect @checked_problems(routing, shows, terms).is_empty() == (answer is not none)
+  @settle(shows, terms, answer)
 }
 
-test "several changes at once are accepted exactly when the result can be played" (
+// Returns what's wrong with a routing that leads to these shows and terms, and expects the model to
+// find just the same.
+fn Trial.checked_problems(self, routing: Routing, shows: [Show], terms: Terms) -> List<Problem> {
+  (bookings, so_far) = (bookings_of(shows), @so_far(terms))
+  is_too_late = model.is_too_late(terms, bookings, so_far, @today)
+  draft = Draft(@plan, routing, @today) catch stop {
+    expect is_too_late and stop == Problem { refusal: :too_late }
+    return [stop]
+  }
+
+  expect not is_too_late and draft.shows == shows and draft.fleet.stages == terms.stages
+  var expected = List<Problem>()
+  for (kind, refusal, diary) in [
+    (model.Kind.band, Refusal.band_cannot_arrive, so_far[terms.stages + 1]),
+    (model.Kind.sound, Refusal.sound_cannot_arrive, so_far[terms.stages]),
+  ] {
+    for i, next in shows {
+      days_short = model.days_short(terms, kind, diary, bookings[..i + 1], @today)
+      if days_short > 0 {
+        expected.push(Problem { ..Problem.of(next, refusal), days_short })
+      }
+    }
+  }
+
+  stages = so_far[..@terms.stages]
+  if shows.first_where(next => {
+    next.day > @today
+      and not model.has_stages(terms, terms.stages, bookings, stages, next.day, @today)
+  }) is some(first) {
+    expected.push(Problem.of(first, :no_stage))
+  }
+
+  travel = draft.travel(@plan, @today)
+  expect travel.problems == expected
+  counts = List.filled_by(13 - stages.size, more => stages.size + more)
+  expect travel.stages_needed
+    == counts.first_where(count => model.has_stages(terms, count, bookings, stages, 999, @today))
+  expected
+}
+
+test "a routing has just the model's problems, and is accepted exactly when it has none" (
   stages: FewStages,
   build: FewWorkDays,
   setup: FewSetupDays,
