@@ -59,6 +59,7 @@ None.
   routing unplayable.
 - In a trial, `too_late` is about the trips and stays that have begun. If a convoy that's waiting
   would have had to set out by today, it can't arrive, and `days_short` counts from tomorrow.
+- A problem's `days` leave out any after the year 9999.
 - Venues, tours and accounts can't be removed, and a venue's place is fixed. So is a tour's fleet,
   but a routing may add stages. They take the next numbers, and start at the depot.
 - A period has at most 366 days, and free days go from today to five years ahead.

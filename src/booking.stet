@@ -32,6 +32,23 @@ pub fn is_available(slots: Slots, key: TourKey, fleet: Fleet, show: Show) -> Boo
   true
 }
 
+// The days that the show needs its venue for and the tour may not have, in order.
+pub fn missing_days(slots: Slots, key: TourKey, fleet: Fleet, show: Show) -> List<Day> {
+  claim every day: Day {
+    result.has(day)
+      == (show.needs(fleet, :stage, show.site.id, day)
+        and not is_open(slots, key, (show.site.id, day)))
+  }
+
+  var missing = List<Day>()
+  for day in show.day - fleet.days_before(:stage)..show.day + fleet.days_after(:stage) + 1 {
+    slot = slots.get((show.site.id, day))
+    if slot != :free and slot != :held(key) { missing.push(day) }
+  }
+
+  missing
+}
+
 // Returns the tour's plan with one more show, or fails with a Refusal. It changes nothing.
 pub fn propose(slots: Slots, key: TourKey, plan: Plan, show: Show, today: Day) -> Plan {
   claim if succeeds {

@@ -41,7 +41,7 @@ pub fn itinerary_for(state: State, viewer: Viewer, id: Str) -> ItineraryView {
   view(state.venues, access.tour(state, viewer, id).plan)
 }
 
-fn view(venues: Venues, plan: Plan) -> ItineraryView {
+pub fn view(venues: Venues, plan: Plan) -> ItineraryView {
   ItineraryView {
     stages: List.filled_by(plan.stages.size, i => {
       StageView { stage: i + 1, visits: visits(venues, plan, :stage, plan.stages[i]) }

@@ -18,6 +18,9 @@ pub fn day_of(now: Moment) -> Day {
 
 pub fn date_of(day: Day) -> Date { Date.from_day_number(day) }
 
+// Returns none for a day after the year 9999, which a show on its last day would need.
+pub fn date_if_any(day: Day) -> Date? { Date.from_day_number(try time.DayNumber.of(day)) }
+
 const max_period_days = 366
 
 // Both ends are included.

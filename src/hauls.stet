@@ -8,7 +8,7 @@ import ./booking
 import ./dates { Day }
 import ./fleet { HaulDays }
 import ./shows
-import ./state { database, State }
+import ./state { database, State, Venues }
 
 pub fn add_routes(edit router: http.Router<Text>) {
   router.write("POST /tours/:id/hauls", set)
@@ -18,11 +18,39 @@ pub fn add_routes(edit router: http.Router<Text>) {
 // Each end is a venue's id, or "depot". The days hold in both directions.
 pub data Haul is Json { from: Text, to: Text, days: HaulDays }
 
-fn set(caller: SignedIn<Text>, request: Request, id: Str, haul: Haul) -> Response {
-  if haul.from == haul.to {
+fn Haul.check_ends_differ(self) {
+  if @from == @to {
     fail error.bad_request("A haul needs two different ends.", code: "bad_haul")
   }
+}
 
+fn Haul.check_ends_exist(self, venues: Venues) {
+  if not is_site(venues, @from) or not is_site(venues, @to) {
+    fail error.bad_request("Each end has to be a venue or the depot.", code: "bad_haul")
+  }
+}
+
+fn is_site(venues: Venues, id: Str) -> Bool { id == fleet.depot_id or venues.has(id) }
+
+// Checks several hauls, and sorts them, since their order mustn't show in the tour's list.
+pub fn by_ends(venues: Venues, given: [Haul]) -> Map<(Text, Text), HaulDays> {
+  var hauls = Map<(Text, Text), HaulDays>()
+  for haul in given.sorted_by(haul => fleet.ends(haul.from, haul.to)) {
+    haul.check_ends_differ()
+    haul.check_ends_exist(venues)
+    ends = fleet.ends(haul.from, haul.to)
+    if hauls.has(ends) {
+      fail error.bad_request("A haul is given twice.", code: "bad_haul")
+    }
+
+    hauls[ends] = haul.days
+  }
+
+  hauls
+}
+
+fn set(caller: SignedIn<Text>, request: Request, id: Str, haul: Haul) -> Response {
+  haul.check_ends_differ()
   database.write(request, caller, (state, tx) => {
     correct(edit state, access.writer_for(tx), id, haul, dates.day_of(tx.now))
     http.empty(204)
@@ -31,18 +59,13 @@ fn set(caller: SignedIn<Text>, request: Request, id: Str, haul: Haul) -> Respons
 
 pub fn correct(edit state: State, viewer: Viewer, id: Str, haul: Haul, today: Day) {
   tour = access.tour(state, viewer, id)
-  if not is_site(state, haul.from) or not is_site(state, haul.to) {
-    fail error.bad_request("Each end has to be a venue or the depot.", code: "bad_haul")
-  }
-
+  haul.check_ends_exist(state.venues)
   plan = tour.plan.with_haul(haul.from, haul.to, haul.days, today) catch refusal {
     fail shows.refused(refusal)
   }
 
   booking.save(edit state, viewer.key(id), tour, plan)
 }
-
-fn is_site(state: State, id: Str) -> Bool { id == fleet.depot_id or state.venues.has(id) }
 
 pub data HaulList is Json { hauls: List<Haul> }
 

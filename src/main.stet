@@ -17,6 +17,7 @@ import ./extra_dates
 import ./hauls
 import ./privacy
 import ./promoters
+import ./routings
 import ./shows
 import ./state { database }
 import ./tours
@@ -41,6 +42,7 @@ fn add_routes(edit router: http.Router<Text>) {
   convoys.add_routes(edit router)
   extra_dates.add_routes(edit router)
   hauls.add_routes(edit router)
+  routings.add_routes(edit router)
   router.health("/healthz", () => true)
 }
 

@@ -3,12 +3,16 @@
 import codec
 import json
 import tasks
+import time { Date }
 import server/access_test { Customer }
 import server/request_search
 import server/scenarios { Reply, TestClient, anonymous, as_user, day, kill, start, wait }
 import server/two_worlds
-import ./fleet { Fleet, StageCount }
+import ./fleet { Fleet, HaulDays, StageCount }
+import ./hauls { Haul }
+import ./routings { Changes }
 import ./samples { fleet_of, site }
+import ./shows { NewShow }
 
 with scenarios
 
@@ -633,6 +637,162 @@ test "a show that races with the closing of its venue is confirmed before that, 
   })
 }
 
+// ## Routings
+
+fn june_date(day_in_june: Int) -> Date { Date.of(2027, 6, day_in_june) else panic("it's in June") }
+
+// Each show to add is a venue and a day in June.
+fn routing_of(
+  cancel: [Int] = [],
+  add: [(Text, Int)] = [],
+  hauls: List<Haul> = [],
+  stages: StageCount? = none,
+) -> Text {
+  json.encode(Changes {
+    cancel: cancel.map(date => june_date(date)),
+    add: add.map(((venue, date)) => NewShow { venue, date: june_date(date) }),
+    hauls,
+    stages,
+  })
+}
+
+fn haul_of(from: Str, to: Str, stage: fleet.TravelDays) -> Haul {
+  Haul { from, to, days: HaulDays { stage, sound: 1, band: 1 } }
+}
+
+fn try_routing(promoter: TestClient, tour: Str, body: Str) -> Reply {
+  promoter.post("/tours/{tour}/routing/trial", body)
+}
+
+// Meg manages three venues. Ann's tour has one stage, and these shows at the Arena and the Bowl.
+data Season { ann: TestClient, meg: TestClient, tour: Text, arena: Text, bowl: Text, park: Text }
+
+fn Season.new(at_arena: [Int] = [], at_bowl: [Int] = []) -> Season {
+  (meg, ann) = (sign_up("meg"), sign_up("ann"))
+  (arena, bowl) = (add_venue(meg, "Arena", 1), add_venue(meg, "Bowl", 2))
+  tour = add_tour(ann, "Steel", 1)
+  confirm(ann, tour, arena, at_arena)
+  confirm(ann, tour, bowl, at_bowl)
+  Season { ann, meg, tour, arena, bowl, park: add_venue(meg, "Park", 3) }
+}
+
+// Puts the venues' names for their ids, and leaves out the quotes, the year and the month.
+fn Season.plain(self, text: Str) -> Text {
+  named = text.replace(@arena, "Arena").replace(@bowl, "Bowl").replace(@park, "Park")
+  named.replace("2027-06-", "").replace("\"", "").trim()
+}
+
+fn Season.page(self, name: Str) -> Reply { @ann.get("/tours/{@tour}/{name}") }
+
+// All that a routing could change.
+fn Season.saved(self) -> List<Text> {
+  pages = [@ann.get("/tours"), @page("shows"), @page("itinerary"), @page("hauls")]
+  pages.map(page => page.body) + [@arena, @bowl, @park].map(venue => free_in_june(@ann, venue).body)
+}
+
+// Tries a routing, and expects that to change nothing.
+fn Season.trial(self, body: Str) -> Reply {
+  before = @saved()
+  reply = try_routing(@ann, @tour, body)
+  expect @saved() == before
+  reply
+}
+
+fn Season.expect_problems(self, body: Str, problems: [Str], stages_needed: Int?) {
+  reply = @trial(body)
+  needed = stages_needed.map(count => ",stages_needed:{count}") else ""
+  listed = problems.map(problem => "\{error:{problem}}").join(",")
+  expect reply.status() == 200
+  expect @plain(reply.body) == "\{playable:false,problems:[{listed}]{needed}}"
+}
+
+test "a trial lists every problem by date, with the days that are lacking or short" {
+  with_server(() => {
+    (season, bo) = (Season(), sign_up("bo"))
+    Season { meg, arena, bowl, park, .. } = season
+    confirm(bo, add_tour(bo, "Iron", 1), park, [20])
+    close(meg, bowl, [])
+    add = [(park, 23), (bowl, 11), (arena, 10)]
+    season.expect_problems(
+      routing_of(add: add),
+      problems: [
+        "not_approved,date:11,venue:Bowl",
+        "band_cannot_arrive,date:11,venue:Bowl,days_short:1",
+        "sound_cannot_arrive,date:11,venue:Bowl,days_short:2",
+        "no_stage,date:11,venue:Bowl",
+        "venue_unavailable,date:23,venue:Park,days:[20,21]",
+      ],
+      stages_needed: 2,
+    )
+  })
+}
+
+test "an empty routing is playable, and two shows on a date stop a trial" {
+  with_server(() => {
+    season = Season()
+    expect season.plain(season.trial(`{}`).body)
+      == [
+        "\{playable:true,problems:[],stages_needed:1,shows:[],",
+        "itinerary:\{stages:[\{stage:1,visits:[]}],sound:[],band:[]}}",
+      ].join("")
+
+    both = routing_of(add: [(season.arena, 10), (each(season.bowl, season.arena), 10)])
+    season.expect_problems(both, ["date_taken,date:10"], none)
+  })
+}
+
+test "a trial of the first or the last date that there is gets an answer" {
+  with_server(() => {
+    season = Season()
+    (date, problem) = each(
+      ("0000-01-01", "too_late"),
+      (
+        "9999-12-31",
+        "venue_unavailable,date:9999-12-31,venue:Arena,days:[9999-12-28,9999-12-29,9999-12-30,9999-12-31]",
+      ),
+    )
+
+    body = routing_of(add: [(season.arena, 10)]).replace("2027-06-10", date)
+    season.expect_problems(body, [problem], if problem == "too_late" { none } else { 1 })
+  })
+}
+
+test "a malformed routing gets 400, and one for someone else's tour gets 404" {
+  with_server(() => {
+    (season, bo) = (Season(at_bowl: [16]), sign_up("bo"))
+    Season { ann, tour, arena, bowl, .. } = season
+    path = "/tours/{tour}/routing/trial"
+    before = season.saved()
+    for body in [
+      routing_of(cancel: [10]),
+      routing_of(cancel: [16, 16]),
+      routing_of(add: [(arena, 10), ("nowhere", 25)]),
+      routing_of(add: [("depot", 25)]),
+      routing_of(add: List.filled(201, (arena, 10))),
+      routing_of(hauls: [haul_of(arena, bowl, 1), haul_of(bowl, arena, 1)]),
+      routing_of(hauls: [haul_of("depot", bowl, 1), haul_of("depot", bowl, 2)]),
+      routing_of(hauls: [haul_of(arena, arena, 1)]),
+      routing_of(hauls: [haul_of(arena, "nowhere", 1)]),
+    ] {
+      expect ann.post(path, body).status() == 400 and bo.post(path, body).status() == 404
+    }
+
+    for body in [
+      `{"stages":0}`,
+      `{"stages":13}`,
+      `{"cancel":["June"]}`,
+      `{"add":[{}]}`,
+      `{"move":[]}`,
+      `[]`,
+    ] {
+      expect ann.post(path, body).status() == 400
+    }
+
+    expect bo.post(path, `{}`).status() == 404
+    expect season.saved() == before
+  })
+}
+
 // ## Secrets
 // The access test below has to exempt the calendars, which tours share. These tests cover them.
 
@@ -834,6 +994,8 @@ fn set_up_customer(name: Str) -> Customer {
   expect owner.get("/venues/{venue}/holds?{june}").status() == 200
   expect owner.get("/tours/{tour}/extra-dates?{june}").status() == 200
   expect set_haul(owner, tour, "depot", venue, 2).status() == 204
+  changes = routing_of([12], [(venue, 22)], [haul_of(venue, "depot", 3)], 3)
+  expect try_routing(owner, tour, changes).status() == 200
   Customer { people: [owner], leavers: [(spare, spare.new_request("POST", "/logout", ""))] }
 }
 
@@ -851,6 +1013,9 @@ test "each route keeps customers apart" {
     :shared_reply("GET /tours/:id/extra-dates"),
     :shared_input("GET /tours/:id/extra-dates", "venue"),
     :shared_input("POST /tours/:id/shows", "venue"),
+    :shared_input("POST /tours/:id/routing/trial", "venue"),
+    :shared_input("POST /tours/:id/routing/trial", "from"),
+    :shared_input("POST /tours/:id/routing/trial", "to"),
   ])
 }
 

@@ -10,6 +10,7 @@ pub const max_shows = 500
 pub const max_known_hauls = 1_000
 
 pub type Refusal =
+  | not_approved
   | venue_unavailable
   | date_taken
   | too_many_shows

@@ -16,6 +16,7 @@ pub data Problem {
   refusal: Refusal,
   day: Day? = none,
   venue_id: Text? = none,
+  days: List<Day>? = none,  // those that the venue lacks
   days_short: Int? = none,  // how much later the show would have to be
 }
 

@@ -19,6 +19,7 @@ pub fn add_routes(edit router: http.Router<Text>) {
 }
 
 table explanation(refusal: Refusal) -> error.Sentence {
+  :not_approved        => "The venue's manager hasn't approved you."
   :venue_unavailable   => "The venue isn't free on every day from first delivery to final removal."
   :date_taken          => "The tour already has a show on that date."
   :too_many_shows      => "The tour has too many shows."
@@ -75,7 +76,7 @@ pub fn confirm(edit state: State, viewer: Viewer, id: Str, new: NewShow, today: 
   tour = access.tour(state, viewer, id)
   site = error.check_field("venue", site_of(state.venues, new.venue), "isn't a venue")
   if not access.may_book(state.venues, state.approvals, viewer, site.id) {
-    fail error.conflict("The venue's manager hasn't approved you.", code: "not_approved")
+    fail refused(:not_approved)
   }
 
   show = Show { site, day: new.date.day_number() }
@@ -94,7 +95,10 @@ fn list(caller: SignedIn<Text>, request: Request, id: Str) -> ShowList {
 }
 
 pub fn list_for(state: State, viewer: Viewer, id: Str) -> ShowList {
-  plan = access.tour(state, viewer, id).plan
+  list_of(access.tour(state, viewer, id).plan)
+}
+
+pub fn list_of(plan: Plan) -> ShowList {
   ShowList { shows: plan.shows.map(show => view(plan, show)) }
 }
 
