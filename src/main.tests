@@ -664,6 +664,10 @@ fn try_routing(promoter: TestClient, tour: Str, body: Str) -> Reply {
   promoter.post("/tours/{tour}/routing/trial", body)
 }
 
+fn post_routing(promoter: TestClient, tour: Str, body: Str) -> Reply {
+  promoter.post("/tours/{tour}/routing", body)
+}
+
 // Meg manages three venues. Ann's tour has one stage, and these shows at the Arena and the Bowl.
 data Season { ann: TestClient, meg: TestClient, tour: Text, arena: Text, bowl: Text, park: Text }
 
@@ -698,12 +702,147 @@ fn Season.trial(self, body: Str) -> Reply {
   reply
 }
 
+// Expects a trial to have just these problems, and confirming it to get the first and do nothing.
 fn Season.expect_problems(self, body: Str, problems: [Str], stages_needed: Int?) {
   reply = @trial(body)
   needed = stages_needed.map(count => ",stages_needed:{count}") else ""
   listed = problems.map(problem => "\{error:{problem}}").join(",")
   expect reply.status() == 200
   expect @plain(reply.body) == "\{playable:false,problems:[{listed}]{needed}}"
+  before = @saved()
+  refusal = post_routing(@ann, @tour, body)
+  expect refusal.status() == 409 and refusal.text_at("error") == problems[0].cut(',').0
+  expect @saved() == before
+}
+
+// Tries a routing and then confirms it, and expects the tour to be as the trial said.
+fn Season.reroute(self, body: Str, stages_needed: Int) {
+  trial = @trial(body)
+  expect trial.json_at("playable") == "true" and trial.json_at("problems") == "[]"
+  expect trial.int_at("stages_needed") == stages_needed
+  confirmed = post_routing(@ann, @tour, body)
+  expect confirmed.status() == 200 and confirmed.json_at("shows") == trial.json_at("shows")
+  expect @page("shows").body == confirmed.body
+  expect @page("itinerary").body.trim() == trial.json_at("itinerary")
+}
+
+// Each show's venue, date, stage and held days, as in "Arena 10 1 07 11".
+fn Season.shows(self) -> List<Text> {
+  reply = @page("shows")
+  List.filled_by(reply.int_at("shows.size"), i => {
+    fields = ["venue", "date", "stage", "held_from", "held_through"]
+    fields.map(field => @plain(reply.json_at("shows.{i}.{field}"))).join(" ")
+  })
+}
+
+// The days in June that aren't free.
+fn Season.held(self, venue: Str) -> List<Int> {
+  free = free_in_june(@ann, venue)
+  List.filled_by(30, i => i + 1).filter(date => not free.contains(in_june(date)))
+}
+
+test "a routing is confirmed just as its trial said" {
+  with_server(() => {
+    season = Season()
+    season.reroute(routing_of(add: [(season.bowl, 16), (season.arena, 10)]), stages_needed: 1)
+    expect season.shows() == ["Arena 10 1 07 11", "Bowl 16 1 13 17"]
+  })
+}
+
+test "a trial says how many stages would do, and a routing can add them" {
+  with_server(() => {
+    season = Season()
+    Season { ann, tour, arena, bowl, .. } = season
+    add = [(arena, 10), (bowl, 13)]
+    season.expect_problems(routing_of(add: add), ["no_stage,date:13,venue:Bowl"], 2)
+    season.reroute(routing_of(add: add, stages: 3), stages_needed: 2)
+
+    kill()
+    start([])
+    expect ann.get("/tours").int_at("tours.0.fleet.stages") == 3
+    expect season.shows() == ["Arena 10 1 07 11", "Bowl 13 2 10 14"]
+    expect season.page("itinerary").json_at("stages.2") == `{"stage":3,"visits":[]}`
+    for body in [`{"stages":2}`, `{"stages":13}`] {
+      expect season.trial(body).status() == 400 and post_routing(ann, tour, body).status() == 400
+    }
+
+    season.reroute(`{"stages":12}`, stages_needed: 3)
+  })
+}
+
+test "shows can move together where neither could alone, and give back their old days" {
+  with_server(() => {
+    season = Season([10], [16])
+    Season { arena, bowl, .. } = season
+    season.expect_problems(routing_of([10], [(arena, 11)]), ["no_stage,date:16,venue:Bowl"], 2)
+    season.reroute(routing_of([10, 16], [(arena, 11), (bowl, 17)]), stages_needed: 1)
+    expect season.held(arena) == [8, 9, 10, 11, 12] and season.held(bowl) == [14, 15, 16, 17, 18]
+  })
+}
+
+test "a routing's hauls are saved with its shows, or not at all" {
+  with_server(() => {
+    season = Season([10], [16])
+    Season { arena, bowl, .. } = season
+    slow = haul_of(arena, bowl, 4)
+    season.expect_problems(
+      routing_of([16], [(bowl, 18)], [slow]),
+      ["no_stage,date:18,venue:Bowl"],
+      2,
+    )
+    season.reroute(routing_of([16], [(bowl, 19)], [slow]), stages_needed: 1)
+    expect season.page("hauls").int_at("hauls.0.days.stage") == 4
+    visit = season.plain(season.page("itinerary").json_at("stages.0.visits.1"))
+    expect visit.contains("sets_out:12,arrives:16")
+  })
+}
+
+test "the order of a routing's hauls doesn't show in the tour's list" {
+  with_server(() => {
+    Season { ann, tour, arena, bowl, park, .. } = Season()
+    other = add_tour(ann, "Iron", 1)
+    given = [haul_of(arena, bowl, 4), haul_of("depot", park, 2), haul_of(park, bowl, 3)]
+    expect post_routing(ann, tour, routing_of(hauls: given)).status() == 200
+    expect post_routing(ann, other, routing_of(hauls: given.reversed())).status() == 200
+    expect ann.get("/tours/{tour}/hauls").body == ann.get("/tours/{other}/hauls").body
+  })
+}
+
+test "a stage on the road stays with its show, and a new one sets out no sooner than tomorrow" {
+  with_server(() => {
+    var season = Season([10], [16])
+    wait(day * 103)  // to June 12
+    season.ann = log_in("ann")
+    Season { bowl, park, .. } = season
+    season.expect_problems(routing_of([16], [(bowl, 17)], stages: 2), ["too_late"], none)
+    season.expect_problems(
+      routing_of(add: [(park, 18)], stages: 2),
+      ["sound_cannot_arrive,date:18,venue:Park,days_short:1", "no_stage,date:18,venue:Park"],
+      none,
+    )
+
+    first = season.page("itinerary").json_at("stages.0")
+    season.reroute(routing_of(add: [(park, 19)], stages: 2), stages_needed: 2)
+    planned = season.page("itinerary")
+    expect planned.json_at("stages.0") == first
+    expect planned.text_at("stages.1.visits.0.from") == "depot"
+    expect planned.text_at("stages.1.visits.0.sets_out") == in_june(13)
+  })
+}
+
+test "at a closed venue a routing can leave a show alone, but can't move it" {
+  with_server(() => {
+    season = Season([10])
+    Season { meg, arena, bowl, .. } = season
+    close(meg, arena, [])
+
+    // The second also lacks days, which isn't listed.
+    date = each(9, 2)
+    moved = routing_of([10], [(arena, date)])
+    season.expect_problems(moved, ["not_approved,date:{date.zero_pad(2)},venue:Arena"], 1)
+    season.reroute(routing_of([10], [(arena, 10), (bowl, 16)]), stages_needed: 1)
+    expect season.shows() == ["Arena 10 1 07 11", "Bowl 16 1 13 17"]
+  })
 }
 
 test "a trial lists every problem by date, with the days that are lacking or short" {
@@ -724,6 +863,11 @@ test "a trial lists every problem by date, with the days that are lacking or sho
       ],
       stages_needed: 2,
     )
+
+    before = season.saved()
+    refusal = post_routing(season.ann, season.tour, routing_of(add: add, stages: 2))
+    expect refusal.status() == 409 and refusal.text_at("error") == "not_approved"
+    expect season.saved() == before
   })
 }
 
@@ -761,7 +905,7 @@ test "a malformed routing gets 400, and one for someone else's tour gets 404" {
   with_server(() => {
     (season, bo) = (Season(at_bowl: [16]), sign_up("bo"))
     Season { ann, tour, arena, bowl, .. } = season
-    path = "/tours/{tour}/routing/trial"
+    path = "/tours/{tour}/{each("routing", "routing/trial")}"
     before = season.saved()
     for body in [
       routing_of(cancel: [10]),
@@ -996,6 +1140,7 @@ fn set_up_customer(name: Str) -> Customer {
   expect set_haul(owner, tour, "depot", venue, 2).status() == 204
   changes = routing_of([12], [(venue, 22)], [haul_of(venue, "depot", 3)], 3)
   expect try_routing(owner, tour, changes).status() == 200
+  expect post_routing(owner, tour, changes).status() == 200
   Customer { people: [owner], leavers: [(spare, spare.new_request("POST", "/logout", ""))] }
 }
 
@@ -1013,6 +1158,9 @@ test "each route keeps customers apart" {
     :shared_reply("GET /tours/:id/extra-dates"),
     :shared_input("GET /tours/:id/extra-dates", "venue"),
     :shared_input("POST /tours/:id/shows", "venue"),
+    :shared_input("POST /tours/:id/routing", "venue"),
+    :shared_input("POST /tours/:id/routing", "from"),
+    :shared_input("POST /tours/:id/routing", "to"),
     :shared_input("POST /tours/:id/routing/trial", "venue"),
     :shared_input("POST /tours/:id/routing/trial", "from"),
     :shared_input("POST /tours/:id/routing/trial", "to"),

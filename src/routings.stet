@@ -2,7 +2,7 @@
 import error
 import json { Json }
 import time { Date }
-import server/http { Request, SignedIn }
+import server/http { Request, Response, SignedIn }
 import server/verbs { Verbs }
 import ./access { Viewer }
 import ./booking
@@ -13,7 +13,7 @@ import ./hauls { Haul }
 import ./itinerary { Show }
 import ./plan { Plan }
 import ./routing { Draft, Problem, Routing }
-import ./shows { NewShow, ShowView }
+import ./shows { NewShow, ShowList, ShowView }
 import ./state { Approvals, database, site_of, Slots, State, TourKey, Venues }
 
 const max_entries = 200
@@ -22,6 +22,7 @@ pub fn add_routes(edit router: http.Router<Text>) {
   // Three full lists can be over the usual limit if they're indented.
   router.with(http.Options { max_body: 262_144 }, group => {
     group.read("POST /tours/:id/routing/trial", request_trial)
+    group.write("POST /tours/:id/routing", request_routing)
   })
 }
 
@@ -156,5 +157,35 @@ pub fn trial_for(state: State, viewer: Viewer, id: Str, changes: Changes, today:
       problems: problems.map(problem => view(problem)),
       stages_needed,
     }
+  }
+}
+
+fn request_routing(
+  caller: SignedIn<Text>,
+  request: Request,
+  id: Str,
+  changes: Changes,
+) -> Response {
+  database.write(request, caller, (state, tx) => {
+    http.json_of(200, confirm(edit state, access.writer_for(tx), id, changes, dates.day_of(tx.now)))
+  })
+}
+
+pub fn confirm(
+  edit state: State,
+  viewer: Viewer,
+  id: Str,
+  changes: Changes,
+  today: Day,
+) -> ShowList {
+  (key, tour) = (viewer.key(id), access.tour(state, viewer, id))
+  verdict =
+    judge(state.venues, state.approvals, state.slots, viewer, key, tour.plan, changes, today)
+  match verdict.outcome {
+    :playable(plan) => {
+      booking.save(edit state, key, tour, plan)
+      shows.list_of(plan)
+    }
+    :unplayable(problems) => fail shows.refused(problems[0].refusal)
   }
 }
