@@ -937,6 +937,57 @@ test "a malformed routing gets 400, and one for someone else's tour gets 404" {
   })
 }
 
+test "of two routings and a manager who all want a day at once, just one gets all it asked for" {
+  with_server(() => {
+    (season, bo) = (Season([10]), sign_up("bo"))
+    Season { ann, meg, tour, arena, bowl, park } = season
+    bos = add_tour(bo, "Iron", 1)
+    statuses = simulate(only: [], () => tasks.map_index(3, i => match i {
+      0 => post_routing(ann, tour, routing_of([10], [(bowl, 10), (park, 20)], stages: 2)).status()
+      1 => post_routing(bo, bos, routing_of(add: [(bowl, 28), (park, 21)])).status()
+      else => withdraw(meg, park, in_june(19), in_june(19)).status()
+    }))
+
+    expect statuses.sorted() == [200, 409, 409] or statuses == [409, 409, 204]
+    (is_anns, is_bos) = (statuses[0] == 200, statuses[1] == 200)
+    expect season.shows().size == if is_anns { 2 } else { 1 }
+    expect ann.get("/tours").int_at("tours.0.fleet.stages") == if is_anns { 2 } else { 1 }
+    expect bo.get("/tours/{bos}/shows").int_at("shows.size") == if is_bos { 2 } else { 0 }
+    expect season.held(arena).is_empty() == is_anns
+    expect season.held(bowl).first() == if is_anns { 7 } else if is_bos { 25 } else { none }
+  })
+}
+
+test "a routing and a show that are requested at once can't share the only stage" {
+  with_server(() => {
+    season = Season()
+    Season { ann, tour, arena, bowl, park, .. } = season
+    statuses = simulate(only: [], () => tasks.map_index(2, i => {
+      if i == 0 { return book(ann, tour, park, 20).status() }
+      post_routing(ann, tour, routing_of(add: [(arena, 10), (bowl, 16)])).status()
+    }))
+
+    expect statuses == [201, 409] or statuses == [409, 200]
+    expect season.shows().size == if statuses[0] == 201 { 1 } else { 2 }
+  })
+}
+
+test "whatever fails, a routing is saved whole or not at all, and a retry confirms it once" {
+  with_server(() => {
+    season = Season([10], [16])
+    Season { ann, tour, arena, bowl, park, .. } = season
+    body = routing_of([10, 16], [(arena, 11), (park, 15)], [haul_of("depot", park, 5)], 2)
+    (before, keyed) = (season.saved(), ann.with_header("idempotency-key", "k"))
+    reply = simulate(() => post_routing(keyed, tour, body))
+    after_faults = season.saved()
+    expect post_routing(keyed, tour, body).status() == 200
+    expect season.shows() == ["Arena 11 1 08 12", "Park 15 2 12 16"]
+    expect season.held(bowl).is_empty()
+    expect after_faults == season.saved()
+      or (after_faults == before and reply.end is not :status(200))
+  })
+}
+
 // ## Secrets
 // The access test below has to exempt the calendars, which tours share. These tests cover them.
 
@@ -981,6 +1032,10 @@ fn Town.probe(self, outsider: TestClient, secret_tour: Str) -> List<Reply> {
       for date in 1..=30 {
         replies.push(book(outsider, tour, venue, date))
         replies.push(outsider.delete("/tours/{tour}/shows/{in_june(date)}"))
+        changes = routing_of(add: [(venue, date)])
+        replies.push(try_routing(outsider, tour, changes))
+        replies.push(post_routing(outsider, tour, changes))
+        replies.push(post_routing(outsider, tour, routing_of(cancel: [date])))
       }
     }
 

@@ -10,6 +10,7 @@ import ./extra_dates
 import ./fleet { Fleet }
 import ./hauls
 import ./itinerary { Show }
+import ./routings
 import ./shows
 import ./state { Slots, State, Tour, TourKey }
 
@@ -18,6 +19,8 @@ pub type Question =
   | confirm(shows.NewShow)
   | cancel(Date)
   | correct(hauls.Haul)
+  | trial(routings.Changes)
+  | reroute(routings.Changes)
   | shows
   | hauls
   | itinerary
@@ -27,6 +30,7 @@ pub type Question =
 type Answer =
   | done
   | confirmed(shows.ShowView)
+  | trial(routings.Trial)
   | shows(shows.ShowList)
   | hauls(hauls.HaulList)
   | itinerary(convoys.ItineraryView)
@@ -50,6 +54,8 @@ fn ask(edit state: State, viewer: Viewer, id: Str, question: Question, today: Da
       hauls.correct(edit state, viewer, id, haul, today)
       :done
     }
+    :trial(changes) => :trial(routings.trial_for(state, viewer, id, changes, today))
+    :reroute(changes) => :shows(routings.confirm(edit state, viewer, id, changes, today))
     :shows => :shows(shows.list_for(state, viewer, id))
     :hauls => :hauls(hauls.list_for(state, viewer, id))
     :itinerary => :itinerary(convoys.itinerary_for(state, viewer, id))
