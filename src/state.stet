@@ -251,6 +251,9 @@ pub proof fn holds_match_plans_at_first() { claim State {}.holds_match_plans() }
 
 fn plan_in(stored: Private<Tour>?, reader: Reader) -> Plan? { (try stored).read(reader)?.plan }
 
+// A routing may change some 27,000 days, so this mustn't copy the tour, as `get` would.
 fn State.tour_needs(self, reader: Reader, key: TourKey, venue_day: (Text, Day)) -> Bool {
-  plan_in(@tours.get(key), reader) is some(plan) and plan.needs(venue_day.0, venue_day.1)
+  @tours.read(key, stored => {
+    stored.read(reader) is some(tour) and tour.plan.needs(venue_day.0, venue_day.1)
+  }) == true
 }

@@ -14,6 +14,7 @@ const venue_count = 46  // That's enough for 1,000 hauls.
 const max_shows = 500
 const max_hauls = 1_000
 const max_names = 100
+const max_entries = 200
 
 // With a show every three days, this keeps eleven of the stages busy.
 const largest_tour = `
@@ -21,6 +22,18 @@ const largest_tour = `
   "stages": 12, "build_days": 20, "sound_setup_days": 0, "dismantle_days": 10,
   "km_per_day": {"stage": 500, "sound": 700, "band": 5000}}}
   `
+
+// Each of its shows holds its venue for 68 days.
+const slowest_tour = `
+  {"name": "Slowest", "fleet": {"depot": {"latitude": 50, "longitude": 0},
+  "stages": 12, "build_days": 30, "sound_setup_days": 7, "dismantle_days": 30,
+  "km_per_day": {"stage": 500, "sound": 700, "band": 5000}}}
+  `
+
+data Show is Json { venue: Text, date: Date }
+data HaulDays is Json { stage: Int = 1, sound: Int = 0, band: Int = 0 }
+data Haul is Json { from: Text, to: Text, days: HaulDays = HaulDays {} }
+data Routing is Json { cancel: List<Date>, add: List<Show>, hauls: List<Haul> }
 
 // Starts the server, and waits until it says that it's ready.
 fn start() -> exec.Child {
@@ -72,16 +85,43 @@ fn close(api: web.Client, venues: [Text]) {
   for venue in venues { post(api, "/venues/{venue}/promoters", setting) }
 }
 
-fn add_hauls(api: web.Client, tour: Str, venues: [Text]) {
-  var count = 0
+fn hauls_between(venues: [Text], count: Size) -> List<Haul> {
+  var hauls = List<Haul>()
   for i, to in venues {
-    for from in venues[..i] {
-      if count == max_hauls { return }
-      days = json.object().put("stage", 1).put("sound", 0).put("band", 0)
-      haul = json.object().put("from", from).put("to", to).object("days", days)
-      post(api, "/tours/{tour}/hauls", haul.finish())
-      count += 1
-    }
+    for from in venues[..i] { hauls.push(Haul { from, to }) }
+  }
+
+  hauls.truncate(count)
+  hauls
+}
+
+// Tries a routing and confirms it, and expects the tour to have this many shows.
+fn reroute(api: web.Client, tour: Str, routing: Routing, size: Int) {
+  body = json.pretty(json.encode(routing)).replace("  ", "    ")
+  paths: List<Url> = ["/tours/{tour}/routing/trial", "/tours/{tour}/routing"]
+  for path in paths {
+    began = Clock.monotonic()
+    found =
+      json.parse(api.post(path, :bytes("application/json", body)).body).at("shows").items().count()
+    Log.line("a routing of {body.size} bytes left {found} shows in {Clock.monotonic() - began}")
+    if found != size { panic("a routing left the wrong number of shows") }
+  }
+}
+
+// Moves as many held days as a routing can, from ten new venues to ten others.
+fn move_slowest_tour(api: web.Client, hauls: [Haul]) {
+  tour = api.post_json<Added>("/tours", slowest_tour).id
+  first_show = after(45)
+  var cancel = List<Date>()
+  for _ in 0..2 {
+    var venues = List<Text>()
+    for _ in 0..10 { venues.push(add_venue(api, 0)) }
+    add = List.filled_by(max_entries, i => {
+      Show { venue: venues[i % 10], date: first_show.plus_days(8 * i) else panic("it's a date") }
+    })
+
+    reroute(api, tour, Routing { cancel, add, hauls }, max_entries)
+    cancel = add.map(show => show.date)
   }
 }
 
@@ -95,7 +135,9 @@ fn main() {
   for number in 0..venue_count { venues.push(add_venue(api, number)) }
   close(api, venues)
   tour = api.post_json<Added>("/tours", largest_tour).id
-  add_hauls(api, tour, venues)
+  for haul in hauls_between(venues, max_hauls) {
+    post(api, "/tours/{tour}/hauls", json.encode(haul))
+  }
 
   (began, first_show) = (Clock.monotonic(), after(30))
   for i in 0..max_shows {
@@ -116,9 +158,24 @@ fn main() {
   (from, through) = (after(1), after(366))
   read_list(api, "/venues/{venues[0]}/holds?from={from}&through={through}", "holds", 3)
 
+  // This moves every other one of the last 400 shows on by a day.
+  var routing = Routing { cancel: [], add: [], hauls: hauls_between(venues, max_entries) }
+  for i in max_shows - 2 * max_entries..max_shows by 2 {
+    date = first_show.plus_days(3 * i) else panic("it's a date")
+    routing.cancel.push(date)
+    routing.add.push(Show {
+      venue: venues[i % venue_count],
+      date: date.plus_days(1) else panic("it's a date"),
+    })
+  }
+
+  reroute(api, tour, routing, max_shows)
+
   // A full tour has no extra dates, so this makes room for one.
   _ = api.request("/tours/{tour}/shows/{first_show}", web.Request { method: "DELETE" })
   read_list(api, "/tours/{tour}/extra-dates?from={from}&through={through}", "venues", 3)
+
+  move_slowest_tour(api, routing.hauls)
 
   // On Windows, :term is a kill.
   stopped = exec.stop(server, :term, 10s)
