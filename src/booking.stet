@@ -12,7 +12,7 @@ pub spec fn is_open(slots: Slots, key: TourKey, day: (Text, Day)) -> Bool {
 }
 
 // Whether the tour may have each day that its `new` plan adds.
-spec fn has_room(slots: Slots, key: TourKey, current: Plan, new: Plan) -> Bool {
+pub spec fn has_room(slots: Slots, key: TourKey, current: Plan, new: Plan) -> Bool {
   every day: (Text, Day) {
     if new.needs(day.0, day.1) { current.needs(day.0, day.1) or is_open(slots, key, day) }
   }

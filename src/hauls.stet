@@ -34,8 +34,23 @@ fn is_site(venues: Venues, id: Str) -> Bool { id == fleet.depot_id or venues.has
 
 // Checks several hauls, and sorts them, since their order mustn't show in the tour's list.
 pub fn by_ends(venues: Venues, given: [Haul]) -> Map<(Text, Text), HaulDays> {
+  claim if succeeds {
+    every haul in given { result.get(fleet.ends(haul.from, haul.to)) == haul.days }
+  }
+
+  claim if succeeds {
+    every ends, _ in result {
+      any haul in given { fleet.ends(haul.from, haul.to) == ends }
+    }
+  }
+
   var hauls = Map<(Text, Text), HaulDays>()
-  for haul in given.sorted_by(haul => fleet.ends(haul.from, haul.to)) {
+  sorted = given.sorted_by(haul => fleet.ends(haul.from, haul.to))
+  for done, haul in sorted {
+    invariant every earlier in sorted[..done] {
+      hauls.get(fleet.ends(earlier.from, earlier.to)) == earlier.days
+    }
+
     haul.check_ends_differ()
     haul.check_ends_exist(venues)
     ends = fleet.ends(haul.from, haul.to)

@@ -301,6 +301,7 @@ fn Matching.can_go_on(self, stage: Size, stay: Size, next: Size?, options: [List
 }
 
 // Chooses stages for the remaining stays, trying the nearest first.
+// allow(may-not-terminate): it goes one level down for each stay, and a tour has at most 500 shows.
 fn Matching.complete(self, edit search: Search) -> Bool {
   stay = search.chosen.size
   if stay == @stays.size { return true }

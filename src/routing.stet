@@ -34,6 +34,26 @@ pub type Draft {
 
 // Fails with the first Problem that stops a trial.
 pub fn Draft.new(plan: Plan, routing: Routing, today: Day) -> Draft {
+  claim if succeeds {
+    (every show in routing.add { result.shows.has(show) })
+      and (every show in plan.shows { routing.cancel.has(show.day) or result.shows.has(show) })
+      and every show in result.shows {
+        routing.add.has(show) or (plan.shows.has(show) and not routing.cancel.has(show.day))
+      }
+  }
+
+  claim if succeeds {
+    every show in result.shows { plan.shows.has(show) or result.new_shows.has(show) }
+  }
+
+  claim if succeeds {
+    known_hauls = result.fleet.known_hauls
+    identical(result.fleet, Fleet { ..plan.fleet, stages: routing.stages, known_hauls })
+      and every ends: (Text, Text) {
+        known_hauls.get(ends) == (routing.hauls.get(ends) else plan.fleet.known_hauls.get(ends))
+      }
+  }
+
   left = plan.shows.filter(show => not routing.cancel.has(show.day))
   shows = (left + routing.add).sorted_by(show => show.day)
   for i in 1..shows.size {

@@ -3,18 +3,19 @@ import error
 import json { Json }
 import time { Date }
 import server/http { Request, Response, SignedIn }
+import server/private_rows { Reader }
 import server/verbs { Verbs }
 import ./access { Viewer }
 import ./booking
 import ./convoys { ItineraryView }
 import ./dates { Day }
-import ./fleet { StageCount }
+import ./fleet { Fleet, StageCount }
 import ./hauls { Haul }
 import ./itinerary { Show }
 import ./plan { Plan }
 import ./routing { Draft, Problem, Routing }
 import ./shows { NewShow, ShowList, ShowView }
-import ./state { Approvals, database, site_of, Slots, State, TourKey, Venues }
+import ./state { Approvals, database, is_allowed_at, site_of, Slots, State, TourKey, Venues }
 
 const max_entries = 200
 
@@ -22,7 +23,12 @@ pub fn add_routes(edit router: http.Router<Text>) {
   // Three full lists can be over the usual limit if they're indented.
   router.with(http.Options { max_body: 262_144 }, group => {
     group.read("POST /tours/:id/routing/trial", request_trial)
-    group.write("POST /tours/:id/routing", request_routing)
+
+    // The largest take a few tenths of a second. On a slower machine, the usual limit could refuse
+    // one that its trial had called playable.
+    group.with(http.Options { cpu: 5s }, slow => {
+      slow.write("POST /tours/:id/routing", request_routing)
+    })
   })
 }
 
@@ -34,8 +40,40 @@ pub data Changes is Json {
   stages: StageCount? = none,
 }
 
+spec fn asks_for(new: NewShow, show: Show) -> Bool {
+  show.site.id == new.venue and show.day == new.date.day_number()
+}
+
+// Whether `after` has every one of these changes, and no other.
+spec fn Changes.are_made(self, before: Plan, after: Plan) -> Bool {
+  (was, now) = (before.fleet.known_hauls, after.fleet.known_hauls)
+  (every new in @add {
+    any show in after.shows { asks_for(new, show) }
+  })
+    and (every show in before.shows { @cancels(show) or after.shows.has(show) })
+    and (every show in after.shows {
+      (before.shows.has(show) and not @cancels(show)) or any new in @add { asks_for(new, show) }
+    })
+    and after.fleet.stages == (@stages else before.fleet.stages)
+    and (every haul in @hauls { now.get(fleet.ends(haul.from, haul.to)) == haul.days })
+    and every ends: (Text, Text) {
+      now.get(ends) == was.get(ends)
+        or any haul in @hauls { fleet.ends(haul.from, haul.to) == ends }
+    }
+}
+
+spec fn Changes.cancels(self, show: Show) -> Bool {
+  any date in @cancel { date.day_number() == show.day }
+}
+
 // Fails with 400 unless the changes make sense for this plan.
 fn Changes.read(self, venues: Venues, plan: Plan) -> Routing {
+  claim if succeeds {
+    result.add.size == @add.size and every i, show in result.add {
+      asks_for(@add[i], show) and venues.row(show.site.id)?.place == show.site.place
+    }
+  }
+
   if max(@cancel.size, max(@add.size, @hauls.size)) > max_entries {
     fail error.bad_request("A list has at most {max_entries} entries.", code: "bad_routing")
   }
@@ -75,18 +113,31 @@ fn judge(
   changes: Changes,
   today: Day,
 ) -> Verdict {
-  routing = changes.read(venues, plan)
-  draft = Draft(plan, routing, today) catch stop { return Verdict { outcome: :unplayable([stop]) } }
-  var problems = List<Problem>()
-  for show in draft.new_shows {
-    days = booking.missing_days(slots, key, plan.fleet, show)
-    if not access.may_book(venues, approvals, viewer, show.site.id) {
-      problems.push(Problem.of(show, :not_approved))
-    } else if not days.is_empty() {
-      problems.push(Problem { ..Problem.of(show, :venue_unavailable), days })
+  claim if succeeds and result.outcome is :playable(new) { changes.are_made(plan, new) }
+
+  // A routing keeps every rule that single requests keep.
+  claim if succeeds and result.outcome is :playable(new) {
+    new.keeps_past(plan, today) and new.as_of == today
+  }
+
+  claim if succeeds and result.outcome is :playable(new) {
+    (stages, known_hauls) = (new.fleet.stages, new.fleet.known_hauls)
+    stages >= plan.fleet.stages
+      and identical(new.fleet, Fleet { ..plan.fleet, stages, known_hauls })
+  }
+
+  claim if succeeds and result.outcome is :playable(new) { booking.has_room(slots, key, plan, new) }
+  claim if succeeds and result.outcome is :playable(new) {
+    every show in new.shows {
+      plan.shows.has(show)
+        or (venues.row(show.site.id)?.place == show.site.place
+          and is_allowed_at(venues, approvals, show.site.id, viewer.id()))
     }
   }
 
+  routing = changes.read(venues, plan)
+  draft = Draft(plan, routing, today) catch stop { return Verdict { outcome: :unplayable([stop]) } }
+  var problems = venue_problems(venues, approvals, slots, viewer, key, plan.fleet, draft.new_shows)
   travel = draft.travel(plan, today)
   outcome: Outcome = if problems.is_empty() and travel.problems.is_empty() {
     :playable(plan.replanned(draft.fleet, draft.shows, today) catch _ {
@@ -99,6 +150,33 @@ fn judge(
   }
 
   Verdict { outcome, stages_needed: travel.stages_needed }
+}
+
+fn venue_problems(
+  venues: Venues,
+  approvals: Approvals,
+  slots: Slots,
+  viewer: Viewer,
+  key: TourKey,
+  fleet: Fleet,
+  new_shows: [Show],
+) -> List<Problem> {
+  claim result.is_empty() == every show in new_shows {
+    is_allowed_at(venues, approvals, show.site.id, viewer.id()) and every day: Day {
+      if show.needs(fleet, :stage, show.site.id, day) {
+        booking.is_open(slots, key, (show.site.id, day))
+      }
+    }
+  }
+
+  new_shows.filter_map(show => {
+    if not access.may_book(venues, approvals, viewer, show.site.id) {
+      return Problem.of(show, :not_approved)
+    }
+
+    days = booking.missing_days(slots, key, fleet, show)
+    if days.is_empty() { none } else { Problem { ..Problem.of(show, :venue_unavailable), days } }
+  })
 }
 
 pub data ProblemView is Json {
@@ -178,6 +256,18 @@ pub fn confirm(
   changes: Changes,
   today: Day,
 ) -> ShowList {
+  // It's saved whole, or not at all.
+  claim if fails { identical(state, old state) }
+  claim if succeeds {
+    (old state).tours.row(viewer.key(id)) is some(was)
+      and state.tours.row(viewer.key(id)) is some(now)
+      and every reader: Reader {
+        if was.read(reader) is some(before) {
+          now.read(reader) is some(after) and changes.are_made(before.plan, after.plan)
+        }
+      }
+  }
+
   (key, tour) = (viewer.key(id), access.tour(state, viewer, id))
   verdict =
     judge(state.venues, state.approvals, state.slots, viewer, key, tour.plan, changes, today)

@@ -120,7 +120,7 @@ fn move_slowest_tour(api: web.Client, hauls: [Haul]) {
       Show { venue: venues[i % 10], date: first_show.plus_days(8 * i) else panic("it's a date") }
     })
 
-    reroute(api, tour, Routing { cancel, add, hauls }, max_entries)
+    reroute(api, tour, Routing { cancel, add, hauls: copy hauls }, max_entries)
     cancel = add.map(show => show.date)
   }
 }
