@@ -937,6 +937,28 @@ test "a malformed routing gets 400, and one for someone else's tour gets 404" {
   })
 }
 
+test "each of a routing's lists has at most 200 entries" {
+  with_server(() => {
+    Season { ann, meg, tour, arena, .. } = Season()
+    expect offer(meg, arena, "2027-06-01", "2028-05-01").status() == 204
+    nights = List.filled_by(201, i => june_date(10).plus_days(i) else panic("it's a date"))
+    add = nights.map(date => NewShow { venue: arena, date })
+    venues = List.filled_by(21, i => post_venue(meg, "Dome", i).text_at("id"))
+    given =
+      venues.flat_map(a => venues.filter_map(b => if a < b { haul_of(a, b, 1) } else { none }))
+    for (changes, status) in [
+      (Changes { add }, 400),
+      (Changes { hauls: given[..201] }, 400),
+      (Changes { add: add[..200], hauls: given[..200] }, 200),
+      (Changes { add: add[200..] }, 200),
+      (Changes { cancel: nights }, 400),
+      (Changes { cancel: nights[1..] }, 200),
+    ] {
+      expect post_routing(ann, tour, json.encode(changes)).status() == status
+    }
+  })
+}
+
 test "of two routings and a manager who all want a day at once, just one gets all it asked for" {
   with_server(() => {
     (season, bo) = (Season([10]), sign_up("bo"))
