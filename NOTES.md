@@ -1,7 +1,10 @@
 # Notes
 
 ## Open questions about the spec
-None.
+- **In a trial, is it `too_late` if a waiting convoy should have left by today?** For now it isn't,
+  since the ticket speaks of shows that can't be reached from the depot. The show gets
+  `band_cannot_arrive`, `sound_cannot_arrive` or `no_stage`, and the other problems are listed too.
+  A single request for the same show may still get `too_late`, as it did before.
 
 ## Rules that must always hold
 1. A show is confirmed only when a stage, the sound equipment and the band can all arrive in time.
