@@ -1,10 +1,10 @@
 # Notes
 
 ## Open questions about the spec
-- **In a trial, is it `too_late` if a waiting convoy should have left by today?** For now it isn't,
-  since the ticket speaks of shows that can't be reached from the depot. The show gets
-  `band_cannot_arrive`, `sound_cannot_arrive` or `no_stage`, and the other problems are listed too.
-  A single request for the same show may still get `too_late`, as it did before.
+- **Can a stage be given back once it has set out, say after its last show?** For now it can't, and
+  the routing gets `too_late`. Its shows would go to other stages, which would rewrite what the
+  convoys have done, against rule 5. So `stages_needed` is never below the number of a stage that has
+  set out, even if one with a lower number is idle.
 
 ## Rules that must always hold
 1. A show is confirmed only when a stage, the sound equipment and the band can all arrive in time.
@@ -27,6 +27,10 @@
     single requests keep, and tells a promoter nothing more about other tours.
 12. A trial changes nothing. It's playable exactly when confirming it then would succeed, with the
     same shows and itinerary.
+13. Giving back a stage never loses a confirmed show or changes a held day, beyond what the routing
+    itself cancels and adds.
+14. If a trial gives `stages_needed`, and no problem but `no_stage` or none at all, the routing is
+    playable with that many stages and not with fewer.
 
 ## Other rules
 - Time is counted in whole days, and "today" is the date in UTC. A tour has one show a day.
@@ -61,10 +65,14 @@
   search for that stops after 20,000 tries, and old shows may then change stages. That never makes a
   routing unplayable.
 - In a trial, `too_late` is about the trips and stays that have begun. If a convoy that's waiting
-  would have had to set out by today, it can't arrive, and `days_short` counts from tomorrow.
+  would have had to set out by today, it can't arrive, and `days_short` counts from tomorrow. A
+  single request for the same show may still get `too_late`.
 - A problem's `days` leave out any after the year 9999.
 - Venues, tours and accounts can't be removed, and a venue's place is fixed. So is a tour's fleet,
-  but a routing may add stages. They take the next numbers, and start at the depot.
+  but a routing may add stages or give them back. Added ones take the next numbers, and start at the
+  depot.
+- The stages that are given back are those with the highest numbers, and the others keep theirs.
+  Their shows get other stages just as a routing's new shows do, but need no fresh approval.
 - A period has at most 366 days, and free days go from today to five years ahead.
 - A member has at most 100 venues and 1,000 tours. A tour has at most 12 stages, 500 shows and
   1,000 hauls with its own times. Building and dismantling each take 1 to 30 days, setting up the
