@@ -353,6 +353,10 @@ pub fn Itinerary.has_same_past(
   @past(fleet, convoy, today) == other.past(fleet, convoy, today)
 }
 
+pub fn Itinerary.has_left_depot(self, today: Day) -> Bool {
+  @visits.any(visit => visit.sets_out <= today)
+}
+
 // Whether the convoy has set out for a stay that begins on that day.
 pub fn Itinerary.has_set_out_for(self, first_day: Day, today: Day) -> Bool {
   @visits.any(visit => visit.sets_out <= today and visit.stay.first_day == first_day)

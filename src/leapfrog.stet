@@ -37,9 +37,15 @@ fn Matching.new(fleet: Fleet, stays: [Stay], current: [Itinerary], today: Day) -
   matching
 }
 
+// The fewest stages that a tour can go down to. Those with the highest numbers leave first, and one
+// that has set out can't leave, since what it has done can't be handed to another.
+pub fn fewest_stages(current: [Itinerary], today: Day) -> Size {
+  (current.find_last_where(stage => stage.has_left_depot(today)) else 0) + 1
+}
+
 // Returns a stage for each of the stays, which are in order of their first days. It starts from the
-// stages' `current` itineraries, and changes those only to make room. `nights_left` gives the days
-// of a current stay's shows that are still to be played there.
+// `current` itineraries of the stages that the fleet still has, and changes those only to make
+// room. `nights_left` gives the days of a current stay's shows that are still to be played there.
 pub fn assign(
   fleet: Fleet,
   stays: [Stay],
@@ -47,9 +53,11 @@ pub fn assign(
   today: Day,
   nights_left: fn(Stay) -> List<Day>,
 ) -> List<Size> {
-  var matching = Matching(fleet, stays, current, today)
+  if fleet.stages < fewest_stages(current, today) { fail Shortfall.stage_under_way }
+  remaining = current.first_items(fleet.stages)
+  var matching = Matching(fleet, stays, remaining, today)
   var kept = List.filled(fleet.stages, List<Size>())
-  for stage, planned in current {
+  for stage, planned in remaining {
     for visit in planned.visits {
       matching.add_parts_of(visit.stay, edit kept[stage], nights_left)
     }

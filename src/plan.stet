@@ -177,22 +177,27 @@ pub fn Plan.with_haul(self, a: Str, b: Str, days: HaulDays, today: Day) -> Plan 
 }
 
 // Whether every convoy does just what it did in `earlier`, up to the end of today. A stage that's
-// been added since then has been idle.
+// been added or given back since then has been idle.
 pub fn Plan.keeps_past(self, earlier: Plan, today: Day) -> Bool {
   claim if result {
-    @stages.size >= earlier.stages.size
-      and (every i, stage in @stages {
-        if i < earlier.stages.size {
-          stage.agrees_until(earlier.stages[i], @fleet, :stage, today)
-        } else {
-          every visit in stage.visits { visit.sets_out > today }
-        }
+    (every i, stage in @stages {
+      if i < earlier.stages.size {
+        stage.agrees_until(earlier.stages[i], @fleet, :stage, today)
+      } else {
+        every visit in stage.visits { visit.sets_out > today }
+      }
+    })
+      and (every i in @stages.size..earlier.stages.size {
+        every visit in earlier.stages[i].visits { visit.sets_out > today }
       })
       and @sound.agrees_until(earlier.sound, @fleet, :sound, today)
       and @band.agrees_until(earlier.band, @fleet, :band, today)
   }
 
-  if @stages.size < earlier.stages.size { return false }
+  for given_back in @stages.size..earlier.stages.size {
+    if earlier.stages[given_back].has_left_depot(today) { return false }
+  }
+
   for i, stage in @stages {
     was = earlier.stages.get(i) else Itinerary.idle()
     if not stage.has_same_past(was, @fleet, :stage, today) { return false }
@@ -202,7 +207,8 @@ pub fn Plan.keeps_past(self, earlier: Plan, today: Day) -> Bool {
     and @band.has_same_past(earlier.band, @fleet, :band, today)
 }
 
-// Every change to a plan is made here. The fleet may have more stages, which start at the depot.
+// Every change to a plan is made here. The fleet may have more stages, which start at the depot, or
+// fewer, and then the last ones leave their shows to the others.
 pub fn Plan.replanned(self, fleet: Fleet, take shows: List<Show>, today: Day) -> Plan {
   proved require itinerary.are_in_order(shows)
   claim if succeeds { result.keeps_past(self, today) and result.as_of == today }

@@ -107,7 +107,25 @@ test "a stage can be added on the road, and sets out from the depot no sooner th
   larger = plan.replanned(fleet_of(2), plan.shows + [show(4, 20)], 12)
   expect larger.stages[0] == plan.stages[0] and larger.stages[1].visits[0].sets_out == 13
   expect larger.keeps_past(plan, 12) and not larger.keeps_past(plan, 13)
-  expect not plan.keeps_past(larger, 0)
+  expect plan.keeps_past(larger, 12) and not plan.keeps_past(larger, 13)
+}
+
+test "the last stage leaves its shows to the nearest of the others, which keep their own" {
+  plan = planned(3, [show(1, 12), show(2, 15), show(3, 18), show(3, 30), show(1, 33)])
+    .without_show(15, 0)
+  expect shows_by_stage(plan) == [[12, 33], [], [18, 30]]
+  smaller = plan.replanned(fleet_of(2), plan.shows, 0)
+  expect shows_by_stage(smaller) == [[12, 33], [18, 30]]
+  expect smaller.venue_days() == plan.venue_days()
+  expect plan.replanned(fleet_of(1), plan.shows, 0) fails Refusal.no_stage
+}
+
+test "a stage can't be given back once it has set out, even if another could take its place" {
+  // The second stage sets out on day 18, and the first could on day 26.
+  plan = planned(2, [show(8, 20), show(9, 23), show(9, 30)]).without_show(23, 0)
+  expect shows_by_stage(plan) == [[20], [30]]
+  expect shows_by_stage(plan.replanned(fleet_of(1), plan.shows, 17)) == [[20, 30]]
+  expect plan.replanned(fleet_of(1), plan.shows, each(18, 27, 99)) fails Refusal.too_late
 }
 
 test "a tour has at most 500 shows" {

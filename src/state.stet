@@ -194,11 +194,11 @@ pub State is saved_state.Stored {
     fleets_are_fixed = tours.all_changes(before.tours, (_, was, now) => {
       old_plan = plan_in(was, reader) else return true
       new = plan_in(now, reader)?.fleet else return false
-      new.stages >= old_plan.fleet.stages
-        and new == Fleet { ..old_plan.fleet, stages: new.stages, known_hauls: new.known_hauls }
+      new == Fleet { ..old_plan.fleet, stages: new.stages, known_hauls: new.known_hauls }
     })
 
-    kept_fleets = tx.keeps_rule("a tour keeps its fleet, and may add stages", fleets_are_fixed)
+    kept_fleets =
+      tx.keeps_rule("a tour keeps its fleet, but for stages and hauls", fleets_are_fixed)
     proved require kept_fleets
 
     past_is_fixed = tours.all_changes(before.tours, (_, was, now) => {

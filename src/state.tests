@@ -162,13 +162,27 @@ test "an added stage has no past" {
   })
 }
 
-test "a tour keeps its fleet, apart from its own times for hauls and added stages" {
+test "a stage that's given back has no past" {
+  var before = with_booking()
+  before.venues.put("bowl", venue_of("meg", 1.0))
+  for day in 1..=20 { before.slots.put(("bowl", day), :free) }
+  bowl = site_of(before.venues, "bowl") else panic("it has a bowl")
+  booked = Tour { name: "Tour", plan: plan_for(10) }
+  plan = booked.plan.replanned(fleet_of(2), booked.plan.shows + [Show { site: bowl, day: 13 }], 0)
+  booking.save(edit before, anns_tour, booked, plan)
+  today = each(8, 9)  // The second stage would set out on day 9.
+  expect (today == 8) == is_allowed_on(today, before, "ann", state => {
+    booking.save(edit state, anns_tour, Tour { name: "Tour", plan }, booked.plan)
+  })
+}
+
+test "a tour keeps its fleet, apart from its own times for hauls and its number of stages" {
   var before = State {}, hauled = fleet_of(2)
   before.tours.put(anns_tour, Private("ann", Tour { name: "Tour", plan: Plan(fleet_of(2)) }))
   hauled.known_hauls[("a", "b")] = fleet.HaulDays { stage: 1, sound: 1, band: 1 }
-  slower = Fleet { ..fleet_of(each(2, 3)), dismantle_days: 2 }
+  slower = Fleet { ..fleet_of(each(1, 2, 3)), dismantle_days: 2 }
   changed = each(hauled, fleet_of(3), fleet_of(1), slower)
-  expect (changed == hauled or changed == fleet_of(3)) == is_allowed(before, "ann", state => {
+  expect (changed != slower) == is_allowed(before, "ann", state => {
     state.tours.put(anns_tour, Private("ann", Tour { name: "Tour", plan: Plan(changed) }))
   })
 }
