@@ -76,13 +76,13 @@ pub fn assign(
   matching.stages_keeping(kept) else stages
 }
 
-// Returns the fewest stages that will do for each stay together with all earlier ones, counting
-// from as many as are `current`. The list ends before the first stay for which no fleet has enough.
+// Returns the fewest stages that will do for each stay together with all earlier ones. The list
+// ends before the first stay for which no fleet has enough.
 pub fn stages_needed(fleet: Fleet, stays: [Stay], current: [Itinerary], today: Day) -> List<Size> {
   largest = Fleet { ..fleet, stages: max_stages }
   var matching = Matching(largest, stays, current, today)
-  var count = current.size, needed = List<Size>()
-  for unbought in count..max_stages { matching.is_spent[unbought] = true }
+  var count = fewest_stages(current, today), needed = List<Size>()
+  for spare in count..max_stages { matching.is_spent[spare] = true }
   for stay in 0..stays.size {
     if not matching.place(stay) {
       // The stages at the depot are alike, so if one more doesn't help, none would.

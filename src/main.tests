@@ -766,7 +766,7 @@ test "a trial says how many stages would do, and a routing can add them" {
       expect season.trial(body).status() == 400 and post_routing(ann, tour, body).status() == 400
     }
 
-    season.reroute(`{"stages":12}`, stages_needed: 3)
+    season.reroute(`{"stages":12}`, stages_needed: 2)
   })
 }
 

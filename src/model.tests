@@ -122,6 +122,16 @@ pub fn agree_until(today: Int, a: [Diary], b: [Diary]) -> Bool {
   true
 }
 
+// The diaries of this many stages, in place of those so far. An added stage has a blank one, and
+// the last ones leave. It's none if that would lose something that a stage has done.
+pub fn resized(stages: [Diary], count: Int, today: Int) -> List<Diary>? {
+  for number, diary in stages {
+    if number >= count and diary.any((day, _) => day <= today) { return none }
+  }
+
+  List.filled_by(count, number => stages.get(number) else Map())
+}
+
 // Whether the shows can be played by convoys that have followed `so_far` up to the end of today.
 // `fixed` has the stage, by day, of each show that may have no other.
 pub fn can_play(
@@ -235,6 +245,6 @@ pub fn has_stages(
 ) -> Bool {
   tied = stages.flat_map(diary => tied_to(terms, :stage, diary, shows, today))
   counted = shows.filter(show => show.day <= last_day or tied.has(show))
-  so_far = stages + List.filled(count - stages.size, Map<Int, Doing>())
+  so_far = resized(stages, count, today) else return false
   can_stage(Terms { ..terms, stages: count }, counted, so_far, today)
 }

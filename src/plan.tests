@@ -197,11 +197,15 @@ fn Trial.new(terms: Terms) -> Trial {
   Trial { plan: Plan(own), terms }
 }
 
-// What the convoys were to do, with a blank diary for each stage that these terms add.
-fn Trial.so_far(self, terms: Terms) -> List<Diary> {
-  var diaries = checked_diaries(@plan, @terms)
-  for stage in @terms.stages..terms.stages { diaries.insert(stage, Map()) }
-  diaries
+// What the convoys of these terms were to do. It's none if they lack a stage that has set out.
+fn Trial.so_far(self, terms: Terms) -> List<Diary>? {
+  diaries = checked_diaries(@plan, @terms)
+  (try model.resized(diaries[..@terms.stages], terms.stages, @today)) + diaries[@terms.stages..]
+}
+
+// Whether the show has a stage that remains. One whose stage leaves is placed as a new one is.
+fn Trial.has_stage(self, next: Show, terms: Terms) -> Bool {
+  @plan.shows.has(next) and stage_for(@plan, next) < terms.stages
 }
 
 // The stages that could take the new one of these shows, if there is one, while each of the others
@@ -209,7 +213,8 @@ fn Trial.so_far(self, terms: Terms) -> List<Diary> {
 fn Trial.free_stages(self, shows: [Show], terms: Terms, so_far: [Diary]) -> List<Int> {
   var free = List<Int>()
   for stage in 0..terms.stages {
-    stage_of = shows.map(next => if @plan.shows.has(next) { stage_for(@plan, next) } else { stage })
+    stage_of =
+      shows.map(next => if @has_stage(next, terms) { stage_for(@plan, next) } else { stage })
     diaries = model.diaries(terms, bookings_of(shows), stage_of) else continue
     if model.agree_until(@today, so_far, diaries) { free.push(stage) }
   }
@@ -226,18 +231,18 @@ fn days_away(plan: Plan, terms: Terms, stage: Int, new: Show) -> Int {
 
 // Expects no show to change its stage unless one has to, and a new one to get the nearest.
 fn Trial.check_choice(self, changed: Plan, terms: Terms, so_far: [Diary]) {
-  kept = changed.shows.filter(next => @plan.shows.has(next))
+  kept = changed.shows.filter(next => @has_stage(next, terms))
   fixed = Map.of(kept, next => (next.day, stage_for(@plan, next)))
   if model.can_play(terms, bookings_of(changed.shows), so_far, @today, fixed) {
     expect kept.all(next => stage_for(changed, next) == stage_for(@plan, next))
   }
 
-  if changed.shows.size > kept.size + 1 { return @check_as_if_booked_in_order(changed) }
+  if changed.shows.size > kept.size + 1 { return @check_as_if_booked_in_order(changed, kept) }
   free = @free_stages(changed.shows, terms, so_far)
   if free.is_empty() { return }
   for next in changed.shows {
     chosen = stage_for(changed, next)
-    if @plan.shows.has(next) {
+    if kept.has(next) {
       expect chosen == stage_for(@plan, next)
     } else {
       nearest = free.map(stage => days_away(changed, terms, stage, next)).min()
@@ -247,8 +252,7 @@ fn Trial.check_choice(self, changed: Plan, terms: Terms, so_far: [Diary]) {
 }
 
 // Expects several new shows to get the stages that they would one at a time, if that moves no show.
-fn Trial.check_as_if_booked_in_order(self, changed: Plan) {
-  kept = changed.shows.filter(next => @plan.shows.has(next))
+fn Trial.check_as_if_booked_in_order(self, changed: Plan, kept: List<Show>) {
   var plan = @plan.replanned(changed.fleet, kept, @today) catch _ { return }
   if kept.any(next => stage_for(plan, next) != stage_for(@plan, next)) { return }
   for new in changed.shows.filter(next => not kept.has(next)) {
@@ -262,7 +266,11 @@ fn Trial.check_as_if_booked_in_order(self, changed: Plan) {
 
 // Expects the planner's `answer` to a request for these shows and terms to be the model's.
 fn Trial.settle(edit self, shows: [Show], terms: Terms, answer: Plan?) {
-  so_far = @so_far(terms)
+  so_far = @so_far(terms) else {
+    expect answer is none
+    return
+  }
+
   expect (answer is not none) == model.can_play(terms, bookings_of(shows), so_far, @today)
   changed = answer else return
   expect bookings_of(changed.shows) == bookings_of(shows)
@@ -342,7 +350,7 @@ test "as the days pass, a change is accepted exactly when the result can be play
 }
 
 // Makes several changes at once. They often add a night beside a show, or move one.
-fn Trial.reroute(edit self, edit rng: random.Rng) {
+fn Trial.reroute(edit self, edit rng: random.Rng, stages: StageCount) {
   var shows = @plan.shows.filter(other => other.day <= @today or rng.below(5) > 0)
   for _ in 0..rng.below(4) {
     near = rng.choice(@plan.shows) else show(0, 0)
@@ -356,9 +364,7 @@ fn Trial.reroute(edit self, edit rng: random.Rng) {
   }
 
   shows.sort_by(next => next.day)
-  var terms = copy @terms, own = copy @plan.fleet
-  if terms.stages < 3 and rng.below(20) == 0 { terms.stages += 1 }
-  own.stages = terms.stages
+  var terms = Terms { ..@terms, stages }, own = Fleet { ..@plan.fleet, stages }
   for _ in 0..rng.below(1 + rng.below(3)) {
     haul = any_haul(edit rng)
     terms.hauls.push(Haul { ..haul, given_on: @today })
@@ -380,8 +386,10 @@ fn Trial.reroute(edit self, edit rng: random.Rng) {
 // Returns what's wrong with a routing that leads to these shows and terms, and expects the model to
 // find just the same.
 fn Trial.checked_problems(self, routing: Routing, shows: [Show], terms: Terms) -> List<Problem> {
-  (bookings, so_far) = (bookings_of(shows), @so_far(terms))
-  is_too_late = model.is_too_late(terms, bookings, so_far, @today)
+  (bookings, so_far) = (bookings_of(shows), checked_diaries(@plan, @terms))
+  stages = so_far[..@terms.stages]
+  is_too_late = model.resized(stages, terms.stages, @today) is none
+    or model.is_too_late(Terms { ..terms, stages: stages.size }, bookings, so_far, @today)
   draft = Draft(@plan, routing, @today) catch stop {
     expect is_too_late and stop == Problem { refusal: :too_late }
     return [stop]
@@ -390,8 +398,8 @@ fn Trial.checked_problems(self, routing: Routing, shows: [Show], terms: Terms) -
   expect not is_too_late and draft.shows == shows and draft.fleet.stages == terms.stages
   var expected = List<Problem>()
   for (kind, refusal, diary) in [
-    (model.Kind.band, Refusal.band_cannot_arrive, so_far[terms.stages + 1]),
-    (model.Kind.sound, Refusal.sound_cannot_arrive, so_far[terms.stages]),
+    (model.Kind.band, Refusal.band_cannot_arrive, so_far[stages.size + 1]),
+    (model.Kind.sound, Refusal.sound_cannot_arrive, so_far[stages.size]),
   ] {
     for i, next in shows {
       days_short = model.days_short(terms, kind, diary, bookings[..i + 1], @today)
@@ -401,7 +409,6 @@ fn Trial.checked_problems(self, routing: Routing, shows: [Show], terms: Terms) -
     }
   }
 
-  stages = so_far[..@terms.stages]
   if shows.first_where(next => {
     next.day > @today
       and not model.has_stages(terms, terms.stages, bookings, stages, next.day, @today)
@@ -411,7 +418,7 @@ fn Trial.checked_problems(self, routing: Routing, shows: [Show], terms: Terms) -
 
   travel = draft.travel(@plan, @today)
   expect travel.problems == expected
-  counts = List.filled_by(13 - stages.size, more => stages.size + more)
+  counts = List.filled_by(12, more => 1 + more)
   expect travel.stages_needed
     == counts.first_where(count => model.has_stages(terms, count, bookings, stages, 999, @today))
   expected
@@ -427,7 +434,37 @@ test "a routing has just the model's problems, and is accepted exactly when it h
   var rng = random.new(seed), trial = Trial(Terms { stages, build, setup, dismantle })
   for _ in 0..70 {
     trial.today += rng.below(2)
-    trial.reroute(edit rng)
+    adds_stage = trial.terms.stages < 3 and rng.below(20) == 0
+    trial.reroute(edit rng, trial.terms.stages + if adds_stage { 1 } else { 0 })
+  }
+}
+
+// Expects the tour to be playable with the stages that a trial says it needs, and not with fewer,
+// and to keep its shows and its held days.
+fn Trial.check_stages_needed(self) {
+  draft = Draft(@plan, Routing { stages: @plan.fleet.stages }, @today)
+  needed = draft.travel(@plan, @today).stages_needed else panic("its own stages will do")
+  for stages in 1..=4 {
+    own = Fleet { ..@plan.fleet, stages }
+    answer = some(@plan.replanned(own, @plan.shows, @today)) catch _ { none }
+    expect (answer is not none) == (stages >= needed)
+    changed = answer else continue
+    expect changed.shows == @plan.shows and changed.venue_days() == @plan.venue_days()
+  }
+}
+
+// Time passes slowly here, since a stage can only be given back until it sets out.
+test "routings that give back stages and add them again agree with the model" (
+  build: FewWorkDays,
+  setup: FewSetupDays,
+  dismantle: FewWorkDays,
+  seed: u64,
+) {
+  var rng = random.new(seed), trial = Trial(Terms { stages: 3, build, setup, dismantle })
+  for _ in 0..50 {
+    if rng.below(4) == 0 { trial.today += 1 }
+    trial.reroute(edit rng, 1 + rng.below(3))
+    trial.check_stages_needed()
   }
 }
 

@@ -75,6 +75,8 @@ fn Draft.is_too_late(self, plan: Plan, today: Day) -> Bool {
     return true
   }
 
+  if @fleet.stages < leapfrog.fewest_stages(plan.stages, today) { return true }
+
   // A stage may leave a show to another stage, but the sound and the band go to every one.
   stays = itinerary.stays_for(@fleet, :stage, @shows)
   for stage in plan.stages {
@@ -110,11 +112,7 @@ pub fn Draft.travel(self, plan: Plan, today: Day) -> Travel {
     problems.push(Problem.of(Show { site: stay.site, day }, :no_stage))
   }
 
-  stages_needed = if needed.size == stays.size {
-    some(needed.last() else plan.stages.size)
-  } else {
-    none
-  }
+  stages_needed = if needed.size == stays.size { some(needed.last() else 1) } else { none }
 
   Travel { problems, stages_needed }
 }

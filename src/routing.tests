@@ -93,12 +93,22 @@ test "a new show may leave an old one out of reach" {
     == Travel { problems: [short(former, :sound_cannot_arrive, 2)], stages_needed: 2 }
 }
 
-test "the stages that are needed go from the tour's present number up to 12" {
+test "a stage that has set out is needed from then on, along with those before it" {
+  // The second stage sets out on day 9, and the first has nothing to do.
+  plan = planned([show(1, 10), show(2, 14)]).without_show(10, 0)
+  today = each(8, 9, 99)
+  expect travel(plan, [], today)
+    == Travel { problems: [], stages_needed: if today < 9 { 1 } else { 2 } }
+  expect stop(plan, Routing { stages: 1 }, today)
+    == if today < 9 { none } else { some(Problem { refusal: :too_late }) }
+}
+
+test "the stages that are needed go from 1 up to 12" {
   // Each show needs a stage of its own.
   slow = Plan(Fleet { ..fleet_of(2), build_days: 30, dismantle_days: 30 })
   count = each(0, 1, 3, 12, 13)
   shows = List.filled_by(count, i => show(i, 100 + 3 * i))
   found = travel(slow, shows, 0)
-  expect found.stages_needed == if count <= 12 { some(max(count, 2)) } else { none }
+  expect found.stages_needed == if count <= 12 { some(max(count, 1)) } else { none }
   expect found.problems == if count > 2 { [Problem.of(shows[2], :no_stage)] } else { [] }
 }
