@@ -78,11 +78,6 @@ fn Changes.read(self, venues: Venues, plan: Plan) -> Routing {
     fail error.bad_request("A list has at most {max_entries} entries.", code: "bad_routing")
   }
 
-  stages = @stages else plan.fleet.stages
-  if stages < plan.fleet.stages {
-    fail error.bad_request("A tour can't have fewer stages than it has now.", code: "bad_routing")
-  }
-
   cancel = @cancel.map(date => Int(date.day_number()))
   if plan.shows.count(show => cancel.has(show.day)) != cancel.size {
     fail error.bad_request(
@@ -96,6 +91,7 @@ fn Changes.read(self, venues: Venues, plan: Plan) -> Routing {
     Show { site, day: new.date.day_number() }
   })
 
+  stages = @stages else plan.fleet.stages
   Routing { cancel, add, hauls: hauls.by_ends(venues, @hauls), stages }
 }
 
@@ -122,8 +118,7 @@ fn judge(
 
   claim if succeeds and result.outcome is :playable(new) {
     (stages, known_hauls) = (new.fleet.stages, new.fleet.known_hauls)
-    stages >= plan.fleet.stages
-      and identical(new.fleet, Fleet { ..plan.fleet, stages, known_hauls })
+    identical(new.fleet, Fleet { ..plan.fleet, stages, known_hauls })
   }
 
   claim if succeeds and result.outcome is :playable(new) { booking.has_room(slots, key, plan, new) }
