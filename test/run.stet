@@ -9,6 +9,7 @@ import web
 
 data Joined is Json { token: Text }
 data Added is Json { id: Text }
+data Confirmed is Json { stage: Int }
 
 const venue_count = 46  // That's enough for 1,000 hauls.
 const max_shows = 500
@@ -30,10 +31,17 @@ const slowest_tour = `
   "km_per_day": {"stage": 500, "sound": 700, "band": 5000}}}
   `
 
+// Each of its shows holds its venue for 3 days.
+const quickest_tour = `
+  {"name": "Quickest", "fleet": {"depot": {"latitude": 50, "longitude": 0},
+  "stages": 12, "build_days": 1, "sound_setup_days": 0, "dismantle_days": 1,
+  "km_per_day": {"stage": 500, "sound": 700, "band": 5000}}}
+  `
+
 data Show is Json { venue: Text, date: Date }
 data HaulDays is Json { stage: Int = 1, sound: Int = 0, band: Int = 0 }
 data Haul is Json { from: Text, to: Text, days: HaulDays = HaulDays {} }
-data Routing is Json { cancel: List<Date>, add: List<Show>, hauls: List<Haul> }
+data Routing is Json { cancel: List<Date>, add: List<Show>, hauls: List<Haul>, stages: Int? = none }
 
 // Starts the server, and waits until it says that it's ready.
 fn start() -> exec.Child {
@@ -125,6 +133,23 @@ fn move_slowest_tour(api: web.Client, hauls: [Haul]) {
   }
 }
 
+// Gives back a stage that has all but one of a full tour's shows, and ten idle ones.
+fn give_back_stages(api: web.Client, hauls: [Haul]) {
+  tour = api.post_json<Added>("/tours", quickest_tour).id
+  (opening, residency) = (add_venue(api, 0), add_venue(api, 1))
+  post(api, "/tours/{tour}/shows", json.encode(Show { venue: opening, date: after(28) }))
+  for i in 0..max_shows - 1 {
+    show = json.encode(Show { venue: residency, date: after(30 + 3 * i) })
+    if api.post_json<Confirmed>("/tours/{tour}/shows", show).stage != 2 {
+      panic("the second stage should have the residency")
+    }
+  }
+
+  routing = Routing { cancel: [after(28)], add: [], hauls: copy hauls, stages: 1 }
+  reroute(api, tour, routing, max_shows - 1)
+  read_list(api, "/tours/{tour}/itinerary", "stages", 1)
+}
+
 fn main() {
   url = settings.url("URL") else panic("URL isn't set")
   var api = web.Client { site: web.site(url), timeout: 60s }, server = start()
@@ -176,6 +201,7 @@ fn main() {
   read_list(api, "/tours/{tour}/extra-dates?from={from}&through={through}", "venues", 3)
 
   move_slowest_tour(api, routing.hauls)
+  give_back_stages(api, routing.hauls)
 
   // On Windows, :term is a kill.
   stopped = exec.stop(server, :term, 10s)
