@@ -89,6 +89,13 @@ pub fn save(edit state: State, key: TourKey, tour: Tour, take plan: Plan) {
     }
   }
 
+  // This follows from the last claim, in the words of the stored rule on unneeded days.
+  claim every day: (Text, Day) {
+    if state.slots.row(day) is some(:held(holder)) and not (old plan).needs(day.0, day.1) {
+      (old state.slots).row(day) == :held(holder) and not tour.plan.needs(day.0, day.1)
+    }
+  }
+
   (held, needed) = (tour.plan.venue_days(), plan.venue_days())
   for day in held {
     if state.slots.get(day) != :held(key) { panic("a stored tour holds every day that it needs") }

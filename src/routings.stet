@@ -66,6 +66,19 @@ spec fn Changes.cancels(self, show: Show) -> Bool {
   any date in @cancel { date.day_number() == show.day }
 }
 
+// Whether a show that's canceled or added needs this venue on this day.
+spec fn Changes.concern(self, plan: Plan, venue_day: (Text, Day)) -> Bool {
+  (venue_id, day) = venue_day
+  (any show in plan.shows {
+    @cancels(show) and show.needs(plan.fleet, :stage, venue_id, day)
+  })
+    or any new in @add {
+      first_day = new.date.day_number() - plan.fleet.build_days - plan.fleet.sound_setup_days
+      new.venue == venue_id
+        and first_day <= day <= new.date.day_number() + plan.fleet.dismantle_days
+    }
+}
+
 // Fails with 400 unless the changes make sense for this plan.
 fn Changes.read(self, venues: Venues, plan: Plan) -> Routing {
   claim if succeeds {
@@ -110,6 +123,11 @@ fn judge(
   today: Day,
 ) -> Verdict {
   claim if succeeds and result.outcome is :playable(new) { changes.are_made(plan, new) }
+  claim if succeeds and result.outcome is :playable(new) {
+    every day: (Text, Day) {
+      new.needs(day.0, day.1) == plan.needs(day.0, day.1) or changes.concern(plan, day)
+    }
+  }
 
   // A routing keeps every rule that single requests keep.
   claim if succeeds and result.outcome is :playable(new) {
@@ -261,6 +279,17 @@ pub fn confirm(
           now.read(reader) is some(after) and changes.are_made(before.plan, after.plan)
         }
       }
+  }
+
+  // Whichever stages come or go, a venue's day only changes for a show that's canceled or added.
+  claim if succeeds {
+    (old state).tours.row(viewer.key(id)) is some(was) and every reader: Reader {
+      if was.read(reader) is some(before) {
+        every day: (Text, Day) {
+          state.slots.row(day) == (old state).slots.row(day) or changes.concern(before.plan, day)
+        }
+      }
+    }
   }
 
   (key, tour) = (viewer.key(id), access.tour(state, viewer, id))
