@@ -79,6 +79,8 @@ pub fn assign(
 // Returns the fewest stages that will do for each stay together with all earlier ones. The list
 // ends before the first stay for which no fleet has enough.
 pub fn stages_needed(fleet: Fleet, stays: [Stay], current: [Itinerary], today: Day) -> List<Size> {
+  claim if succeeds { result.is_sorted() }
+
   largest = Fleet { ..fleet, stages: max_stages }
   var matching = Matching(largest, stays, current, today)
   var count = fewest_stages(current, today), needed = List<Size>()

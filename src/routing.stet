@@ -98,6 +98,11 @@ pub data Travel {
 
 // Judges the draft as if every venue were available, for convoys that have followed `plan` so far.
 pub fn Draft.travel(self, plan: Plan, today: Day) -> Travel {
+  // A draft lacks a stage exactly when it has fewer than it's told that it needs.
+  claim if result.stages_needed is some(count) {
+    (@fleet.stages < count) == any problem in result.problems { problem.refusal == :no_stage }
+  }
+
   var problems = @late_arrivals(:band, plan.band, :band_cannot_arrive, today)
     + @late_arrivals(:sound, plan.sound, :sound_cannot_arrive, today)
 
