@@ -63,4 +63,7 @@ test "a new show leaves the nearest stage to another, if the old shows can then 
   current: List<List<(Int, Day)>> = [[(0, 10), (2, 60)], [(4, 13), (-4, 63)]]
   shows = [(0, 10), (4, 13), (1, 22), (-8, 24), (2, 60), (-4, 63)]
   expect stages_for(2, shows, current) == [0, 1, 1, 0, 0, 1]
+
+  // The same goes for the shows of stages that are given back.
+  expect stages_for(2, shows, current + [[(1, 22)], [(-8, 24)]]) == [0, 1, 1, 0, 0, 1]
 }
