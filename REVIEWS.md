@@ -51,3 +51,55 @@ the equator at longitudes 0, 1 and 2. In a day the stage goes 112 km, the sound 
      from X and Y to V and W. From Q to X a stage takes 2.
    - It has P 1 and V 80 on stage 1, and Q 3 and W 82 on stage 2. Add X 10, Y 70, and 14 shows at M,
      every third day from 13. V and W swap stages. With 13 shows at M, they keep them.
+
+## 2027-01-08, at 71d3797
+**One small bug found.** This review looked where the one above didn't.
+
+### Bug: a venue's free days include days that have passed
+- **Input.** On 2027-03-01, meg offers March 1 to 10 at Arena. On March 21, ann asks for
+  `GET /venues/:id/free-days?from=2027-03-01&through=2027-03-31`.
+- **The right answer** is `{"free_days": []}`. README.md says that the route "lists the days that
+  can still be booked", and NOTES.md that "free days go from today to five years ahead".
+- **What it did.** It listed all ten days, and did so again after a restart. Yet ann's request for
+  March 7 gets `too_late`, she has no extra dates, and offering those days again gets 400. So the
+  calendar is wrong, but no wrong show is confirmed.
+
+I saw this in a scenario test of the committed code, with `wait(480h)`. The built server also lists
+today, which no new show can use, since a stage can't set out before tomorrow. That contradicts
+README's words too, but NOTES.md counts today as a free day, so only the earlier days are the bug.
+
+### What else I tried
+- **Data from older versions.** I built f41fbf8, 4062cf5 and 4b34d21, sent each 3,000 random changes
+  to 40 tours, killed it, and opened its data with today's build. The venues, calendars, lists,
+  tours, hauls, itineraries and extra dates read the same, and the tokens still worked. After 3,000
+  more changes, a kill and a clean stop lost nothing, and the managers' holds matched the shows.
+- **The store.** A restart after the journal was rewritten, a routing on a full disk, a power
+  failure after giving back a stage, and reading that tour a year later.
+- **Names and requests.** A list of promoters matched 21 odd spellings just as login did. I also
+  tried garbled and borrowed cursors, odd venue ids, repeated and unknown fields, and one
+  idempotency key for another tour, date or query, for a trial and its confirmation, and after a
+  refusal.
+- **Load.** Three searches at once on tours of 499 shows and 1,000 hauls left other members'
+  requests under 10 ms. One member's 1,000 tours with 1,000 hauls each took 180 MB. The slowest page
+  of extra dates that I could contrive took 5.3 s, where README's slowest is 3 s. That tour has 499
+  shows at 250 venues, and one stage that goes 1 km a day except by its own hauls.
+
+### More gaps for the owner to decide
+These are in the same terms as the gaps above, and all were seen in the built server.
+
+6. **A routing can cancel another show than its trial did,** since `cancel` gives only dates. With
+   two stages, book Arena 10, and try a routing that cancels day 10 and adds Arena 20. Then, as from
+   a second window, replace Arena 10 with Bowl 10. Confirming the first routing gets 200, and
+   Bowl 10 is gone. Should a promoter be able to confirm only if the tour is as it was tried?
+7. **One stadium can be confirmed to two tours for the same night.** A stranger lists a second Arena
+   with the same name and place. ann books day 10 at the real one and bo at the copy, and both get
+   201. The real manager sees only ann's hold. README warns of this, but in `GET /venues` the two
+   differ only in their ids. Should it name each venue's manager?
+8. **Two members' names can look the same.** With "ann" taken, a stranger can join as "аnn", whose
+   first letter is Cyrillic (U+0430). If a manager pastes that into their list, it reads back as if
+   ann were approved, but the stranger can book and ann gets `not_approved`. Should such names be
+   refused?
+9. **Trucks are sent straight over the sea, with no sign in the reply.** With the fleet of README's
+   example, book Barcelona (41.36, 2.16) on day 30 and Rome (41.93, 12.45) on day 34. Both are
+   confirmed, with two days for the sound to cover 857 km that are nearly all water. README names
+   this limit. Should the itinerary mark the trips whose days are only estimated?
