@@ -1,10 +1,7 @@
 # Notes
 
 ## Open questions about the spec
-- **Can a stage be given back once it has set out, say after its last show?** For now it can't, and
-  the routing gets `too_late`. Its shows would go to other stages, which would rewrite what the
-  convoys have done, against rule 5. So `stages_needed` is never below the number of a stage that
-  has set out, even if one with a lower number is idle.
+None.
 
 ## Rules that must always hold
 1. A show is confirmed only when a stage, the sound equipment and the band can all arrive in time.
