@@ -925,6 +925,8 @@ test "a malformed routing gets 400, and one for someone else's tour gets 404" {
       `{"stages":0}`,
       `{"stages":13}`,
       `{"cancel":["June"]}`,
+      `{"cancel":[{"date":"2027-06-16"}]}`,
+      `{"cancel":[{"venue":null,"date":"2027-06-16"}]}`,
       `{"add":[{}]}`,
       `{"move":[]}`,
       `[]`,
@@ -1007,6 +1009,57 @@ test "whatever fails, a routing is saved whole or not at all, and a retry confir
     expect season.held(bowl).is_empty()
     expect after_faults == season.saved()
       or (after_faults == before and reply.end is not :status(200))
+  })
+}
+
+// ## Canceling by venue
+
+// An entry of `cancel`, as JSON.
+fn naming(venue: Str, day_in_june: Int) -> Text {
+  json.object().put("venue", venue).put("date", in_june(day_in_june)).finish()
+}
+
+fn bare(day_in_june: Int) -> Text { json.quote(in_june(day_in_june)) }
+
+fn canceling(entries: [Text], add: [Text] = []) -> Text {
+  "\{\"cancel\":[{entries.join(",")}],\"add\":[{add.join(",")}]}"
+}
+
+// Expects a trial and a confirmation to get the same 400 as a date with no show, and to do nothing.
+fn Season.expect_bad_cancellation(self, body: Str) {
+  before = @saved()
+  no_show = try_routing(@ann, @tour, canceling([bare(1)]))
+  for reply in [try_routing(@ann, @tour, body), post_routing(@ann, @tour, body)] {
+    expect reply.status() == 400 and reply.body == no_show.body
+  }
+
+  expect @saved() == before
+}
+
+test "a routing that names the venue can't cancel a show that has taken that one's date" {
+  with_server(() => {
+    season = Season([10])
+    Season { arena, bowl, .. } = season
+    stale = canceling([naming(arena, 10)], add: [naming(arena, 20)])
+    expect season.trial(stale).json_at("playable") == "true"
+    season.reroute(routing_of([10], [(bowl, 10)]), stages_needed: 1)
+    season.expect_bad_cancellation(stale)
+    expect season.shows() == ["Bowl 10 1 07 11"]
+    expect season.held(bowl) == [7, 8, 9, 10, 11] and season.held(arena).is_empty()
+  })
+}
+
+test "a routing may cancel by venue and by date alone, but each date just once" {
+  with_server(() => {
+    season = Season([10], [16])
+    at_arena = naming(season.arena, 10)
+    for entries in [[at_arena, bare(10)], [at_arena, at_arena], [naming("nowhere", 10), bare(16)]] {
+      season.expect_bad_cancellation(canceling(entries))
+    }
+
+    season.expect_bad_cancellation(canceling([naming("nowhere", 10)]))
+    season.reroute(canceling([at_arena, bare(16)]), stages_needed: 1)
+    expect season.shows().is_empty()
   })
 }
 
