@@ -10,7 +10,7 @@ import server/scenarios { Reply, TestClient, anonymous, as_user, day, kill, star
 import server/two_worlds
 import ./fleet { Fleet, HaulDays, StageCount }
 import ./hauls { Haul }
-import ./routings { Changes }
+import ./routings { Cancellation, Changes }
 import ./samples { fleet_of, site }
 import ./shows { NewShow }
 
@@ -649,7 +649,7 @@ fn routing_of(
   stages: StageCount? = none,
 ) -> Text {
   json.encode(Changes {
-    cancel: cancel.map(date => june_date(date)),
+    cancel: cancel.map(date => :on(june_date(date))),
     add: add.map(((venue, date)) => NewShow { venue, date: june_date(date) }),
     hauls,
     stages,
@@ -945,6 +945,7 @@ test "each of a routing's lists has at most 200 entries" {
     expect offer(meg, arena, "2027-06-01", "2028-05-01").status() == 204
     nights = List.filled_by(201, i => june_date(10).plus_days(i) else panic("it's a date"))
     add = nights.map(date => NewShow { venue: arena, date })
+    cancel = nights.map(date => Cancellation.on(date))
     venues = List.filled_by(21, i => post_venue(meg, "Dome", i).text_at("id"))
     given =
       venues.flat_map(a => venues.filter_map(b => if a < b { haul_of(a, b, 1) } else { none }))
@@ -953,8 +954,8 @@ test "each of a routing's lists has at most 200 entries" {
       (Changes { hauls: given[..201] }, 400),
       (Changes { add: add[..200], hauls: given[..200] }, 200),
       (Changes { add: add[200..] }, 200),
-      (Changes { cancel: nights }, 400),
-      (Changes { cancel: nights[1..] }, 200),
+      (Changes { cancel }, 400),
+      (Changes { cancel: cancel[1..] }, 200),
     ] {
       expect post_routing(ann, tour, json.encode(changes)).status() == status
     }

@@ -32,9 +32,14 @@ pub fn add_routes(edit router: http.Router<Text>) {
   })
 }
 
+// Whichever show is on that date, or only one that's at that venue.
+pub type Cancellation = on(Date) | at(NewShow)
+
+pub Cancellation is Json { tag = :untagged }
+
 // A Routing as clients send it.
 pub data Changes is Json {
-  cancel: List<Date> = [],
+  cancel: List<Cancellation> = [],
   add: List<NewShow> = [],
   hauls: List<Haul> = [],
   stages: StageCount? = none,
@@ -44,12 +49,22 @@ spec fn asks_for(new: NewShow, show: Show) -> Bool {
   show.site.id == new.venue and show.day == new.date.day_number()
 }
 
+spec fn Cancellation.is_for(self, show: Show) -> Bool {
+  match self {
+    :on(date) => show.day == date.day_number()
+    :at(named) => asks_for(named, show)
+  }
+}
+
 // Whether `after` has every one of these changes, and no other.
 spec fn Changes.are_made(self, before: Plan, after: Plan) -> Bool {
   (was, now) = (before.fleet.known_hauls, after.fleet.known_hauls)
   (every new in @add {
     any show in after.shows { asks_for(new, show) }
   })
+    and (every entry in @cancel {
+      any show in before.shows { entry.is_for(show) }
+    })
     and (every show in before.shows { @cancels(show) or after.shows.has(show) })
     and (every show in after.shows {
       (before.shows.has(show) and not @cancels(show)) or any new in @add { asks_for(new, show) }
@@ -63,7 +78,7 @@ spec fn Changes.are_made(self, before: Plan, after: Plan) -> Bool {
 }
 
 spec fn Changes.cancels(self, show: Show) -> Bool {
-  any date in @cancel { date.day_number() == show.day }
+  any entry in @cancel { entry.is_for(show) }
 }
 
 // Whether a show that's canceled or added needs this venue on this day.
@@ -87,11 +102,20 @@ fn Changes.read(self, venues: Venues, plan: Plan) -> Routing {
     }
   }
 
+  // From here on a show goes by its day, so each of those has to stand for a show that was meant.
+  claim if succeeds {
+    every show in plan.shows { result.cancel.has(show.day) == @cancels(show) }
+  }
+
   if max(@cancel.size, max(@add.size, @hauls.size)) > max_entries {
     fail error.bad_request("A list has at most {max_entries} entries.", code: "bad_routing")
   }
 
-  cancel = @cancel.map(date => Int(date.day_number()))
+  cancel = @cancel.map(entry => match entry {
+    :on(date) => Int(date.day_number())
+    :at(named) => Int(named.date.day_number())
+  })
+
   if plan.shows.count(show => cancel.has(show.day)) != cancel.size {
     fail error.bad_request(
       "Each date to cancel needs a show, and is given once.",
