@@ -28,6 +28,7 @@ None.
     itself cancels and adds.
 14. If a trial gives `stages_needed`, and no problem but `no_stage` or none at all, the routing is
     playable with that many stages and not with fewer.
+15. A cancellation that names a venue never removes a show at another venue.
 
 ## Other rules
 - Time is counted in whole days, and "today" is the date in UTC. A tour has one show a day.

@@ -1064,6 +1064,21 @@ test "a routing may cancel by venue and by date alone, but each date just once" 
   })
 }
 
+test "of two routings that cancel the same named show at once, just one is confirmed" {
+  with_server(() => {
+    season = Season([10])
+    Season { ann, tour, arena, bowl, .. } = season
+    add = [naming(bowl, 10), naming(arena, 20)]
+    statuses = simulate(only: [], () => tasks.map_index(2, i => {
+      post_routing(ann, tour, canceling([naming(arena, 10)], [add[i]])).status()
+    }))
+
+    expect statuses.sorted() == [200, 400]
+    expect season.shows()
+      == [if statuses[0] == 200 { "Bowl 10 1 07 11" } else { "Arena 20 1 17 21" }]
+  })
+}
+
 // ## Giving back a stage
 
 // Expects the tour's fleet and its itinerary to have this many stages.
@@ -1399,12 +1414,18 @@ fn set_up_customer(name: Str) -> Customer {
   }
 
   tour = add_tour(owner, "{name} tour", 2)
-  for date in [10, 12, 20] { expect book(owner, tour, venue, date).status() == 201 }
+  for date in [10, 12, 14, 20] { expect book(owner, tour, venue, date).status() == 201 }
   expect owner.delete("/tours/{tour}/shows/2027-06-20").status() == 204
   expect owner.get("/venues/{venue}/holds?{june}").status() == 200
   expect owner.get("/tours/{tour}/extra-dates?{june}").status() == 200
   expect set_haul(owner, tour, "depot", venue, 2).status() == 204
-  changes = routing_of([12], [(venue, 22)], [haul_of(venue, "depot", 3)], 3)
+  changes = json.encode(Changes {
+    cancel: [:on(june_date(12)), :at(NewShow { venue, date: june_date(14) })],
+    add: [NewShow { venue, date: june_date(22) }],
+    hauls: [haul_of(venue, "depot", 3)],
+    stages: 3,
+  })
+
   expect try_routing(owner, tour, changes).status() == 200
   expect post_routing(owner, tour, changes).status() == 200
   Customer { people: [owner], leavers: [(spare, spare.new_request("POST", "/logout", ""))] }

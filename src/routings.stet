@@ -94,6 +94,17 @@ spec fn Changes.concern(self, plan: Plan, venue_day: (Text, Day)) -> Bool {
     }
 }
 
+fn Cancellation.find_in(self, plan: Plan) -> Show? {
+  plan.shows.first_where(show => match self {
+    :on(date) => show.day == date.day_number()
+    :at(named) => show.day == named.date.day_number() and show.site.id == named.venue
+  })
+}
+
+fn bad_cancellation() -> error.Error {
+  error.bad_request("Each date to cancel needs a show, and is given once.", code: "bad_routing")
+}
+
 // Fails with 400 unless the changes make sense for this plan.
 fn Changes.read(self, venues: Venues, plan: Plan) -> Routing {
   claim if succeeds {
@@ -107,20 +118,21 @@ fn Changes.read(self, venues: Venues, plan: Plan) -> Routing {
     every show in plan.shows { result.cancel.has(show.day) == @cancels(show) }
   }
 
+  claim if succeeds {
+    every entry in @cancel {
+      any show in plan.shows { entry.is_for(show) }
+    }
+  }
+
   if max(@cancel.size, max(@add.size, @hauls.size)) > max_entries {
     fail error.bad_request("A list has at most {max_entries} entries.", code: "bad_routing")
   }
 
-  cancel = @cancel.map(entry => match entry {
-    :on(date) => Int(date.day_number())
-    :at(named) => Int(named.date.day_number())
-  })
-
-  if plan.shows.count(show => cancel.has(show.day)) != cancel.size {
-    fail error.bad_request(
-      "Each date to cancel needs a show, and is given once.",
-      code: "bad_routing",
-    )
+  var cancel = List<Day>()
+  for entry in @cancel {
+    day = entry.find_in(plan)?.day else fail bad_cancellation()
+    if cancel.has(day) { fail bad_cancellation() }
+    cancel.push(day)
   }
 
   add = @add.map(new => {

@@ -41,7 +41,7 @@ const quickest_tour = `
 data Show is Json { venue: Text, date: Date }
 data HaulDays is Json { stage: Int = 1, sound: Int = 0, band: Int = 0 }
 data Haul is Json { from: Text, to: Text, days: HaulDays = HaulDays {} }
-data Routing is Json { cancel: List<Date>, add: List<Show>, hauls: List<Haul>, stages: Int? = none }
+data Routing is Json { cancel: List<Show>, add: List<Show>, hauls: List<Haul>, stages: Int? = none }
 
 // Starts the server, and waits until it says that it's ready.
 fn start() -> exec.Child {
@@ -120,7 +120,7 @@ fn reroute(api: web.Client, tour: Str, routing: Routing, size: Int) {
 fn move_slowest_tour(api: web.Client, hauls: [Haul]) {
   tour = api.post_json<Added>("/tours", slowest_tour).id
   first_show = after(45)
-  var cancel = List<Date>()
+  var cancel = List<Show>()
   for _ in 0..2 {
     var venues = List<Text>()
     for _ in 0..10 { venues.push(add_venue(api, 0)) }
@@ -129,7 +129,7 @@ fn move_slowest_tour(api: web.Client, hauls: [Haul]) {
     })
 
     reroute(api, tour, Routing { cancel, add, hauls: copy hauls }, max_entries)
-    cancel = add.map(show => show.date)
+    cancel = add
   }
 }
 
@@ -137,7 +137,8 @@ fn move_slowest_tour(api: web.Client, hauls: [Haul]) {
 fn give_back_stages(api: web.Client, hauls: [Haul]) {
   tour = api.post_json<Added>("/tours", quickest_tour).id
   (opening, residency) = (add_venue(api, 0), add_venue(api, 1))
-  post(api, "/tours/{tour}/shows", json.encode(Show { venue: opening, date: after(28) }))
+  first = Show { venue: opening, date: after(28) }
+  post(api, "/tours/{tour}/shows", json.encode(first))
   for i in 0..max_shows - 1 {
     show = json.encode(Show { venue: residency, date: after(30 + 3 * i) })
     if api.post_json<Confirmed>("/tours/{tour}/shows", show).stage != 2 {
@@ -145,7 +146,7 @@ fn give_back_stages(api: web.Client, hauls: [Haul]) {
     }
   }
 
-  routing = Routing { cancel: [after(28)], add: [], hauls: copy hauls, stages: 1 }
+  routing = Routing { cancel: [first], add: [], hauls: copy hauls, stages: 1 }
   reroute(api, tour, routing, max_shows - 1)
   read_list(api, "/tours/{tour}/itinerary", "stages", 1)
 }
@@ -187,7 +188,7 @@ fn main() {
   var routing = Routing { cancel: [], add: [], hauls: hauls_between(venues, max_entries) }
   for i in max_shows - 2 * max_entries..max_shows by 2 {
     date = first_show.plus_days(3 * i) else panic("it's a date")
-    routing.cancel.push(date)
+    routing.cancel.push(Show { venue: venues[i % venue_count], date })
     routing.add.push(Show {
       venue: venues[i % venue_count],
       date: date.plus_days(1) else panic("it's a date"),
