@@ -47,6 +47,24 @@ test "a venue needs a manager, a name and a place on the Earth" {
   })
 }
 
+test "a copy of a venue is accepted, and its manager's name tells it apart" {
+  with_server(() => {
+    (meg, ann) = (sign_up("meg"), sign_up("ann"))
+    arena = post_venue(meg, "Arena", 1).text_at("id")
+    expect post_login("/join", "Zoe").status() == 200
+    twin = post_venue(as_user("Zoe").with_login(post_login("/login", "ZOE")), "Arena", 1)
+    expect twin.status() == 201 and twin.text_at("manager") == "Zoe"
+    if each(false, true) {
+      kill()
+      start([])
+    }
+
+    listed = ann.get("/venues")
+    expect listed.text_at("venues.0.id") == arena and listed.text_at("venues.0.manager") == "meg"
+    expect listed.json_at("venues.1") == twin.body.trim()
+  })
+}
+
 fn offer(manager: TestClient, venue: Str, from: Str, through: Str) -> Reply {
   period = json.object().put("from", from).put("through", through).finish()
   manager.post("/venues/{venue}/free-days", period)
