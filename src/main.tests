@@ -94,6 +94,31 @@ test "a manager offers and withdraws days, which any member can see" {
   })
 }
 
+// The members' names are alike, and one is an address, which the library treats differently.
+type Lister = Int where 0 <= it < 4
+const lister_names: List<Text> = ["meg", "Meg B", "meg@example.com", "MEG2"]
+
+test "a venue's manager is the one member who can change its free days" (listers: [Lister; 4]) {
+  with_server(() => {
+    clients = lister_names.map(name => {
+      expect post_login("/join", name).status() == 200
+      as_user(name).with_login(post_login("/login", name.upper_ascii()))
+    })
+
+    created = listers.map(lister => post_venue(clients[lister], "Arena", 1))
+    for i, client in clients {
+      listed = client.get("/venues")
+      for at, reply in created {
+        expect listed.json_at("venues.{at}") == reply.body.trim()
+        venue = listed.text_at("venues.{at}.id")
+        status = if listed.text_at("venues.{at}.manager") == lister_names[i] { 204 } else { 403 }
+        expect offer(client, venue, "2027-06-01", "2027-06-01").status() == status
+        expect withdraw(client, venue, "2027-06-01", "2027-06-01").status() == status
+      }
+    }
+  })
+}
+
 test "free days come in periods of up to a year, from today to five years ahead" {
   with_server(() => {
     meg = sign_up("meg")
