@@ -29,6 +29,7 @@ None.
 14. If a trial gives `stages_needed`, and no problem but `no_stage` or none at all, the routing is
     playable with that many stages and not with fewer.
 15. A cancellation that names a venue never removes a show at another venue.
+16. A venue's `manager` is always the one member who can change its free days.
 
 ## Other rules
 - Time is counted in whole days, and "today" is the date in UTC. A tour has one show a day.

@@ -1,6 +1,6 @@
 // Signing up, logging in and logging out.
 import server/http { Anyone, NoLimit, Request, Response, SignedIn }
-import server/members
+import server/members { Members }
 import server/verbs { Verbs }
 import ./state { database }
 
@@ -25,4 +25,10 @@ fn log_in(_: Anyone<NoLimit>, request: Request) -> Response {
 
 fn log_out(caller: SignedIn<Text>, request: Request) -> Response {
   members.log_out(request, caller, database)
+}
+
+// The member's name, as they signed up with it. Get `known` after reading the row that has their
+// id, or it may be from before they joined.
+pub fn name_of(known: Members, id: Str) -> Text {
+  known.get(id)?.name else panic("no account is removed")
 }

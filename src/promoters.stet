@@ -6,6 +6,7 @@ import server/members { Members }
 import server/private_rows { Private }
 import server/verbs { Verbs }
 import ./access { Viewer }
+import ./accounts
 import ./state { Approval, database, State }
 
 const max_names = 100
@@ -43,7 +44,6 @@ fn ids_of(known: Members, names: [Text]) -> Set<Text> {
 fn show(caller: SignedIn<Text>, request: Request, id: Str) -> Setting {
   approval = database.read(request, state => access.approval(state, access.viewer_for(caller), id))
   known = database.members()
-  names =
-    approval.promoters.map(member => known.get(member)?.name else panic("no account is removed"))
+  names = approval.promoters.map(member => accounts.name_of(known, member))
   Setting { open: approval.is_open, promoters: names.sorted() }
 }

@@ -3,8 +3,10 @@ import error
 import json { Json }
 import time { Date }
 import server/http { Created, Reply, Request, Response, SignedIn }
+import server/members { Members }
 import server/verbs { Verbs }
 import ./access
+import ./accounts
 import ./dates { Period, PeriodQuery }
 import ./geography { Place }
 import ./state { database, Name, Venue }
@@ -22,10 +24,17 @@ pub fn add_routes(edit router: http.Router<Text>) {
 }
 
 data NewVenue is Json { name: Name, place: Place }
-data VenueView is Json { id: Text, name: Text, place: Place }
 
-fn view(id: Str, venue: Venue) -> VenueView {
-  VenueView { id, name: venue.name, place: venue.place }
+// Anyone can copy a venue's name and place, but not its manager's name.
+data VenueView is Json { id: Text, name: Text, place: Place, manager: Text }
+
+fn view(known: Members, id: Str, venue: Venue) -> VenueView {
+  VenueView {
+    id,
+    name: venue.name,
+    place: venue.place,
+    manager: accounts.name_of(known, venue.manager),
+  }
 }
 
 fn create(caller: SignedIn<Text>, request: Request, new: NewVenue) -> Response {
@@ -33,7 +42,7 @@ fn create(caller: SignedIn<Text>, request: Request, new: NewVenue) -> Response {
     id = tx.new_id()
     venue = Venue { manager: tx.user_id, name: new.name, place: new.place }
     state.venues.insert(id, venue)
-    Created(view(id, venue)).respond()
+    Created(view(tx.members, id, venue)).respond()
   })
 }
 
@@ -41,10 +50,12 @@ data VenueQuery is http.Query { cursor: Text = "" }
 data VenueList is Json { venues: List<VenueView>, next: Text? }
 
 fn list(_: SignedIn<Text>, request: Request, query: VenueQuery) -> VenueList {
-  database.read(request, state => {
-    page = state.venues.all().page(query.cursor, 100, (id, venue) => view(id, venue))
-    VenueList { venues: page.items, next: page.next }
+  page = database.read(request, state => {
+    state.venues.all().page<(Text, Venue)>(query.cursor, 100, (id, venue) => (id, venue))
   })
+
+  known = database.members()
+  VenueList { venues: page.items.map(((id, venue)) => view(known, id, venue)), next: page.next }
 }
 
 fn offer_days(caller: SignedIn<Text>, request: Request, id: Str, period: Period) -> Response {
