@@ -8,6 +8,7 @@ import server/access_test { Customer }
 import server/request_search
 import server/scenarios { Reply, TestClient, anonymous, as_user, day, kill, start, wait }
 import server/two_worlds
+import server/verbs { Verbs }
 import ./fleet { Fleet, HaulDays, StageCount }
 import ./hauls { Haul }
 import ./routings { Cancellation, Changes }
@@ -25,6 +26,79 @@ fn sign_up(name: Str) -> TestClient {
 fn log_in(name: Str) -> TestClient {
   as_user(name)
     .with_login(anonymous().post("/login", "name={name}&password={name}+password", :form))
+}
+
+// ## Members
+
+fn post_login(path: Str, name: Str) -> Reply {
+  anonymous()
+    .post(path, json.object().put("name", name).put("password", "a long password").finish())
+}
+
+fn expect_not_ascii(name: Str) {
+  refusal = post_login("/join", name)
+  expect refusal.status() == 400 and refusal.text_at("error") == "bad_name"
+  expect refusal.text_at("message").contains("printable ASCII")
+}
+
+test "a new member's name is printable ASCII, so a stranger's can't pass for ann's" {
+  with_server(() => {
+    (meg, _) = (sign_up("meg"), sign_up("ann"))
+
+    // The library would save the Kelvin sign as a K.
+    for name in ["\u{430}nn", "ａｎｎ", "José", "\u{212a}im", "a\tb", "a\u{7f}", "a\u{0}"] {
+      expect_not_ascii(name)
+      expect post_login("/login", name).status() != 200
+    }
+
+    for name in ["", " ", " bo", "a/b", "..", "x".repeat(65)] {
+      expect post_login("/join", name).status() == 400
+    }
+
+    expect post_login("/join", "O'Neil Tours 2").text_at("name") == "O'Neil Tours 2"
+    expect post_login("/join", "ANN").status() == 409
+    expect post_venue(meg, "Estádio", 1).text_at("name") == "Estádio"
+    expect meg.post("/tours", tour_json("Aço", 1)).text_at("name") == "Aço"
+  })
+}
+
+// Signs members up under any name that the library allows, as the server once did.
+fn serve_old_sign_ups() {
+  with saved_state.Store = database.open() {
+    http.serve("127.0.0.1", scenarios.port, http.Config {}, sign_in, http.coded_errors, router => {
+      router.write("POST /join", (_: http.Anyone<http.NoLimit>, request: http.Request) => {
+        members.sign_up_by_name(request, database)
+      })
+    }, store: database.upkeep())
+  }
+}
+
+fn either_server() -> u8 {
+  if Env.get("SERVER") != "old" { return main() }
+  serve_old_sign_ups() catch _ { return 1 }
+  0
+}
+
+// Starts the server on data that already has these members.
+fn with_old_members(names: [Text], scenario: fn()) {
+  scenarios.run(either_server, settings: ["SERVER=old"], () => {
+    for name in names { expect post_login("/join", name).status() == 200 }
+    kill()
+    start(["SERVER=new"])
+    scenario()
+  })
+}
+
+test "a member who already has another name still logs in, books and is listed" {
+  with_old_members(["José"], () => {
+    (meg, jose) = (sign_up("meg"), as_user("jose").with_login(post_login("/login", "José")))
+    arena = add_venue(meg, "Arena", 1)
+    close(meg, arena, ["José"])
+    confirm(jose, add_tour(jose, "Steel", 1), arena, [10])
+    expect promoters_of(meg, arena).json_at("promoters") == `["José"]`
+    expect post_venue(jose, "Bowl", 2).text_at("manager") == "José"
+    expect_not_ascii("José")
+  })
 }
 
 // ## Venues
@@ -558,17 +632,11 @@ test "a venue is open until its manager closes it, and only they read or change 
   })
 }
 
-fn post_login(path: Str, name: Str) -> Reply {
-  anonymous()
-    .post(path, json.object().put("name", name).put("password", "a long password").finish())
-}
-
 test "a list's names are matched as at login, and read back in order" {
-  with_server(() => {
+  names: List<Text> = ["zoé", "bo@example.com", "ann", "Cy Young"]
+  with_old_members(names, () => {
     meg = sign_up("meg")
     arena = add_venue(meg, "Arena", 1)
-    names: List<Text> = ["zoé", "bo@example.com", "ann", "Cy Young"]
-    for name in names { expect post_login("/join", name).status() == 200 }
     close(meg, arena, names + ["ANN"])
     expect promoters_of(meg, arena).json_at("promoters") == json.encode(names.reversed())
 
