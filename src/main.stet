@@ -33,6 +33,12 @@ claim never uses private_rows.read_as except [
   state.State.rules,
 ]
 
+// A name in another script can look just like someone else's, so a new one is printable ASCII.
+// package.stet rules out the other ways for a member to get a name.
+claim before members.sign_up_and_log_in(_, login, _, _) {
+  every byte in login.name.bytes { 0x20 <= byte <= 0x7e }
+}
+
 fn add_routes(edit router: http.Router<Text>) {
   accounts.add_routes(edit router)
   venues.add_routes(edit router)
