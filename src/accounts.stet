@@ -1,4 +1,5 @@
 // Signing up, logging in and logging out.
+import error
 import server/http { Anyone, NoLimit, Request, Response, SignedIn }
 import server/members { Members }
 import server/verbs { Verbs }
@@ -17,6 +18,10 @@ pub fn add_routes(edit router: http.Router<Text>) {
 // server/members limits these two itself.
 fn join(_: Anyone<NoLimit>, request: Request) -> Response {
   login = members.login_in(request, "name")
+  if not login.name.bytes.all(byte => byte is ' '..='~') {
+    fail error.bad_request("A name may only have printable ASCII characters.", code: "bad_name")
+  }
+
   members.sign_up_and_log_in(request, login, database, (_, new) => new.to_member().to_response())
 }
 

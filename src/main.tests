@@ -46,13 +46,20 @@ test "a new member's name is printable ASCII, so a stranger's can't pass for ann
     (meg, _) = (sign_up("meg"), sign_up("ann"))
 
     // The library would save the Kelvin sign as a K.
-    for name in ["\u{430}nn", "ａｎｎ", "José", "\u{212a}im", "a\tb", "a\u{7f}", "a\u{0}"] {
+    for name in ["\u{430}nn", "ａｎｎ", "José", "\u{212a}im", "a\tb", "a\u{7f}"] {
       expect_not_ascii(name)
-      expect post_login("/login", name).status() != 200
+      expect post_login("/login", name).status() == 401
     }
 
-    for name in ["", " ", " bo", "a/b", "..", "x".repeat(65)] {
-      expect post_login("/join", name).status() == 400
+    // The library refuses these in its own words.
+    for name in ["", " ", " bo", "a/b", "..", "x".repeat(65), "a\u{0}"] {
+      refusal = post_login("/join", name)
+      expect refusal.status() == 400 and refusal.text_at("error") == "bad_name"
+    }
+
+    for byte in u8(0x20)..=0x7e {
+      expect post_login("/join", "n{byte}{Char(byte)}n").status()
+        == if byte == '/' { 400 } else { 200 }
     }
 
     expect post_login("/join", "O'Neil Tours 2").text_at("name") == "O'Neil Tours 2"
