@@ -1332,6 +1332,33 @@ test "a stage that's given back as a show asks for it goes to just one of them" 
   })
 }
 
+// ## Estimates
+
+// Expects each convoy of a tour with one stage to have these for its visits' `estimated`.
+fn expect_estimated(itinerary: Str, expected: [Bool]) {
+  doc = json.parse(itinerary)
+  for visits in [doc.at("stages").item(0).at("visits"), doc.at("sound"), doc.at("band")] {
+    expect visits.items().map(visit => visit.at("estimated").bool()) == expected
+  }
+}
+
+test "a trip is estimated until its haul has the promoter's days, or a trial's" {
+  with_server(() => {
+    season = Season([10], [16])
+    Season { ann, tour, arena, bowl, .. } = season
+    expect_estimated(season.page("itinerary").body, [true, true])
+    expect set_haul(ann, tour, bowl, arena, 1, 1, 1).status() == 204
+    expect_estimated(season.page("itinerary").body, [true, false])
+    trial = season.trial(routing_of(hauls: [haul_of("depot", arena, 1)]))
+    expect_estimated(trial.json_at("itinerary"), [false, false])
+    expect_estimated(season.page("itinerary").body, [true, false])
+  })
+}
+
+test "a convoy that stays where it is has nothing to estimate" {
+  with_server(() => expect_estimated(Season([10, 20]).page("itinerary").body, [true, false]))
+}
+
 // ## Secrets
 // The access test below has to exempt the calendars, which tours share. These tests cover them.
 
