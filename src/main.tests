@@ -6,7 +6,9 @@ import tasks
 import time { Date }
 import server/access_test { Customer }
 import server/request_search
-import server/scenarios { Reply, TestClient, anonymous, as_user, day, kill, start, wait }
+import server/scenarios {
+  Reply, TestClient, anonymous, as_user, day, kill, move_clock, start, wait,
+}
 import server/two_worlds
 import server/verbs { Verbs }
 import ./fleet { Fleet, HaulDays, StageCount }
@@ -1357,6 +1359,53 @@ test "a trip is estimated until its haul has the promoter's days, or a trial's" 
 
 test "a convoy that stays where it is has nothing to estimate" {
   with_server(() => expect_estimated(Season([10, 20]).page("itinerary").body, [true, false]))
+}
+
+// The depot, the Arena, the Bowl, and another venue in the Arena's place.
+type End = Int where 0 <= it < 4
+
+// Expects a visit to be estimated unless it goes nowhere, or its ends are among those `checked`.
+fn expect_guesses_marked(itinerary: Str, checked: [Haul]) {
+  doc = json.parse(itinerary)
+  stages = doc.at("stages").items().map(stage => stage.at("visits"))
+  for visits in stages + [doc.at("sound"), doc.at("band")] {
+    for visit in visits.items() {
+      ends = Set.of([visit.at("from").text(), visit.at("venue").text()])
+      is_checked = checked.any(haul => Set.of([haul.from, haul.to]) == ends)
+      expect visit.at("estimated").bool() == (ends.size == 2 and not is_checked)
+    }
+  }
+}
+
+test "just the trips with no days of the promoter's own are estimated, finished or not" (
+  route: [End; 3],
+  roads: [(End, End); 3],
+  is_over: Bool,
+) {
+  with_server(() => {
+    var season = Season(stages: 2)
+    ends: List<Text> = ["depot", season.arena, season.bowl, add_venue(season.meg, "Annex", 1)]
+    for i, end in route {
+      if end != 0 { confirm(season.ann, season.tour, ends[end], [7 + 9 * i]) }
+    }
+
+    if is_over {
+      move_clock(day * 122)  // to July 1
+      season.ann = log_in("ann")
+    }
+
+    var checked = List<Haul>()
+    for (from, to) in roads.filter(((from, to)) => from != to) {
+      expect_guesses_marked(season.page("itinerary").body, checked)
+      haul = haul_of(ends[from], ends[to], 2)
+      checked.push(haul)
+      trial = try_routing(season.ann, season.tour, routing_of(hauls: [haul]))
+      expect_guesses_marked(trial.json_at("itinerary"), checked)
+      expect season.ann.post("/tours/{season.tour}/hauls", json.encode(haul)).status() == 204
+    }
+
+    expect_guesses_marked(season.page("itinerary").body, checked)
+  })
 }
 
 // ## Secrets
