@@ -18,6 +18,7 @@ pub data VisitView is Json {
   venue: Text,
   venue_name: Text,
   km: Int,
+  estimated: Bool,
   sets_out: Date,
   arrives: Date,
   build: Period?,
@@ -66,6 +67,7 @@ fn visits(venues: Venues, plan: Plan, convoy: Convoy, itinerary: Itinerary) -> L
       venue: stay.site.id,
       venue_name: venue_name(venues, stay.site.id),
       km: geography.km_between(from.place, stay.site.place),
+      estimated: plan.fleet.is_estimated(from, stay.site),
       sets_out: date_of(visit.sets_out),
       arrives: date_of(stay.first_day),
       build: period(stay.first_day, build_days),

@@ -86,6 +86,11 @@ pub spec fn Fleet.can_haul(self, convoy: Convoy, from: Site, to: Site, days: Int
   }
 }
 
+// Whether this is a haul for which the promoter has given no days.
+pub fn Fleet.is_estimated(self, from: Site, to: Site) -> Bool {
+  from.id != to.id and not @known_hauls.has(ends(from.id, to.id))
+}
+
 // The whole days that the convoy spends on the road, on which it does nothing else. Unless the
 // promoter has given them, they're estimated from the distance.
 pub fn Fleet.travel_days(self, convoy: Convoy, from: Site, to: Site) -> Int {

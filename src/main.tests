@@ -394,7 +394,7 @@ test "each convoy's itinerary has its hauls, its work and its shows" {
     // The first stage was already going to the Bowl, so the second takes the Arena.
     expect reply.json_at("stages.1.visits").replace(arena, "A")
       == [
-        `[{"from":"depot","venue":"A","venue_name":"Arena","km":112,`,
+        `[{"from":"depot","venue":"A","venue_name":"Arena","km":112,"estimated":true,`,
         `"sets_out":"2027-06-06","arrives":"2027-06-07",`,
         `"build":{"from":"2027-06-07","through":"2027-06-08"},"shows":["2027-06-10","2027-06-11"],`,
         `"dismantle":{"from":"2027-06-12","through":"2027-06-12"}}]`,
@@ -403,14 +403,14 @@ test "each convoy's itinerary has its hauls, its work and its shows" {
     expect reply.text_at("stages.0.visits.0.sets_out") == "2027-06-13"
     expect reply.json_at("sound.1").replace(arena, "A").replace(bowl, "B")
       == [
-        `{"from":"A","venue":"B","venue_name":"Bowl","km":334,`,
+        `{"from":"A","venue":"B","venue_name":"Bowl","km":334,"estimated":true,`,
         `"sets_out":"2027-06-17","arrives":"2027-06-19",`,
         `"build":{"from":"2027-06-19","through":"2027-06-19"},"shows":["2027-06-20"]}`,
       ].join("")
 
     expect reply.json_at("band.2").replace(arena, "A").replace(bowl, "B")
       == [
-        `{"from":"A","venue":"B","venue_name":"Bowl","km":334,`,
+        `{"from":"A","venue":"B","venue_name":"Bowl","km":334,"estimated":true,`,
         `"sets_out":"2027-06-19","arrives":"2027-06-20","shows":["2027-06-20"]}`,
       ].join("")
   })
@@ -547,7 +547,8 @@ test "a haul that has been driven can be corrected, and the return trip takes th
     Summer { ann, tour, arena, bowl } = summer
     driven = summer.page("itinerary").body
     expect set_haul(ann, tour, arena, bowl, 4, 1, 1).status() == 204
-    expect summer.page("itinerary").body == driven
+    to_bowl = `"Bowl","km":112,"estimated":`
+    expect summer.page("itinerary").body == driven.replace("{to_bowl}true", "{to_bowl}false")
     extra = summer.page("extra-dates?from=2027-06-17&through=2027-06-30&venue={arena}")
     expect extra.json_at("venues.0.dates") == json.encode(List.filled_by(5, i => in_june(25 + i)))
     for date in [22, 24] {
