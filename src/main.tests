@@ -177,6 +177,20 @@ test "a manager offers and withdraws days, which any member can see" {
   })
 }
 
+test "a day that has passed isn't listed as free, but today is" {
+  with_server(() => {
+    (meg, ann) = (sign_up("meg"), sign_up("ann"))
+    arena = add_venue(meg, "Arena", 1)
+    expect offer(meg, arena, "2027-03-01", "2027-03-10").status() == 204
+    (today, count) = each((1, 10), (5, 6), (10, 1), (11, 0), (21, 0))
+    move_clock(day * (today - 1))
+    reply = ann.get("/venues/{arena}/free-days?from=2027-03-01&through=2027-03-31")
+    left = List.filled_by(count, i => "2027-03-{(today + i).zero_pad(2)}")
+    expect reply.status() == 200
+    expect reply.body.trim() == json.object().put("free_days", left).finish()
+  })
+}
+
 // The members' names are alike, and one is an address, which the library treats differently.
 type Lister = Int where 0 <= it < 4
 const lister_names: List<Text> = ["meg", "Meg B", "meg@example.com", "MEG2"]
@@ -314,6 +328,18 @@ test "a manager sees who holds their venue, and none of the tour's other shows" 
         `{"tour_name":"Steel","held_from":"2027-06-13","held_through":"2027-06-17",`,
         `"shows":["2027-06-16"]}]`,
       ].join("")
+  })
+}
+
+test "a manager still sees a hold that has passed, though no day around it is free" {
+  with_server(() => {
+    season = Season([10])
+    path = "/venues/{season.arena}/holds?{june}"
+    held = season.meg.get(path)
+    move_clock(day * 122)  // to July 1
+    meg = log_in("meg")
+    expect meg.get(path).body == held.body and held.int_at("holds.size") == 1
+    expect free_in_june(meg, season.arena).json_at("free_days") == "[]"
   })
 }
 
