@@ -7,9 +7,9 @@ import server/members { Members }
 import server/verbs { Verbs }
 import ./access
 import ./accounts
-import ./dates { Period, PeriodQuery }
+import ./dates { Day, Period, PeriodQuery }
 import ./geography { Place }
-import ./state { database, Name, Venue }
+import ./state { database, Name, Slots, Venue }
 
 // About five years. This limits how many days a manager can store.
 const max_days_ahead = 1_830
@@ -100,15 +100,28 @@ data FreeDays is Json { free_days: List<Date> }
 
 fn list_free_days(_: SignedIn<Text>, request: Request, id: Str, period: PeriodQuery) -> FreeDays {
   (first, last) = period.days()
+  today = dates.day_of(Clock.now())
   database.read(request, state => {
     _ = error.found(state.venues.get(id))
-    var free_days = List<Date>()
-    for day in first..=last {
-      if state.slots.get((id, day)) is some(:free) { free_days.push(dates.date_of(day)) }
+    FreeDays {
+      free_days: free_days(state.slots, id, first, last, today).map(day => dates.date_of(day)),
     }
-
-    FreeDays { free_days }
   })
+}
+
+fn free_days(slots: Slots, venue_id: Str, first: Day, last: Day, today: Day) -> List<Day> {
+  // No day that has passed is listed, and no other free day of the period is left out.
+  claim every day: Day {
+    result.has(day)
+      == (day >= today and first <= day <= last and slots.row((venue_id, day)) == :free)
+  }
+
+  var free = List<Day>()
+  for day in first..last + 1 {
+    if slots.get((venue_id, day)) == :free { free.push(day) }
+  }
+
+  free
 }
 
 data HoldView is Json { tour_name: Text, held_from: Date, held_through: Date, shows: List<Date> }
