@@ -30,6 +30,7 @@ None.
     playable with that many stages and not with fewer.
 15. A cancellation that names a venue never removes a show at another venue.
 16. A venue's `manager` is always the one member who can change its free days.
+17. No day before today is ever listed as free.
 
 ## Other rules
 - Time is counted in whole days, and "today" is the date in UTC. A tour has one show a day.

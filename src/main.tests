@@ -360,7 +360,7 @@ test "canceling a show frees its days, but only until its stage sets out" {
     later = log_in("ann")
     expect later.delete("/tours/{tour}/shows/2027-06-10").text_at("error") == "too_late"
     expect later.delete("/tours/{tour}/shows/2027-06-16").status() == 204
-    expect free_in_june(later, arena).int_at("free_days.size") == 25
+    expect free_in_june(later, arena).int_at("free_days.size") == 20  // June 6, and 12 to 30
   })
 }
 

@@ -117,7 +117,7 @@ fn free_days(slots: Slots, venue_id: Str, first: Day, last: Day, today: Day) -> 
   }
 
   var free = List<Day>()
-  for day in first..last + 1 {
+  for day in max(first, today)..last + 1 {
     if slots.get((venue_id, day)) == :free { free.push(day) }
   }
 
