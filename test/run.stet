@@ -16,6 +16,7 @@ const max_shows = 500
 const max_hauls = 1_000
 const max_names = 100
 const max_entries = 200
+const max_venues = 100  // for one manager, and on one page
 
 // With a show every three days, this keeps eleven of the stages busy.
 const largest_tour = `
@@ -151,6 +152,15 @@ fn give_back_stages(api: web.Client, hauls: [Haul]) {
   read_list(api, "/tours/{tour}/itinerary", "stages", 1)
 }
 
+// Reads a full page of venues, and the longest period's free days.
+fn list_full_pages(api: web.Client) {
+  venue = add_venue(api, 0)
+  read_list(api, "/venues/{venue}/free-days?from={after(2)}&through={after(367)}", "free_days", 366)
+  listed = json.parse(api.get("/venues").body).at("venues").items().count()
+  for _ in listed..max_venues { _ = add_venue(api, 0) }
+  read_list(api, "/venues", "venues", max_venues)
+}
+
 fn main() {
   url = settings.url("URL") else panic("URL isn't set")
   var api = web.Client { site: web.site(url), timeout: 60s }, server = start()
@@ -203,6 +213,7 @@ fn main() {
 
   move_slowest_tour(api, routing.hauls)
   give_back_stages(api, routing.hauls)
+  list_full_pages(api)
 
   // On Windows, :term is a kill.
   stopped = exec.stop(server, :term, 10s)
