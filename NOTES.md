@@ -55,7 +55,7 @@ None.
   members get new shows or extra dates there, even for a night beside a confirmed one. Confirmed
   shows can still be canceled, and the rest of their tour changed.
 - A new member's name is judged as it's sent, so one that isn't printable ASCII gets 400 `bad_name`
-  even if an older member has it. One with a NUL can't be read, so its message doesn't give the rule.
+  even if an older member has it. One with a NUL can't be read, so its message leaves out the rule.
 - A list may have 100 names as it's sent, counting repeats. It's read back with each name as its
   member signed up with it, in Unicode's order, so "Zoe" comes before "ann".
 - Each extra date can be added by itself, and booking one may rule out others. A page of them may

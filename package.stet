@@ -9,6 +9,6 @@ limits src/main.stet
   nobody may use saved_state.Tx.skip_proof
   // A member only gets a name by `sign_up_and_log_in`, on which src/main.stet has a claim.
   nobody may use members.sign_up, members.sign_up_by_name, members.sign_up_with_identity
-  nobody may use members.sign_up_as_guest, members.upgrade_guest, members.upgrade_guest_with_identity
+  nobody may use members.upgrade_guest, members.upgrade_guest_with_identity
   nobody may use members.add_account, members.add_admin_from_env, members.add_admin_from_env_with
-  nobody may use members.set_name, members.change_name
+  nobody may use members.sign_up_as_guest, members.set_name, members.change_name
