@@ -6,9 +6,7 @@ import tasks
 import time { Date }
 import server/access_test { Customer }
 import server/request_search
-import server/scenarios {
-  Reply, TestClient, anonymous, as_user, day, kill, move_clock, start, wait,
-}
+import server/scenarios { Reply, TestClient, anonymous, as_user, kill, start, wait }
 import server/two_worlds
 import server/verbs { Verbs }
 import ./fleet { Fleet, HaulDays, StageCount }
@@ -21,20 +19,48 @@ with scenarios
 
 fn with_server(scenario: fn()) { scenarios.run(main, scenario) }
 
-fn sign_up(name: Str) -> TestClient {
-  as_user(name).with_login(anonymous().post("/join", "name={name}&password={name}+password", :form))
+// `path` is "/join" or "/login". Every member has the same password.
+fn post_login(path: Str, name: Str) -> Reply {
+  anonymous()
+    .post(path, json.object().put("name", name).put("password", "a long password").finish())
 }
 
-fn log_in(name: Str) -> TestClient {
-  as_user(name)
-    .with_login(anonymous().post("/login", "name={name}&password={name}+password", :form))
+fn sign_up(name: Str) -> TestClient {
+  reply = post_login("/join", name)
+  expect reply.status() == 200
+  as_user(name).with_login(reply)
+}
+
+fn log_in(name: Str) -> TestClient { as_user(name).with_login(post_login("/login", name)) }
+
+fn restart() {
+  kill()
+  start([])
+}
+
+fn in_2027(month: Int, day: Int) -> Date { Date.of(2027, month, day) else panic("it's a date") }
+
+fn june(day: Int) -> Date { in_2027(6, day) }
+
+const all_june = "from=2027-06-01&through=2027-06-30"
+
+// Lets whole days pass. After a long wait, members have to log in again.
+fn wait_until(date: Date) {
+  wait(24h * (date.day_number() - time.date(Clock.now()).day_number()))
 }
 
 // ## Members
 
-fn post_login(path: Str, name: Str) -> Reply {
-  anonymous()
-    .post(path, json.object().put("name", name).put("password", "a long password").finish())
+test "a member joins and logs in by a form as by JSON, and only with their own password" {
+  with_server(() => {
+    form = "name=ann&password=another+password"
+    for path in ["/join", "/login"] {
+      expect as_user("ann").with_login(anonymous().post(path, form, :form)).get("/tours").status()
+        == 200
+    }
+
+    expect post_login("/login", "ann").status() == 401
+  })
 }
 
 fn expect_not_ascii(name: Str) {
@@ -91,7 +117,7 @@ fn either_server() -> u8 {
 // Starts the server on data that already has these members.
 fn with_old_members(names: [Text], scenario: fn()) {
   scenarios.run(either_server, settings: ["SERVER=old"], () => {
-    for name in names { expect post_login("/join", name).status() == 200 }
+    for name in names { _ = sign_up(name) }
     kill()
     start(["SERVER=new"])
     scenario()
@@ -100,7 +126,7 @@ fn with_old_members(names: [Text], scenario: fn()) {
 
 test "a member who already has another name still logs in, books and is listed" {
   with_old_members(["José"], () => {
-    (meg, jose) = (sign_up("meg"), as_user("jose").with_login(post_login("/login", "José")))
+    (meg, jose) = (sign_up("meg"), log_in("José"))
     arena = add_venue(meg, "Arena", 1)
     close(meg, arena, ["José"])
     confirm(jose, add_tour(jose, "Steel", 1), arena, [10])
@@ -134,13 +160,10 @@ test "a copy of a venue is accepted, and its manager's name tells it apart" {
   with_server(() => {
     (meg, ann) = (sign_up("meg"), sign_up("ann"))
     arena = post_venue(meg, "Arena", 1).text_at("id")
-    expect post_login("/join", "Zoe").status() == 200
-    twin = post_venue(as_user("Zoe").with_login(post_login("/login", "ZOE")), "Arena", 1)
+    _ = sign_up("Zoe")
+    twin = post_venue(log_in("ZOE"), "Arena", 1)
     expect twin.status() == 201 and twin.text_at("manager") == "Zoe"
-    if each(false, true) {
-      kill()
-      start([])
-    }
+    if each(false, true) { restart() }
 
     listed = ann.get("/venues")
     expect listed.text_at("venues.0.id") == arena and listed.text_at("venues.0.manager") == "meg"
@@ -157,10 +180,8 @@ fn withdraw(manager: TestClient, venue: Str, from: Str, through: Str) -> Reply {
   manager.delete("/venues/{venue}/free-days?from={from}&through={through}")
 }
 
-const june = "from=2027-06-01&through=2027-06-30"
-
 fn free_in_june(client: TestClient, venue: Str) -> Reply {
-  client.get("/venues/{venue}/free-days?{june}")
+  client.get("/venues/{venue}/free-days?{all_june}")
 }
 
 test "a manager offers and withdraws days, which any member can see" {
@@ -183,9 +204,9 @@ test "a day that has passed isn't listed as free, but today is" {
     arena = add_venue(meg, "Arena", 1)
     expect offer(meg, arena, "2027-03-01", "2027-03-10").status() == 204
     (today, count) = each((1, 10), (5, 6), (10, 1), (11, 0), (21, 0))
-    move_clock(day * (today - 1))
+    wait_until(in_2027(3, today))
     reply = ann.get("/venues/{arena}/free-days?from=2027-03-01&through=2027-03-31")
-    left = List.filled_by(count, i => "2027-03-{(today + i).zero_pad(2)}")
+    left = List.filled_by(count, i => in_2027(3, today + i))
     expect reply.status() == 200
     expect reply.body.trim() == json.object().put("free_days", left).finish()
   })
@@ -198,8 +219,8 @@ const lister_names: List<Text> = ["meg", "Meg B", "meg@example.com", "MEG2"]
 test "a venue's manager is the one member who can change its free days" (listers: [Lister; 4]) {
   with_server(() => {
     clients = lister_names.map(name => {
-      expect post_login("/join", name).status() == 200
-      as_user(name).with_login(post_login("/login", name.upper_ascii()))
+      _ = sign_up(name)
+      log_in(name.upper_ascii())
     })
 
     created = listers.map(lister => post_venue(clients[lister], "Arena", 1))
@@ -259,10 +280,8 @@ fn add_venue(manager: TestClient, name: Str, longitude: Int) -> Text {
   venue
 }
 
-fn in_june(day_in_june: Int) -> Text { "2027-06-{day_in_june.zero_pad(2)}" }
-
 fn book(promoter: TestClient, tour: Str, venue: Str, day_in_june: Int) -> Reply {
-  show = json.object().put("venue", venue).put("date", in_june(day_in_june))
+  show = json.object().put("venue", venue).put("date", june(day_in_june))
   promoter.post("/tours/{tour}/shows", show.finish())
 }
 
@@ -281,8 +300,7 @@ test "a show gets a stage, and holds its venue from first delivery to final remo
     expect book(ann, tour, add_venue(meg, "Dome", 5), 20).int_at("stage") == 2
     expect book(ann, tour, add_venue(meg, "Field", -7), 28).text_at("error") == "no_stage"
 
-    kill()
-    start([])
+    restart()
     expect ann.get("/tours/{tour}/shows").int_at("shows.size") == 4
     expect free_in_june(meg, arena).int_at("free_days.size") == 20
   })
@@ -333,11 +351,11 @@ test "a manager sees who holds their venue, and none of the tour's other shows" 
 
 test "a manager still sees a hold that has passed, though no day around it is free" {
   with_server(() => {
-    season = Season([10])
-    path = "/venues/{season.arena}/holds?{june}"
+    var season = Season([10])
+    path = "/venues/{season.arena}/holds?{all_june}"
     held = season.meg.get(path)
-    move_clock(day * 122)  // to July 1
-    meg = log_in("meg")
+    season.wait_until(in_2027(7, 1))
+    meg = season.meg
     expect meg.get(path).body == held.body and held.int_at("holds.size") == 1
     expect free_in_june(meg, season.arena).json_at("free_days") == "[]"
   })
@@ -356,7 +374,7 @@ test "canceling a show frees its days, but only until its stage sets out" {
 
     expect free_in_june(meg, arena).text_at("free_days.6") == "2027-06-12"
 
-    wait(day * 97)  // to June 6
+    wait_until(june(6))
     later = log_in("ann")
     expect later.delete("/tours/{tour}/shows/2027-06-10").text_at("error") == "too_late"
     expect later.delete("/tours/{tour}/shows/2027-06-16").status() == 204
@@ -466,7 +484,7 @@ test "the extra dates are just those that can be booked" {
     tour = add_tour(ann, "Steel", 1)
     expect book(ann, tour, arena, 12).status() == 201
 
-    path = "/tours/{tour}/extra-dates?{june}"
+    path = "/tours/{tour}/extra-dates?{all_june}"
     expect ann.get(path).int_at("venues.size") == 2
     expect ann.get("{path}&venue=nowhere").status() == 400
     expect meg.get(path).status() == 404
@@ -487,9 +505,9 @@ test "extra dates leave out what it's too late for, and what another tour holds"
     expect book(bo, add_tour(bo, "Iron", 1), arena, 24).status() == 201
 
     // On June 12, the stage can set out on the 13th, and needs three days there before a show.
-    wait(day * 103)
+    wait_until(june(12))
     ann = log_in("ann")
-    offered = ann.get("/tours/{tour}/extra-dates?{june}").json_at("venues.0.dates")
+    offered = ann.get("/tours/{tour}/extra-dates?{all_june}").json_at("venues.0.dates")
     expect offered == `["2027-06-17","2027-06-18","2027-06-19","2027-06-29"]`
     expect offered == json.encode(bookable_in_june(ann, tour, arena))
   })
@@ -500,7 +518,7 @@ test "extra dates come in pages of venues" {
     (meg, ann) = (sign_up("meg"), sign_up("ann"))
     for _ in 0..100 { expect post_venue(meg, "Closed", 1).status() == 201 }
     arena = add_venue(ann, "Arena", 1)
-    path = "/tours/{add_tour(ann, "Steel", 1)}/extra-dates?{june}"
+    path = "/tours/{add_tour(ann, "Steel", 1)}/extra-dates?{all_june}"
     first = ann.get(path)
     expect first.int_at("venues.size") == 0
     expect ann.get("{path}&cursor={first.text_at("next")}").text_at("venues.0.venue") == arena
@@ -533,8 +551,7 @@ test "a promoter's own travel times count, but can't strand a confirmed show" {
     expect set_haul(ann, tour, bowl, arena, 5).status() == 204
     expect set_haul(ann, tour, "depot", arena, 3).status() == 204
 
-    kill()
-    start([])
+    restart()
     expect book(ann, tour, bowl, 19).text_at("error") == "no_stage"
     expect book(ann, tour, bowl, 20).status() == 201
     expect set_haul(ann, tour, arena, bowl, 6).text_at("error") == "no_stage"
@@ -543,80 +560,62 @@ test "a promoter's own travel times count, but can't strand a confirmed show" {
   })
 }
 
-// Ann's tour has one stage, and plays the Arena on June 10 and the Bowl on June 16. So the stage
+// In the next tests, one stage plays the Arena on June 10 and the Bowl on June 16. So the stage
 // sets out for the Bowl on June 12, the sound on June 14 and the band on June 15, each for a day.
-data Summer { ann: TestClient, tour: Text, arena: Text, bowl: Text }
-
-fn Summer.new(today_in_june: Int) -> Summer {
-  (meg, ann) = (sign_up("meg"), sign_up("ann"))
-  (arena, bowl) = (add_venue(meg, "Arena", 1), add_venue(meg, "Bowl", 2))
-  tour = add_tour(ann, "Steel", 1)
-  confirm(ann, tour, arena, [10])
-  confirm(ann, tour, bowl, [16])
-  wait(day * (91 + today_in_june))
-  Summer { ann: log_in("ann"), tour, arena, bowl }
-}
-
-fn Summer.page(self, name: Str) -> Reply { @ann.get("/tours/{@tour}/{name}") }
-
-// The days in June on which a trip sets out and arrives. `visit` is its path in the itinerary.
-fn Summer.trip(self, visit: Str) -> List<Int?> {
-  reply = @page("itinerary")
-  ["sets_out", "arrives"].map(
-    end => reply.text_at("{visit}.{end}").trim_prefix("2027-06-").to_int()
-  )
-}
 
 test "a haul that has been driven can be corrected, and the return trip takes the new time" {
   with_server(() => {
-    summer = Summer(16)
-    Summer { ann, tour, arena, bowl } = summer
-    driven = summer.page("itinerary").body
+    var season = Season([10], [16])
+    season.wait_until(june(16))
+    Season { ann, tour, arena, bowl, .. } = season
+    driven = season.page("itinerary").body
     expect set_haul(ann, tour, arena, bowl, 4, 1, 1).status() == 204
     to_bowl = `"Bowl","km":112,"estimated":`
-    expect summer.page("itinerary").body == driven.replace("{to_bowl}true", "{to_bowl}false")
-    extra = summer.page("extra-dates?from=2027-06-17&through=2027-06-30&venue={arena}")
-    expect extra.json_at("venues.0.dates") == json.encode(List.filled_by(5, i => in_june(25 + i)))
+    expect season.page("itinerary").body == driven.replace("{to_bowl}true", "{to_bowl}false")
+    extra = season.page("extra-dates?from=2027-06-17&through=2027-06-30&venue={arena}")
+    expect extra.json_at("venues.0.dates") == json.encode(List.filled_by(5, i => june(25 + i)))
     for date in [22, 24] {
       expect book(ann, tour, arena, date).text_at("error") == "no_stage"
     }
 
     back = book(ann, tour, arena, 25)
-    expect back.text_at("held_from") == in_june(22) and back.text_at("held_through") == in_june(26)
-    expect summer.trip("stages.0.visits.2") == [18, 22]
+    expect back.text_at("held_from") == "2027-06-22"
+      and back.text_at("held_through") == "2027-06-26"
+    expect season.trip("stages.0.visits.2") == "Bowl Arena 18 22"
 
-    planned = summer.page("itinerary").body
-    kill()
-    start([])
-    expect summer.page("itinerary").body == planned
+    planned = season.page("itinerary").body
+    restart()
+    expect season.page("itinerary").body == planned
     expect set_haul(ann, tour, bowl, arena, 2, 1, 1).status() == 204
-    expect summer.trip("stages.0.visits.2") == [20, 22]
-    expect summer.trip("stages.0.visits.1") == [12, 13]
+    expect season.trip("stages.0.visits.2") == "Bowl Arena 20 22"
+    expect season.trip("stages.0.visits.1") == "Arena Bowl 12 13"
   })
 }
 
 test "a convoy's days for a haul can't change while it's on that road, but can once it arrives" {
   with_server(() => {
-    summer = Summer(12)
-    Summer { ann, tour, arena, bowl } = summer
+    var season = Season([10], [16])
+    season.wait_until(june(12))
+    Season { ann, tour, arena, bowl, .. } = season
     expect set_haul(ann, tour, arena, bowl, 4, 1, 1).text_at("error") == "too_late"
-    expect summer.trip("band.1") == [15, 16]
-    wait(day)
+    expect season.trip("band.1") == "Arena Bowl 15 16"
+    wait_until(june(13))
     expect set_haul(ann, tour, arena, bowl, 4, 1, 2).status() == 204
-    expect summer.trip("stages.0.visits.1") == [12, 13]
-    expect summer.trip("band.1") == [14, 16]
+    expect season.trip("stages.0.visits.1") == "Arena Bowl 12 13"
+    expect season.trip("band.1") == "Arena Bowl 14 16"
   })
 }
 
 test "a return show has to be canceled before a time that would strand it is accepted" {
   with_server(() => {
-    summer = Summer(1)
-    Summer { ann, tour, arena, bowl } = summer
-    confirm(ann, tour, arena, [22])
-    wait(day * 15)
-    (hauls, planned) = (summer.page("hauls").body, summer.page("itinerary").body)
+    var season = Season([10], [16])
+    season.wait_until(june(1))
+    confirm(season.ann, season.tour, season.arena, [22])
+    season.wait_until(june(16))
+    Season { ann, tour, arena, bowl, .. } = season
+    (hauls, planned) = (season.page("hauls").body, season.page("itinerary").body)
     expect set_haul(ann, tour, arena, bowl, 4, 1, 1).text_at("error") == "no_stage"
-    expect summer.page("hauls").body == hauls and summer.page("itinerary").body == planned
+    expect season.page("hauls").body == hauls and season.page("itinerary").body == planned
     expect ann.delete("/tours/{tour}/shows/2027-06-22").status() == 204
     expect set_haul(ann, tour, arena, bowl, 4, 1, 1).status() == 204
   })
@@ -660,8 +659,7 @@ test "a venue is open until its manager closes it, and only they read or change 
     expect promoters_of(meg, "nowhere").status() == 404
     expect set_promoters(meg, "nowhere", true, []).status() == 404
 
-    kill()
-    start([])
+    restart()
     expect promoters_of(meg, arena).body.trim() == `{"open":false,"promoters":["ann"]}`
     expect set_promoters(meg, arena, true, ["bo"]).status() == 204
     expect promoters_of(meg, arena).body.trim() == `{"open":true,"promoters":["bo"]}`
@@ -716,8 +714,7 @@ test "only its manager and the listed members get shows or extra dates at a clos
     (arena, bowl) = (add_venue(meg, "Arena", 1), add_venue(meg, "Bowl", 2))
     bos = add_tour(bo, "Iron", 1)
     close(meg, arena, ["ann", "ann"])
-    kill()
-    start([])
+    restart()
 
     // The second isn't offered, the third has passed, and Bo plays the Bowl on the fourth.
     confirm(bo, bos, bowl, [25])
@@ -727,9 +724,9 @@ test "only its manager and the listed members get shows or extra dates at a clos
       expect refusal.status() == 409 and refusal.text_at("error") == "not_approved"
     }
 
-    extra = bo.get("/tours/{bos}/extra-dates?{june}")
+    extra = bo.get("/tours/{bos}/extra-dates?{all_june}")
     expect extra.int_at("venues.size") == 1 and extra.text_at("venues.0.venue") == bowl
-    expect bo.get("/tours/{bos}/extra-dates?{june}&venue={arena}").int_at("venues.size") == 0
+    expect bo.get("/tours/{bos}/extra-dates?{all_june}&venue={arena}").int_at("venues.size") == 0
     expect bo.get("/venues").contains(arena)
     expect free_in_june(bo, arena).int_at("free_days.size") == 30
 
@@ -740,7 +737,7 @@ test "only its manager and the listed members get shows or extra dates at a clos
     }
 
     tour = add_tour(promoter, "Steel", 1)
-    expect promoter.get("/tours/{tour}/extra-dates?{june}").int_at("venues.size") == 2
+    expect promoter.get("/tours/{tour}/extra-dates?{all_june}").int_at("venues.size") == 2
     confirm(promoter, tour, arena, [10])
   })
 }
@@ -751,7 +748,7 @@ test "closing a venue leaves its shows and their held days, and only stops new o
     (arena, bowl) = (add_venue(meg, "Arena", 1), add_venue(meg, "Bowl", 2))
     tour = add_tour(ann, "Steel", 1)
     confirm(ann, tour, arena, [10, 25])
-    (shows, holds) = ("/tours/{tour}/shows", "/venues/{arena}/holds?{june}")
+    (shows, holds) = ("/tours/{tour}/shows", "/venues/{arena}/holds?{all_june}")
     (confirmed, held) = (ann.get(shows).body, meg.get(holds).body)
     close(meg, arena, [])
     expect ann.get(shows).body == confirmed and meg.get(holds).body == held
@@ -775,7 +772,7 @@ test "a show that races with the closing of its venue is confirmed before that, 
     replies = simulate(only: [], () => tasks.map_index(2, i => {
       if i == 0 { return book(ann, tour, arena, 10) }
       close(meg, arena, [])
-      meg.get("/venues/{arena}/holds?{june}")
+      meg.get("/venues/{arena}/holds?{all_june}")
     }))
 
     holds = replies[1].int_at("holds.size")
@@ -786,8 +783,6 @@ test "a show that races with the closing of its venue is confirmed before that, 
 
 // ## Routings
 
-fn june_date(day_in_june: Int) -> Date { Date.of(2027, 6, day_in_june) else panic("it's in June") }
-
 // Each show to add is a venue and a day in June.
 fn routing_of(
   cancel: [Int] = [],
@@ -796,8 +791,8 @@ fn routing_of(
   stages: StageCount? = none,
 ) -> Text {
   json.encode(Changes {
-    cancel: cancel.map(date => :on(june_date(date))),
-    add: add.map(((venue, date)) => NewShow { venue, date: june_date(date) }),
+    cancel: cancel.map(date => :on(june(date))),
+    add: add.map(((venue, date)) => NewShow { venue, date: june(date) }),
     hauls,
     stages,
   })
@@ -825,6 +820,12 @@ fn Season.new(at_arena: [Int] = [], at_bowl: [Int] = [], stages: StageCount = 1)
   confirm(ann, tour, arena, at_arena)
   confirm(ann, tour, bowl, at_bowl)
   Season { ann, meg, tour, arena, bowl, park: add_venue(meg, "Park", 3) }
+}
+
+// Waits, and logs both members in again.
+fn Season.wait_until(edit self, date: Date) {
+  wait_until(date)
+  (@ann, @meg) = (log_in("ann"), log_in("meg"))
 }
 
 // Puts the venues' names for their ids, and leaves out the quotes, the year and the month.
@@ -885,7 +886,7 @@ fn Season.shows(self) -> List<Text> {
 // The days in June that aren't free.
 fn Season.held(self, venue: Str) -> List<Int> {
   free = free_in_june(@ann, venue)
-  List.filled_by(30, i => i + 1).filter(date => not free.contains(in_june(date)))
+  List.filled_by(30, i => i + 1).filter(date => not free.contains("{june(date)}"))
 }
 
 test "a routing is confirmed just as its trial said" {
@@ -904,8 +905,7 @@ test "a trial says how many stages would do, and a routing can add them" {
     season.expect_problems(routing_of(add: add), ["no_stage,date:13,venue:Bowl"], 2)
     season.reroute(routing_of(add: add, stages: 3), stages_needed: 2)
 
-    kill()
-    start([])
+    restart()
     expect ann.get("/tours").int_at("tours.0.fleet.stages") == 3
     expect season.shows() == ["Arena 10 1 07 11", "Bowl 13 2 10 14"]
     expect season.page("itinerary").json_at("stages.2") == `{"stage":3,"visits":[]}`
@@ -958,8 +958,7 @@ test "the order of a routing's hauls doesn't show in the tour's list" {
 test "a stage on the road stays with its show, and a new one sets out no sooner than tomorrow" {
   with_server(() => {
     var season = Season([10], [16])
-    wait(day * 103)  // to June 12
-    season.ann = log_in("ann")
+    season.wait_until(june(12))
     Season { bowl, park, .. } = season
     season.expect_problems(routing_of([16], [(bowl, 17)], stages: 2), ["too_late"], none)
     season.expect_problems(
@@ -973,7 +972,7 @@ test "a stage on the road stays with its show, and a new one sets out no sooner 
     planned = season.page("itinerary")
     expect planned.json_at("stages.0") == first
     expect planned.text_at("stages.1.visits.0.from") == "depot"
-    expect planned.text_at("stages.1.visits.0.sets_out") == in_june(13)
+    expect planned.text_at("stages.1.visits.0.sets_out") == "2027-06-13"
   })
 }
 
@@ -1090,7 +1089,7 @@ test "each of a routing's lists has at most 200 entries" {
   with_server(() => {
     Season { ann, meg, tour, arena, .. } = Season()
     expect offer(meg, arena, "2027-06-01", "2028-05-01").status() == 204
-    nights = List.filled_by(201, i => june_date(10).plus_days(i) else panic("it's a date"))
+    nights = List.filled_by(201, i => june(10).plus_days(i) else panic("it's a date"))
     add = nights.map(date => NewShow { venue: arena, date })
     cancel = nights.map(date => Cancellation.on(date))
     venues = List.filled_by(21, i => post_venue(meg, "Dome", i).text_at("id"))
@@ -1117,7 +1116,7 @@ test "of two routings and a manager who all want a day at once, just one gets al
     statuses = simulate(only: [], () => tasks.map_index(3, i => match i {
       0 => post_routing(ann, tour, routing_of([10], [(bowl, 10), (park, 20)], stages: 2)).status()
       1 => post_routing(bo, bos, routing_of(add: [(bowl, 28), (park, 21)])).status()
-      else => withdraw(meg, park, in_june(19), in_june(19)).status()
+      else => withdraw(meg, park, "2027-06-19", "2027-06-19").status()
     }))
 
     expect statuses.sorted() == [200, 409, 409] or statuses == [409, 409, 204]
@@ -1164,10 +1163,10 @@ test "whatever fails, a routing is saved whole or not at all, and a retry confir
 
 // An entry of `cancel`, as JSON.
 fn naming(venue: Str, day_in_june: Int) -> Text {
-  json.object().put("venue", venue).put("date", in_june(day_in_june)).finish()
+  json.object().put("venue", venue).put("date", june(day_in_june)).finish()
 }
 
-fn bare(day_in_june: Int) -> Text { json.quote(in_june(day_in_june)) }
+fn bare(day_in_june: Int) -> Text { json.encode(june(day_in_june)) }
 
 fn canceling(entries: [Text], add: [Text] = []) -> Text {
   "\{\"cancel\":[{entries.join(",")}],\"add\":[{add.join(",")}]}"
@@ -1234,11 +1233,11 @@ fn Season.expect_stages(self, count: Int) {
   expect @page("itinerary").int_at("stages.size") == count
 }
 
-// One of a stage's hauls, as in "depot Bowl 08 10". `visit` is its path in the itinerary's stages.
+// A visit's trip, as in "depot Bowl 08 10". `visit` is its path in the itinerary.
 fn Season.trip(self, visit: Str) -> Text {
   reply = @page("itinerary")
   fields = ["from", "venue", "sets_out", "arrives"]
-  fields.map(field => @plain(reply.json_at("stages.{visit}.{field}"))).join(" ")
+  fields.map(field => @plain(reply.json_at("{visit}.{field}"))).join(" ")
 }
 
 test "a tour with no shows needs one stage, and can give back the rest" {
@@ -1247,8 +1246,7 @@ test "a tour with no shows needs one stage, and can give back the rest" {
     expect season.trial(`{}`).int_at("stages_needed") == 1
     season.reroute(`{"stages":1}`, stages_needed: 1)
 
-    kill()
-    start([])
+    restart()
     season.expect_stages(1)
     expect season.page("itinerary").json_at("stages") == `[{"stage":1,"visits":[]}]`
     for body in [`{"stages":0}`, `{"stages":13}`] {
@@ -1275,7 +1273,8 @@ test "a routing can cancel a show, and give its stage to the show of one that le
   with_server(() => {
     season = Season([10], [13], stages: 2)
     season.reroute(routing_of([10], stages: 1), stages_needed: 1)
-    expect season.shows() == ["Bowl 13 1 10 14"] and season.trip("0.visits.0") == "depot Bowl 08 10"
+    expect season.shows() == ["Bowl 13 1 10 14"]
+      and season.trip("stages.0.visits.0") == "depot Bowl 08 10"
     expect season.held(season.bowl) == [10, 11, 12, 13, 14] and season.held(season.arena).is_empty()
   })
 }
@@ -1285,7 +1284,7 @@ test "a routing can cancel a show, and give its stage to the show of one that le
 fn season_with_a_spare_stage() -> Season {
   season = Season([10], [13], stages: 2)
   confirm(season.ann, season.tour, season.park, [19])
-  expect season.ann.delete("/tours/{season.tour}/shows/{in_june(13)}").status() == 204
+  expect season.ann.delete("/tours/{season.tour}/shows/{june(13)}").status() == 204
   expect season.shows() == ["Arena 10 1 07 11", "Park 19 2 16 20"]
   season
 }
@@ -1296,7 +1295,7 @@ test "a show whose stage leaves keeps its days, and needs no fresh approval" {
     close(season.meg, season.park, [])
     season.reroute(`{"stages":1}`, stages_needed: 1)
     expect season.shows() == ["Arena 10 1 07 11", "Park 19 1 16 20"]
-    expect season.trip("0.visits.1") == "Arena Park 14 16"
+    expect season.trip("stages.0.visits.1") == "Arena Park 14 16"
     expect season.held(season.park) == [16, 17, 18, 19, 20]
   })
 }
@@ -1309,7 +1308,7 @@ test "a routing's hauls may be what lets a stage go" {
     overnight = haul_of(season.arena, season.bowl, 0)
     expect season.trial(routing_of(hauls: [overnight])).int_at("stages_needed") == 1
     season.reroute(routing_of(hauls: [overnight], stages: 1), stages_needed: 1)
-    expect season.trip("0.visits.1") == "Arena Bowl 12 12"
+    expect season.trip("stages.0.visits.1") == "Arena Bowl 12 12"
   })
 }
 
@@ -1323,7 +1322,7 @@ test "a stage that was given back takes no shows, until a routing adds it again"
     refusal = book(ann, tour, bowl, 13)
     expect refusal.status() == 409 and refusal.text_at("error") == "no_stage"
     season.reroute(routing_of(add: [(bowl, 13)], stages: 2), stages_needed: 2)
-    expect season.trip("1.visits.0") == "depot Bowl 08 10"
+    expect season.trip("stages.1.visits.0") == "depot Bowl 08 10"
   })
 }
 
@@ -1331,8 +1330,7 @@ test "a stage can be given back on the road until it sets out, and not even afte
   with_server(() => {
     var season = season_with_a_spare_stage()
     today_in_june = each(12, 13, 19, 30)
-    wait(day * (91 + today_in_june))
-    season.ann = log_in("ann")
+    season.wait_until(june(today_in_june))
     if today_in_june < 13 {
       driven = season.page("itinerary").json_at("stages.0.visits.0")
       season.reroute(`{"stages":1}`, stages_needed: 1)
@@ -1416,10 +1414,7 @@ test "just the trips with no days of the promoter's own are estimated, finished 
       if end != 0 { confirm(season.ann, season.tour, ends[end], [7 + 9 * i]) }
     }
 
-    if is_over {
-      move_clock(day * 122)  // to July 1
-      season.ann = log_in("ann")
-    }
+    if is_over { season.wait_until(in_2027(7, 1)) }
 
     var checked = List<Haul>()
     for (from, to) in roads.filter(((from, to)) => from != to) {
@@ -1468,17 +1463,17 @@ fn Town.probe(self, outsider: TestClient, secret_tour: Str) -> List<Reply> {
 
   for venue in [@arena, @bowl] {
     replies.push(free_in_june(outsider, venue))
-    replies.push(outsider.get("/venues/{venue}/holds?{june}"))
+    replies.push(outsider.get("/venues/{venue}/holds?{all_june}"))
     for tour in [secret_tour, own_tour] {
       replies.push(set_haul(outsider, tour, "depot", venue, 2))
       for page in ["shows", "itinerary", "hauls", "extra-dates"] {
-        replies.push(outsider.get("/tours/{tour}/{page}?{june}"))
+        replies.push(outsider.get("/tours/{tour}/{page}?{all_june}"))
       }
 
-      replies.push(outsider.get("/tours/{tour}/extra-dates?{june}&venue={venue}"))
+      replies.push(outsider.get("/tours/{tour}/extra-dates?{all_june}&venue={venue}"))
       for date in 1..=30 {
         replies.push(book(outsider, tour, venue, date))
-        replies.push(outsider.delete("/tours/{tour}/shows/{in_june(date)}"))
+        replies.push(outsider.delete("/tours/{tour}/shows/{june(date)}"))
         changes = routing_of(add: [(venue, date)])
         replies.push(try_routing(outsider, tour, changes))
         replies.push(post_routing(outsider, tour, changes))
@@ -1487,7 +1482,7 @@ fn Town.probe(self, outsider: TestClient, secret_tour: Str) -> List<Reply> {
     }
 
     for number in 1..=30 {
-      date = in_june(number)
+      date = "{june(number)}"
       replies.push(outsider.get("/venues/{venue}/holds?from={date}&through={date}"))
       replies.push(withdraw(outsider, venue, date, date))
       replies.push(offer(outsider, venue, date, date))
@@ -1561,7 +1556,7 @@ test "a tour that has given its days back leaves no trace" {
   told = told_to(outsider, town => {
     tour = town.add_steel_tour()
     for date in [8, 10, 20] {
-      expect town.ann.delete("/tours/{tour}/shows/{in_june(date)}").status() == 204
+      expect town.ann.delete("/tours/{tour}/shows/{june(date)}").status() == 204
     }
 
     tour
@@ -1637,12 +1632,12 @@ fn set_up_customer(name: Str) -> Customer {
   tour = add_tour(owner, "{name} tour", 2)
   for date in [10, 12, 14, 20] { expect book(owner, tour, venue, date).status() == 201 }
   expect owner.delete("/tours/{tour}/shows/2027-06-20").status() == 204
-  expect owner.get("/venues/{venue}/holds?{june}").status() == 200
-  expect owner.get("/tours/{tour}/extra-dates?{june}").status() == 200
+  expect owner.get("/venues/{venue}/holds?{all_june}").status() == 200
+  expect owner.get("/tours/{tour}/extra-dates?{all_june}").status() == 200
   expect set_haul(owner, tour, "depot", venue, 2).status() == 204
   changes = json.encode(Changes {
-    cancel: [:on(june_date(12)), :at(NewShow { venue, date: june_date(14) })],
-    add: [NewShow { venue, date: june_date(22) }],
+    cancel: [:on(june(12)), :at(NewShow { venue, date: june(14) })],
+    add: [NewShow { venue, date: june(22) }],
     hauls: [haul_of(venue, "depot", 3)],
     stages: 3,
   })
