@@ -9,11 +9,8 @@ import server/request_search
 import server/scenarios { Reply, TestClient, anonymous, as_user, kill, start, wait }
 import server/two_worlds
 import server/verbs { Verbs }
-import ./fleet { Fleet, HaulDays, StageCount }
-import ./hauls { Haul }
-import ./routings { Cancellation, Changes }
+import ./fleet { Fleet, StageCount }
 import ./samples { fleet_of, site }
-import ./shows { NewShow }
 
 with scenarios
 
@@ -93,7 +90,7 @@ test "a new member's name is printable ASCII, so a stranger's can't pass for ann
     expect post_login("/join", "O'Neil Tours 2").text_at("name") == "O'Neil Tours 2"
     expect post_login("/join", "ANN").status() == 409
     expect post_venue(meg, "Estádio", 1).text_at("name") == "Estádio"
-    expect meg.post("/tours", tour_json("Aço", 1)).text_at("name") == "Aço"
+    expect meg.post("/tours", tour_json("Aço", fleet_of(1))).text_at("name") == "Aço"
   })
 }
 
@@ -129,7 +126,7 @@ test "a member who already has another name still logs in, books and is listed" 
     (meg, jose) = (sign_up("meg"), log_in("José"))
     arena = add_venue(meg, "Arena", 1)
     close(meg, arena, ["José"])
-    confirm(jose, add_tour(jose, "Steel", 1), arena, [10])
+    book_all(jose, add_tour(jose, "Steel", fleet_of(1)), arena, [10])
     expect promoters_of(meg, arena).json_at("promoters") == `["José"]`
     expect post_venue(jose, "Bowl", 2).text_at("manager") == "José"
     expect_not_ascii("José")
@@ -226,10 +223,10 @@ test "a venue's manager is the one member who can change its free days" (listers
     created = listers.map(lister => post_venue(clients[lister], "Arena", 1))
     for i, client in clients {
       listed = client.get("/venues")
-      for at, reply in created {
-        expect listed.json_at("venues.{at}") == reply.body.trim()
-        venue = listed.text_at("venues.{at}.id")
-        status = if listed.text_at("venues.{at}.manager") == lister_names[i] { 204 } else { 403 }
+      for row, reply in created {
+        expect listed.json_at("venues.{row}") == reply.body.trim()
+        venue = listed.text_at("venues.{row}.id")
+        status = if listed.text_at("venues.{row}.manager") == lister_names[i] { 204 } else { 403 }
         expect offer(client, venue, "2027-06-01", "2027-06-01").status() == status
         expect withdraw(client, venue, "2027-06-01", "2027-06-01").status() == status
       }
@@ -252,20 +249,20 @@ test "free days come in periods of up to a year, from today to five years ahead"
 
 // ## Tours
 
-fn tour_json(name: Str, stages: StageCount) -> Text {
-  json.object().put("name", name).put("fleet", fleet_of(stages)).finish()
+fn tour_json(name: Str, fleet: Fleet) -> Text {
+  json.object().put("name", name).put("fleet", fleet).finish()
 }
 
-fn add_tour(promoter: TestClient, name: Str, stages: StageCount) -> Text {
-  promoter.post("/tours", tour_json(name, stages)).text_at("id")
+fn add_tour(promoter: TestClient, name: Str, fleet: Fleet) -> Text {
+  promoter.post("/tours", tour_json(name, fleet)).text_at("id")
 }
 
 test "a tour needs a stage, and only its promoter lists it" {
   with_server(() => {
     (ann, bo) = (sign_up("ann"), sign_up("bo"))
-    no_stages = tour_json("Steel", 2).replace(`"stages":2`, `"stages":0`)
+    no_stages = tour_json("Steel", fleet_of(2)).replace(`"stages":2`, `"stages":0`)
     expect ann.post("/tours", no_stages).text_at("field") == "fleet.stages"
-    tour = add_tour(ann, "Steel", 2)
+    tour = add_tour(ann, "Steel", fleet_of(2))
     expect ann.get("/tours").text_at("tours.0.id") == tour
     expect bo.get("/tours").int_at("tours.size") == 0
   })
@@ -280,16 +277,28 @@ fn add_venue(manager: TestClient, name: Str, longitude: Int) -> Text {
   venue
 }
 
+fn show_json(venue: Str, date: Date) -> Text {
+  json.object().put("venue", venue).put("date", date).finish()
+}
+
 fn book(promoter: TestClient, tour: Str, venue: Str, day_in_june: Int) -> Reply {
-  show = json.object().put("venue", venue).put("date", june(day_in_june))
-  promoter.post("/tours/{tour}/shows", show.finish())
+  promoter.post("/tours/{tour}/shows", show_json(venue, june(day_in_june)))
+}
+
+// Books these shows, and expects each to be confirmed.
+fn book_all(promoter: TestClient, tour: Str, venue: Str, days_in_june: [Int]) {
+  for date in days_in_june { expect book(promoter, tour, venue, date).status() == 201 }
+}
+
+fn cancel(promoter: TestClient, tour: Str, day_in_june: Int) -> Reply {
+  promoter.delete("/tours/{tour}/shows/{june(day_in_june)}")
 }
 
 test "a show gets a stage, and holds its venue from first delivery to final removal" {
   with_server(() => {
     (meg, ann) = (sign_up("meg"), sign_up("ann"))
     (arena, bowl) = (add_venue(meg, "Arena", 1), add_venue(meg, "Bowl", 3))
-    tour = add_tour(ann, "Steel", 2)
+    tour = add_tour(ann, "Steel", fleet_of(2))
     first = book(ann, tour, arena, 10)
     expect first.status() == 201 and first.int_at("stage") == 1
     expect first.text_at("held_from") == "2027-06-07"
@@ -310,7 +319,7 @@ test "a venue has to be free for the building and the dismantling, and stays hel
   with_server(() => {
     (meg, ann, bo) = (sign_up("meg"), sign_up("ann"), sign_up("bo"))
     arena = add_venue(meg, "Arena", 1)
-    (anns, bos) = (add_tour(ann, "Steel", 1), add_tour(bo, "Iron", 1))
+    (anns, bos) = (add_tour(ann, "Steel", fleet_of(1)), add_tour(bo, "Iron", fleet_of(1)))
     for date in [3, 30] {
       expect book(ann, anns, arena, date).text_at("error") == "venue_unavailable"
     }
@@ -327,15 +336,15 @@ test "a venue has to be free for the building and the dismantling, and stays hel
       expect book(bo, bos, arena, date).text_at("error") == "venue_unavailable"
     }
 
-    for date in [5, 15] { expect book(bo, bos, arena, date).status() == 201 }
+    book_all(bo, bos, arena, [5, 15])
   })
 }
 
 test "a manager sees who holds their venue, and none of the tour's other shows" {
   with_server(() => {
     (meg, ann) = (sign_up("meg"), sign_up("ann"))
-    (arena, tour) = (add_venue(meg, "Arena", 1), add_tour(ann, "Steel", 2))
-    for date in [5, 10, 16] { expect book(ann, tour, arena, date).status() == 201 }
+    (arena, tour) = (add_venue(meg, "Arena", 1), add_tour(ann, "Steel", fleet_of(2)))
+    book_all(ann, tour, arena, [5, 10, 16])
     expect book(ann, tour, add_venue(ann, "Bowl", 2), 13).status() == 201
     path = "/venues/{arena}/holds?from=2027-06-11&through=2027-06-13"
     expect ann.get(path).status() == 403
@@ -364,20 +373,18 @@ test "a manager still sees a hold that has passed, though no day around it is fr
 test "canceling a show frees its days, but only until its stage sets out" {
   with_server(() => {
     (meg, ann) = (sign_up("meg"), sign_up("ann"))
-    (arena, tour) = (add_venue(meg, "Arena", 1), add_tour(ann, "Steel", 1))
-    for date in [10, 13, 16] { expect book(ann, tour, arena, date).status() == 201 }
+    (arena, tour) = (add_venue(meg, "Arena", 1), add_tour(ann, "Steel", fleet_of(1)))
+    book_all(ann, tour, arena, [10, 13, 16])
     expect free_in_june(meg, arena).int_at("free_days.size") == 19
-    expect meg.delete("/tours/{tour}/shows/2027-06-13").status() == 404
-    for status in [204, 404] {
-      expect ann.delete("/tours/{tour}/shows/2027-06-13").status() == status
-    }
+    expect cancel(meg, tour, 13).status() == 404
+    for status in [204, 404] { expect cancel(ann, tour, 13).status() == status }
 
     expect free_in_june(meg, arena).text_at("free_days.6") == "2027-06-12"
 
     wait_until(june(6))
     later = log_in("ann")
-    expect later.delete("/tours/{tour}/shows/2027-06-10").text_at("error") == "too_late"
-    expect later.delete("/tours/{tour}/shows/2027-06-16").status() == 204
+    expect cancel(later, tour, 10).text_at("error") == "too_late"
+    expect cancel(later, tour, 16).status() == 204
     expect free_in_june(later, arena).int_at("free_days.size") == 20  // June 6, and 12 to 30
   })
 }
@@ -386,7 +393,7 @@ test "of two tours and a manager who all want a day at once, just one gets it" {
   with_server(() => {
     (meg, ann, bo) = (sign_up("meg"), sign_up("ann"), sign_up("bo"))
     arena = add_venue(meg, "Arena", 1)
-    (anns, bos) = (add_tour(ann, "Steel", 1), add_tour(bo, "Iron", 1))
+    (anns, bos) = (add_tour(ann, "Steel", fleet_of(1)), add_tour(bo, "Iron", fleet_of(1)))
     statuses = simulate(only: [], () => tasks.map_index(3, i => match i {
       0 => book(ann, anns, arena, 10).status()
       1 => book(bo, bos, arena, 14).status()
@@ -401,7 +408,7 @@ test "two shows that are requested at once can't share the only stage" {
   with_server(() => {
     ann = sign_up("ann")
     venues = [add_venue(ann, "Arena", 1), add_venue(ann, "Bowl", 3)]
-    tour = add_tour(ann, "Steel", 1)
+    tour = add_tour(ann, "Steel", fleet_of(1))
     statuses = simulate(only: [], () => {
       tasks.map_index(2, i => book(ann, tour, venues[i], 10 + 4 * i).status())
     })
@@ -413,7 +420,7 @@ test "two shows that are requested at once can't share the only stage" {
 test "whatever fails, a confirmed show is kept with its holds, and a retry confirms it once" {
   with_server(() => {
     ann = sign_up("ann")
-    (arena, tour) = (add_venue(ann, "Arena", 1), add_tour(ann, "Steel", 1))
+    (arena, tour) = (add_venue(ann, "Arena", 1), add_tour(ann, "Steel", fleet_of(1)))
     keyed = ann.with_header("idempotency-key", "k")
     reply = simulate(() => book(keyed, tour, arena, 10))
     shows = ann.get("/tours/{tour}/shows").int_at("shows.size")
@@ -430,9 +437,9 @@ test "each convoy's itinerary has its hauls, its work and its shows" {
   with_server(() => {
     ann = sign_up("ann")
     (arena, bowl) = (add_venue(ann, "Arena", 1), add_venue(ann, "Bowl", 4))
-    tour = add_tour(ann, "Steel", 2)
+    tour = add_tour(ann, "Steel", fleet_of(2))
     expect book(ann, tour, bowl, 20).status() == 201
-    for date in [11, 10] { expect book(ann, tour, arena, date).status() == 201 }
+    book_all(ann, tour, arena, [11, 10])
     reply = ann.get("/tours/{tour}/itinerary")
 
     // The first stage was already going to the Bowl, so the second takes the Arena.
@@ -469,7 +476,7 @@ fn bookable_in_june(promoter: TestClient, tour: Str, venue: Str) -> List<Text> {
     reply = book(promoter, tour, venue, date)
     if reply.status() == 409 { continue }
     confirmed.push(reply.text_at("date"))
-    expect promoter.delete("/tours/{tour}/shows/{reply.text_at("date")}").status() == 204
+    expect cancel(promoter, tour, date).status() == 204
   }
 
   confirmed
@@ -481,7 +488,7 @@ test "the extra dates are just those that can be booked" {
     (arena, bowl) = (add_venue(meg, "Arena", 1), add_venue(meg, "Bowl", 3))
     _ = add_venue(meg, "Too far", 170)
     expect withdraw(meg, bowl, "2027-06-26", "2027-06-26").status() == 204
-    tour = add_tour(ann, "Steel", 1)
+    tour = add_tour(ann, "Steel", fleet_of(1))
     expect book(ann, tour, arena, 12).status() == 201
 
     path = "/tours/{tour}/extra-dates?{all_june}"
@@ -501,8 +508,8 @@ test "the extra dates are just those that can be booked" {
 test "extra dates leave out what it's too late for, and what another tour holds" {
   with_server(() => {
     (meg, bo) = (sign_up("meg"), sign_up("bo"))
-    (arena, tour) = (add_venue(meg, "Arena", 1), add_tour(sign_up("ann"), "Steel", 1))
-    expect book(bo, add_tour(bo, "Iron", 1), arena, 24).status() == 201
+    (arena, tour) = (add_venue(meg, "Arena", 1), add_tour(sign_up("ann"), "Steel", fleet_of(1)))
+    expect book(bo, add_tour(bo, "Iron", fleet_of(1)), arena, 24).status() == 201
 
     // On June 12, the stage can set out on the 13th, and needs three days there before a show.
     wait_until(june(12))
@@ -518,7 +525,7 @@ test "extra dates come in pages of venues" {
     (meg, ann) = (sign_up("meg"), sign_up("ann"))
     for _ in 0..100 { expect post_venue(meg, "Closed", 1).status() == 201 }
     arena = add_venue(ann, "Arena", 1)
-    path = "/tours/{add_tour(ann, "Steel", 1)}/extra-dates?{all_june}"
+    path = "/tours/{add_tour(ann, "Steel", fleet_of(1))}/extra-dates?{all_june}"
     first = ann.get(path)
     expect first.int_at("venues.size") == 0
     expect ann.get("{path}&cursor={first.text_at("next")}").text_at("venues.0.venue") == arena
@@ -527,34 +534,33 @@ test "extra dates come in pages of venues" {
 
 // ## Hauls
 
-fn set_haul(
-  promoter: TestClient,
-  tour: Str,
-  from: Str,
-  to: Str,
-  stage: Int,
-  sound: Int = 0,
-  band: Int = 0,
-) -> Reply {
+// A haul as JSON, with each convoy's days.
+fn haul(from: Str, to: Str, stage: Int, sound: Int, band: Int) -> Text {
   days = json.object().put("stage", stage).put("sound", sound).put("band", band)
-  haul = json.object().put("from", from).put("to", to).object("days", days)
-  promoter.post("/tours/{tour}/hauls", haul.finish())
+  json.object().put("from", from).put("to", to).object("days", days).finish()
+}
+
+fn set_haul(promoter: TestClient, tour: Str, body: Str) -> Reply {
+  promoter.post("/tours/{tour}/hauls", body)
 }
 
 test "a promoter's own travel times count, but can't strand a confirmed show" {
   with_server(() => {
     ann = sign_up("ann")
     (arena, bowl) = (add_venue(ann, "Arena", 1), add_venue(ann, "Bowl", 2))
-    tour = add_tour(ann, "Steel", 1)
+    tour = add_tour(ann, "Steel", fleet_of(1))
     expect book(ann, tour, arena, 10).status() == 201
-    for end in [arena, "nowhere"] { expect set_haul(ann, tour, arena, end, 5).status() == 400 }
-    expect set_haul(ann, tour, bowl, arena, 5).status() == 204
-    expect set_haul(ann, tour, "depot", arena, 3).status() == 204
+    for end in [arena, "nowhere"] {
+      expect set_haul(ann, tour, haul(arena, end, 5, 0, 0)).status() == 400
+    }
+
+    expect set_haul(ann, tour, haul(bowl, arena, 5, 0, 0)).status() == 204
+    expect set_haul(ann, tour, haul("depot", arena, 3, 0, 0)).status() == 204
 
     restart()
     expect book(ann, tour, bowl, 19).text_at("error") == "no_stage"
     expect book(ann, tour, bowl, 20).status() == 201
-    expect set_haul(ann, tour, arena, bowl, 6).text_at("error") == "no_stage"
+    expect set_haul(ann, tour, haul(arena, bowl, 6, 0, 0)).text_at("error") == "no_stage"
     expect ann.get("/tours/{tour}/hauls").int_at("hauls.0.days.stage") == 5
     expect ann.get("/tours/{tour}/itinerary").text_at("stages.0.visits.0.sets_out") == "2027-06-04"
   })
@@ -569,7 +575,7 @@ test "a haul that has been driven can be corrected, and the return trip takes th
     season.wait_until(june(16))
     Season { ann, tour, arena, bowl, .. } = season
     driven = season.page("itinerary").body
-    expect set_haul(ann, tour, arena, bowl, 4, 1, 1).status() == 204
+    expect set_haul(ann, tour, haul(arena, bowl, 4, 1, 1)).status() == 204
     to_bowl = `"Bowl","km":112,"estimated":`
     expect season.page("itinerary").body == driven.replace("{to_bowl}true", "{to_bowl}false")
     extra = season.page("extra-dates?from=2027-06-17&through=2027-06-30&venue={arena}")
@@ -586,7 +592,7 @@ test "a haul that has been driven can be corrected, and the return trip takes th
     planned = season.page("itinerary").body
     restart()
     expect season.page("itinerary").body == planned
-    expect set_haul(ann, tour, bowl, arena, 2, 1, 1).status() == 204
+    expect set_haul(ann, tour, haul(bowl, arena, 2, 1, 1)).status() == 204
     expect season.trip("stages.0.visits.2") == "Bowl Arena 20 22"
     expect season.trip("stages.0.visits.1") == "Arena Bowl 12 13"
   })
@@ -597,10 +603,10 @@ test "a convoy's days for a haul can't change while it's on that road, but can o
     var season = Season([10], [16])
     season.wait_until(june(12))
     Season { ann, tour, arena, bowl, .. } = season
-    expect set_haul(ann, tour, arena, bowl, 4, 1, 1).text_at("error") == "too_late"
+    expect set_haul(ann, tour, haul(arena, bowl, 4, 1, 1)).text_at("error") == "too_late"
     expect season.trip("band.1") == "Arena Bowl 15 16"
     wait_until(june(13))
-    expect set_haul(ann, tour, arena, bowl, 4, 1, 2).status() == 204
+    expect set_haul(ann, tour, haul(arena, bowl, 4, 1, 2)).status() == 204
     expect season.trip("stages.0.visits.1") == "Arena Bowl 12 13"
     expect season.trip("band.1") == "Arena Bowl 14 16"
   })
@@ -610,14 +616,14 @@ test "a return show has to be canceled before a time that would strand it is acc
   with_server(() => {
     var season = Season([10], [16])
     season.wait_until(june(1))
-    confirm(season.ann, season.tour, season.arena, [22])
+    book_all(season.ann, season.tour, season.arena, [22])
     season.wait_until(june(16))
     Season { ann, tour, arena, bowl, .. } = season
     (hauls, planned) = (season.page("hauls").body, season.page("itinerary").body)
-    expect set_haul(ann, tour, arena, bowl, 4, 1, 1).text_at("error") == "no_stage"
+    expect set_haul(ann, tour, haul(arena, bowl, 4, 1, 1)).text_at("error") == "no_stage"
     expect season.page("hauls").body == hauls and season.page("itinerary").body == planned
-    expect ann.delete("/tours/{tour}/shows/2027-06-22").status() == 204
-    expect set_haul(ann, tour, arena, bowl, 4, 1, 1).status() == 204
+    expect cancel(ann, tour, 22).status() == 204
+    expect set_haul(ann, tour, haul(arena, bowl, 4, 1, 1)).status() == 204
   })
 }
 
@@ -712,15 +718,14 @@ test "only its manager and the listed members get shows or extra dates at a clos
   with_server(() => {
     (meg, ann, bo) = (sign_up("meg"), sign_up("ann"), sign_up("bo"))
     (arena, bowl) = (add_venue(meg, "Arena", 1), add_venue(meg, "Bowl", 2))
-    bos = add_tour(bo, "Iron", 1)
+    bos = add_tour(bo, "Iron", fleet_of(1))
     close(meg, arena, ["ann", "ann"])
     restart()
 
     // The second isn't offered, the third has passed, and Bo plays the Bowl on the fourth.
-    confirm(bo, bos, bowl, [25])
-    for date in ["2027-06-10", "2027-07-10", "2027-01-10", "2027-06-25"] {
-      show = json.object().put("venue", arena).put("date", date).finish()
-      refusal = bo.post("/tours/{bos}/shows", show)
+    book_all(bo, bos, bowl, [25])
+    for date in [june(10), in_2027(7, 10), in_2027(1, 10), june(25)] {
+      refusal = bo.post("/tours/{bos}/shows", show_json(arena, date))
       expect refusal.status() == 409 and refusal.text_at("error") == "not_approved"
     }
 
@@ -736,9 +741,9 @@ test "only its manager and the listed members get shows or extra dates at a clos
       expect set_promoters(meg, arena, true, ["ann"]).status() == 204
     }
 
-    tour = add_tour(promoter, "Steel", 1)
+    tour = add_tour(promoter, "Steel", fleet_of(1))
     expect promoter.get("/tours/{tour}/extra-dates?{all_june}").int_at("venues.size") == 2
-    confirm(promoter, tour, arena, [10])
+    book_all(promoter, tour, arena, [10])
   })
 }
 
@@ -746,29 +751,29 @@ test "closing a venue leaves its shows and their held days, and only stops new o
   with_server(() => {
     (meg, ann) = (sign_up("meg"), sign_up("ann"))
     (arena, bowl) = (add_venue(meg, "Arena", 1), add_venue(meg, "Bowl", 2))
-    tour = add_tour(ann, "Steel", 1)
-    confirm(ann, tour, arena, [10, 25])
+    tour = add_tour(ann, "Steel", fleet_of(1))
+    book_all(ann, tour, arena, [10, 25])
     (shows, holds) = ("/tours/{tour}/shows", "/venues/{arena}/holds?{all_june}")
     (confirmed, held) = (ann.get(shows).body, meg.get(holds).body)
     close(meg, arena, [])
     expect ann.get(shows).body == confirmed and meg.get(holds).body == held
     expect book(ann, tour, arena, 11).text_at("error") == "not_approved"
 
-    confirm(ann, tour, bowl, [16])
-    expect set_haul(ann, tour, bowl, arena, 0).status() == 204
+    book_all(ann, tour, bowl, [16])
+    expect set_haul(ann, tour, haul(bowl, arena, 0, 0, 0)).status() == 204
     expect free_in_june(ann, arena).int_at("free_days.size") == 20
-    expect ann.delete("{shows}/2027-06-25").status() == 204
+    expect cancel(ann, tour, 25).status() == 204
     expect free_in_june(ann, arena).int_at("free_days.size") == 25
     expect book(ann, tour, arena, 25).text_at("error") == "not_approved"
     expect set_promoters(meg, arena, true, []).status() == 204
-    confirm(ann, tour, arena, [25])
+    book_all(ann, tour, arena, [25])
   })
 }
 
 test "a show that races with the closing of its venue is confirmed before that, or not at all" {
   with_server(() => {
     (meg, ann) = (sign_up("meg"), sign_up("ann"))
-    (arena, tour) = (add_venue(meg, "Arena", 1), add_tour(ann, "Steel", 1))
+    (arena, tour) = (add_venue(meg, "Arena", 1), add_tour(ann, "Steel", fleet_of(1)))
     replies = simulate(only: [], () => tasks.map_index(2, i => {
       if i == 0 { return book(ann, tour, arena, 10) }
       close(meg, arena, [])
@@ -783,24 +788,23 @@ test "a show that races with the closing of its venue is confirmed before that, 
 
 // ## Routings
 
-// Each show to add is a venue and a day in June.
-fn routing_of(
-  cancel: [Int] = [],
-  add: [(Text, Int)] = [],
-  hauls: List<Haul> = [],
-  stages: StageCount? = none,
-) -> Text {
-  json.encode(Changes {
-    cancel: cancel.map(date => :on(june(date))),
-    add: add.map(((venue, date)) => NewShow { venue, date: june(date) }),
-    hauls,
-    stages,
-  })
+// A routing as JSON, with just the parts that are given. Its entries come from `on`, `at` and
+// `haul`.
+fn routing(cancel: [Text] = [], add: [Text] = [], hauls: [Text] = [], stages: Int? = none) -> Text {
+  var parts = List<Text>()
+  for (name, entries) in [("cancel", cancel), ("add", add), ("hauls", hauls)] {
+    if not entries.is_empty() { parts.push("\"{name}\":[{entries.join(",")}]") }
+  }
+
+  if stages is some(count) { parts.push("\"stages\":{count}") }
+  "\{{parts.join(",")}}"
 }
 
-fn haul_of(from: Str, to: Str, stage: fleet.TravelDays) -> Haul {
-  Haul { from, to, days: HaulDays { stage, sound: 1, band: 1 } }
-}
+// A bare date to cancel.
+fn on(day_in_june: Int) -> Text { json.encode(june(day_in_june)) }
+
+// A show to add, or to cancel by its venue.
+fn at(venue: Str, day_in_june: Int) -> Text { show_json(venue, june(day_in_june)) }
 
 fn try_routing(promoter: TestClient, tour: Str, body: Str) -> Reply {
   promoter.post("/tours/{tour}/routing/trial", body)
@@ -816,9 +820,9 @@ data Season { ann: TestClient, meg: TestClient, tour: Text, arena: Text, bowl: T
 fn Season.new(at_arena: [Int] = [], at_bowl: [Int] = [], stages: StageCount = 1) -> Season {
   (meg, ann) = (sign_up("meg"), sign_up("ann"))
   (arena, bowl) = (add_venue(meg, "Arena", 1), add_venue(meg, "Bowl", 2))
-  tour = add_tour(ann, "Steel", stages)
-  confirm(ann, tour, arena, at_arena)
-  confirm(ann, tour, bowl, at_bowl)
+  tour = add_tour(ann, "Steel", fleet_of(stages))
+  book_all(ann, tour, arena, at_arena)
+  book_all(ann, tour, bowl, at_bowl)
   Season { ann, meg, tour, arena, bowl, park: add_venue(meg, "Park", 3) }
 }
 
@@ -892,7 +896,7 @@ fn Season.held(self, venue: Str) -> List<Int> {
 test "a routing is confirmed just as its trial said" {
   with_server(() => {
     season = Season()
-    season.reroute(routing_of(add: [(season.bowl, 16), (season.arena, 10)]), stages_needed: 1)
+    season.reroute(routing(add: [at(season.bowl, 16), at(season.arena, 10)]), stages_needed: 1)
     expect season.shows() == ["Arena 10 1 07 11", "Bowl 16 1 13 17"]
   })
 }
@@ -901,19 +905,19 @@ test "a trial says how many stages would do, and a routing can add them" {
   with_server(() => {
     season = Season()
     Season { ann, tour, arena, bowl, .. } = season
-    add = [(arena, 10), (bowl, 13)]
-    season.expect_problems(routing_of(add: add), ["no_stage,date:13,venue:Bowl"], 2)
-    season.reroute(routing_of(add: add, stages: 3), stages_needed: 2)
+    add = [at(arena, 10), at(bowl, 13)]
+    season.expect_problems(routing(add: add), ["no_stage,date:13,venue:Bowl"], 2)
+    season.reroute(routing(add: add, stages: 3), stages_needed: 2)
 
     restart()
     expect ann.get("/tours").int_at("tours.0.fleet.stages") == 3
     expect season.shows() == ["Arena 10 1 07 11", "Bowl 13 2 10 14"]
     expect season.page("itinerary").json_at("stages.2") == `{"stage":3,"visits":[]}`
-    for body in [`{"stages":0}`, `{"stages":13}`] {
+    for body in [routing(stages: 0), routing(stages: 13)] {
       expect season.trial(body).status() == 400 and post_routing(ann, tour, body).status() == 400
     }
 
-    season.reroute(`{"stages":12}`, stages_needed: 2)
+    season.reroute(routing(stages: 12), stages_needed: 2)
   })
 }
 
@@ -921,8 +925,15 @@ test "shows can move together where neither could alone, and give back their old
   with_server(() => {
     season = Season([10], [16])
     Season { arena, bowl, .. } = season
-    season.expect_problems(routing_of([10], [(arena, 11)]), ["no_stage,date:16,venue:Bowl"], 2)
-    season.reroute(routing_of([10, 16], [(arena, 11), (bowl, 17)]), stages_needed: 1)
+    season.expect_problems(
+      routing(cancel: [on(10)], add: [at(arena, 11)]),
+      ["no_stage,date:16,venue:Bowl"],
+      2,
+    )
+    season.reroute(
+      routing(cancel: [on(10), on(16)], add: [at(arena, 11), at(bowl, 17)]),
+      stages_needed: 1,
+    )
     expect season.held(arena) == [8, 9, 10, 11, 12] and season.held(bowl) == [14, 15, 16, 17, 18]
   })
 }
@@ -931,13 +942,13 @@ test "a routing's hauls are saved with its shows, or not at all" {
   with_server(() => {
     season = Season([10], [16])
     Season { arena, bowl, .. } = season
-    slow = haul_of(arena, bowl, 4)
+    slow = haul(arena, bowl, 4, 1, 1)
     season.expect_problems(
-      routing_of([16], [(bowl, 18)], [slow]),
+      routing(cancel: [on(16)], add: [at(bowl, 18)], hauls: [slow]),
       ["no_stage,date:18,venue:Bowl"],
       2,
     )
-    season.reroute(routing_of([16], [(bowl, 19)], [slow]), stages_needed: 1)
+    season.reroute(routing(cancel: [on(16)], add: [at(bowl, 19)], hauls: [slow]), stages_needed: 1)
     expect season.page("hauls").int_at("hauls.0.days.stage") == 4
     visit = season.plain(season.page("itinerary").json_at("stages.0.visits.1"))
     expect visit.contains("sets_out:12,arrives:16")
@@ -947,10 +958,10 @@ test "a routing's hauls are saved with its shows, or not at all" {
 test "the order of a routing's hauls doesn't show in the tour's list" {
   with_server(() => {
     Season { ann, tour, arena, bowl, park, .. } = Season()
-    other = add_tour(ann, "Iron", 1)
-    given = [haul_of(arena, bowl, 4), haul_of("depot", park, 2), haul_of(park, bowl, 3)]
-    expect post_routing(ann, tour, routing_of(hauls: given)).status() == 200
-    expect post_routing(ann, other, routing_of(hauls: given.reversed())).status() == 200
+    other = add_tour(ann, "Iron", fleet_of(1))
+    given = [haul(arena, bowl, 4, 1, 1), haul("depot", park, 2, 1, 1), haul(park, bowl, 3, 1, 1)]
+    expect post_routing(ann, tour, routing(hauls: given)).status() == 200
+    expect post_routing(ann, other, routing(hauls: given.reversed())).status() == 200
     expect ann.get("/tours/{tour}/hauls").body == ann.get("/tours/{other}/hauls").body
   })
 }
@@ -960,15 +971,19 @@ test "a stage on the road stays with its show, and a new one sets out no sooner 
     var season = Season([10], [16])
     season.wait_until(june(12))
     Season { bowl, park, .. } = season
-    season.expect_problems(routing_of([16], [(bowl, 17)], stages: 2), ["too_late"], none)
     season.expect_problems(
-      routing_of(add: [(park, 18)], stages: 2),
+      routing(cancel: [on(16)], add: [at(bowl, 17)], stages: 2),
+      ["too_late"],
+      none,
+    )
+    season.expect_problems(
+      routing(add: [at(park, 18)], stages: 2),
       ["sound_cannot_arrive,date:18,venue:Park,days_short:1", "no_stage,date:18,venue:Park"],
       none,
     )
 
     first = season.page("itinerary").json_at("stages.0")
-    season.reroute(routing_of(add: [(park, 19)], stages: 2), stages_needed: 2)
+    season.reroute(routing(add: [at(park, 19)], stages: 2), stages_needed: 2)
     planned = season.page("itinerary")
     expect planned.json_at("stages.0") == first
     expect planned.text_at("stages.1.visits.0.from") == "depot"
@@ -984,9 +999,9 @@ test "at a closed venue a routing can leave a show alone, but can't move it" {
 
     // The second also lacks days, which isn't listed.
     date = each(9, 2)
-    moved = routing_of([10], [(arena, date)])
+    moved = routing(cancel: [on(10)], add: [at(arena, date)])
     season.expect_problems(moved, ["not_approved,date:{date.zero_pad(2)},venue:Arena"], 1)
-    season.reroute(routing_of([10], [(arena, 10), (bowl, 16)]), stages_needed: 1)
+    season.reroute(routing(cancel: [on(10)], add: [at(arena, 10), at(bowl, 16)]), stages_needed: 1)
     expect season.shows() == ["Arena 10 1 07 11", "Bowl 16 1 13 17"]
   })
 }
@@ -995,11 +1010,11 @@ test "a trial lists every problem by date, with the days that are lacking or sho
   with_server(() => {
     (season, bo) = (Season(), sign_up("bo"))
     Season { meg, arena, bowl, park, .. } = season
-    confirm(bo, add_tour(bo, "Iron", 1), park, [20])
+    book_all(bo, add_tour(bo, "Iron", fleet_of(1)), park, [20])
     close(meg, bowl, [])
-    add = [(park, 23), (bowl, 11), (arena, 10)]
+    add = [at(park, 23), at(bowl, 11), at(arena, 10)]
     season.expect_problems(
-      routing_of(add: add),
+      routing(add: add),
       problems: [
         "not_approved,date:11,venue:Bowl",
         "band_cannot_arrive,date:11,venue:Bowl,days_short:1",
@@ -1011,7 +1026,7 @@ test "a trial lists every problem by date, with the days that are lacking or sho
     )
 
     before = season.saved()
-    refusal = post_routing(season.ann, season.tour, routing_of(add: add, stages: 2))
+    refusal = post_routing(season.ann, season.tour, routing(add: add, stages: 2))
     expect refusal.status() == 409 and refusal.text_at("error") == "not_approved"
     expect season.saved() == before
   })
@@ -1020,13 +1035,14 @@ test "a trial lists every problem by date, with the days that are lacking or sho
 test "an empty routing is playable, and two shows on a date stop a trial" {
   with_server(() => {
     season = Season()
-    expect season.plain(season.trial(`{}`).body)
+    empty = each(routing(), `{"cancel":[],"add":[],"hauls":[]}`)
+    expect season.plain(season.trial(empty).body)
       == [
         "\{playable:true,problems:[],stages_needed:1,shows:[],",
         "itinerary:\{stages:[\{stage:1,visits:[]}],sound:[],band:[]}}",
       ].join("")
 
-    both = routing_of(add: [(season.arena, 10), (each(season.bowl, season.arena), 10)])
+    both = routing(add: [at(season.arena, 10), at(each(season.bowl, season.arena), 10)])
     season.expect_problems(both, ["date_taken,date:10"], none)
   })
 }
@@ -1042,7 +1058,7 @@ test "a trial of the first or the last date that there is gets an answer" {
       ),
     )
 
-    body = routing_of(add: [(season.arena, 10)]).replace("2027-06-10", date)
+    body = routing(add: [at(season.arena, 10)]).replace("2027-06-10", date)
     season.expect_problems(body, [problem], if problem == "too_late" { none } else { 1 })
   })
 }
@@ -1054,22 +1070,22 @@ test "a malformed routing gets 400, and one for someone else's tour gets 404" {
     path = "/tours/{tour}/{each("routing", "routing/trial")}"
     before = season.saved()
     for body in [
-      routing_of(cancel: [10]),
-      routing_of(cancel: [16, 16]),
-      routing_of(add: [(arena, 10), ("nowhere", 25)]),
-      routing_of(add: [("depot", 25)]),
-      routing_of(add: List.filled(201, (arena, 10))),
-      routing_of(hauls: [haul_of(arena, bowl, 1), haul_of(bowl, arena, 1)]),
-      routing_of(hauls: [haul_of("depot", bowl, 1), haul_of("depot", bowl, 2)]),
-      routing_of(hauls: [haul_of(arena, arena, 1)]),
-      routing_of(hauls: [haul_of(arena, "nowhere", 1)]),
+      routing(cancel: [on(10)]),
+      routing(cancel: [on(16), on(16)]),
+      routing(add: [at(arena, 10), at("nowhere", 25)]),
+      routing(add: [at("depot", 25)]),
+      routing(add: List.filled(201, at(arena, 10))),
+      routing(hauls: [haul(arena, bowl, 1, 1, 1), haul(bowl, arena, 1, 1, 1)]),
+      routing(hauls: [haul("depot", bowl, 1, 1, 1), haul("depot", bowl, 2, 1, 1)]),
+      routing(hauls: [haul(arena, arena, 1, 1, 1)]),
+      routing(hauls: [haul(arena, "nowhere", 1, 1, 1)]),
     ] {
       expect ann.post(path, body).status() == 400 and bo.post(path, body).status() == 404
     }
 
     for body in [
-      `{"stages":0}`,
-      `{"stages":13}`,
+      routing(stages: 0),
+      routing(stages: 13),
       `{"cancel":["June"]}`,
       `{"cancel":[{"date":"2027-06-16"}]}`,
       `{"cancel":[{"venue":null,"date":"2027-06-16"}]}`,
@@ -1080,7 +1096,7 @@ test "a malformed routing gets 400, and one for someone else's tour gets 404" {
       expect ann.post(path, body).status() == 400
     }
 
-    expect bo.post(path, `{}`).status() == 404
+    expect bo.post(path, routing()).status() == 404
     expect season.saved() == before
   })
 }
@@ -1090,20 +1106,20 @@ test "each of a routing's lists has at most 200 entries" {
     Season { ann, meg, tour, arena, .. } = Season()
     expect offer(meg, arena, "2027-06-01", "2028-05-01").status() == 204
     nights = List.filled_by(201, i => june(10).plus_days(i) else panic("it's a date"))
-    add = nights.map(date => NewShow { venue: arena, date })
-    cancel = nights.map(date => Cancellation.on(date))
+    add = nights.map(date => show_json(arena, date))
+    dates = nights.map(date => json.encode(date))
     venues = List.filled_by(21, i => post_venue(meg, "Dome", i).text_at("id"))
     given =
-      venues.flat_map(a => venues.filter_map(b => if a < b { haul_of(a, b, 1) } else { none }))
-    for (changes, status) in [
-      (Changes { add }, 400),
-      (Changes { hauls: given[..201] }, 400),
-      (Changes { add: add[..200], hauls: given[..200] }, 200),
-      (Changes { add: add[200..] }, 200),
-      (Changes { cancel }, 400),
-      (Changes { cancel: cancel[1..] }, 200),
+      venues.flat_map(a => venues.filter_map(b => if a < b { haul(a, b, 1, 1, 1) } else { none }))
+    for (body, status) in [
+      (routing(add: add), 400),
+      (routing(hauls: given[..201]), 400),
+      (routing(add: add[..200], hauls: given[..200]), 200),
+      (routing(add: add[200..]), 200),
+      (routing(cancel: dates), 400),
+      (routing(cancel: dates[1..]), 200),
     ] {
-      expect post_routing(ann, tour, json.encode(changes)).status() == status
+      expect post_routing(ann, tour, body).status() == status
     }
   })
 }
@@ -1112,10 +1128,14 @@ test "of two routings and a manager who all want a day at once, just one gets al
   with_server(() => {
     (season, bo) = (Season([10]), sign_up("bo"))
     Season { ann, meg, tour, arena, bowl, park } = season
-    bos = add_tour(bo, "Iron", 1)
+    bos = add_tour(bo, "Iron", fleet_of(1))
     statuses = simulate(only: [], () => tasks.map_index(3, i => match i {
-      0 => post_routing(ann, tour, routing_of([10], [(bowl, 10), (park, 20)], stages: 2)).status()
-      1 => post_routing(bo, bos, routing_of(add: [(bowl, 28), (park, 21)])).status()
+      0 => post_routing(
+        ann,
+        tour,
+        routing(cancel: [on(10)], add: [at(bowl, 10), at(park, 20)], stages: 2),
+      ).status()
+      1 => post_routing(bo, bos, routing(add: [at(bowl, 28), at(park, 21)])).status()
       else => withdraw(meg, park, "2027-06-19", "2027-06-19").status()
     }))
 
@@ -1135,7 +1155,7 @@ test "a routing and a show that are requested at once can't share the only stage
     Season { ann, tour, arena, bowl, park, .. } = season
     statuses = simulate(only: [], () => tasks.map_index(2, i => {
       if i == 0 { return book(ann, tour, park, 20).status() }
-      post_routing(ann, tour, routing_of(add: [(arena, 10), (bowl, 16)])).status()
+      post_routing(ann, tour, routing(add: [at(arena, 10), at(bowl, 16)])).status()
     }))
 
     expect statuses == [201, 409] or statuses == [409, 200]
@@ -1147,7 +1167,12 @@ test "whatever fails, a routing is saved whole or not at all, and a retry confir
   with_server(() => {
     season = Season([10], [16])
     Season { ann, tour, arena, bowl, park, .. } = season
-    body = routing_of([10, 16], [(arena, 11), (park, 15)], [haul_of("depot", park, 5)], 2)
+    body = routing(
+      cancel: [on(10), on(16)],
+      add: [at(arena, 11), at(park, 15)],
+      hauls: [haul("depot", park, 5, 1, 1)],
+      stages: 2,
+    )
     (before, keyed) = (season.saved(), ann.with_header("idempotency-key", "k"))
     reply = simulate(() => post_routing(keyed, tour, body))
     after_faults = season.saved()
@@ -1161,21 +1186,10 @@ test "whatever fails, a routing is saved whole or not at all, and a retry confir
 
 // ## Canceling by venue
 
-// An entry of `cancel`, as JSON.
-fn naming(venue: Str, day_in_june: Int) -> Text {
-  json.object().put("venue", venue).put("date", june(day_in_june)).finish()
-}
-
-fn bare(day_in_june: Int) -> Text { json.encode(june(day_in_june)) }
-
-fn canceling(entries: [Text], add: [Text] = []) -> Text {
-  "\{\"cancel\":[{entries.join(",")}],\"add\":[{add.join(",")}]}"
-}
-
 // Expects a trial and a confirmation to get the same 400 as a date with no show, and to do nothing.
 fn Season.expect_bad_cancellation(self, body: Str) {
   before = @saved()
-  no_show = try_routing(@ann, @tour, canceling([bare(1)]))
+  no_show = try_routing(@ann, @tour, routing(cancel: [on(1)]))
   for reply in [try_routing(@ann, @tour, body), post_routing(@ann, @tour, body)] {
     expect reply.status() == 400 and reply.body == no_show.body
   }
@@ -1187,9 +1201,9 @@ test "a routing that names the venue can't cancel a show that has taken that one
   with_server(() => {
     season = Season([10])
     Season { arena, bowl, .. } = season
-    stale = canceling([naming(arena, 10)], add: [naming(arena, 20)])
+    stale = routing(cancel: [at(arena, 10)], add: [at(arena, 20)])
     expect season.trial(stale).json_at("playable") == "true"
-    season.reroute(routing_of([10], [(bowl, 10)]), stages_needed: 1)
+    season.reroute(routing(cancel: [on(10)], add: [at(bowl, 10)]), stages_needed: 1)
     season.expect_bad_cancellation(stale)
     expect season.shows() == ["Bowl 10 1 07 11"]
     expect season.held(bowl) == [7, 8, 9, 10, 11] and season.held(arena).is_empty()
@@ -1199,13 +1213,13 @@ test "a routing that names the venue can't cancel a show that has taken that one
 test "a routing may cancel by venue and by date alone, but each date just once" {
   with_server(() => {
     season = Season([10], [16])
-    at_arena = naming(season.arena, 10)
-    for entries in [[at_arena, bare(10)], [at_arena, at_arena], [naming("nowhere", 10), bare(16)]] {
-      season.expect_bad_cancellation(canceling(entries))
+    at_arena = at(season.arena, 10)
+    for entries in [[at_arena, on(10)], [at_arena, at_arena], [at("nowhere", 10), on(16)]] {
+      season.expect_bad_cancellation(routing(cancel: entries))
     }
 
-    season.expect_bad_cancellation(canceling([naming("nowhere", 10)]))
-    season.reroute(canceling([at_arena, bare(16)]), stages_needed: 1)
+    season.expect_bad_cancellation(routing(cancel: [at("nowhere", 10)]))
+    season.reroute(routing(cancel: [at_arena, on(16)]), stages_needed: 1)
     expect season.shows().is_empty()
   })
 }
@@ -1214,9 +1228,9 @@ test "of two routings that cancel the same named show at once, just one is confi
   with_server(() => {
     season = Season([10])
     Season { ann, tour, arena, bowl, .. } = season
-    add = [naming(bowl, 10), naming(arena, 20)]
+    add = [at(bowl, 10), at(arena, 20)]
     statuses = simulate(only: [], () => tasks.map_index(2, i => {
-      post_routing(ann, tour, canceling([naming(arena, 10)], [add[i]])).status()
+      post_routing(ann, tour, routing(cancel: [at(arena, 10)], add: [add[i]])).status()
     }))
 
     expect statuses.sorted() == [200, 400]
@@ -1243,13 +1257,13 @@ fn Season.trip(self, visit: Str) -> Text {
 test "a tour with no shows needs one stage, and can give back the rest" {
   with_server(() => {
     season = Season(stages: 3)
-    expect season.trial(`{}`).int_at("stages_needed") == 1
-    season.reroute(`{"stages":1}`, stages_needed: 1)
+    expect season.trial(routing()).int_at("stages_needed") == 1
+    season.reroute(routing(stages: 1), stages_needed: 1)
 
     restart()
     season.expect_stages(1)
     expect season.page("itinerary").json_at("stages") == `[{"stage":1,"visits":[]}]`
-    for body in [`{"stages":0}`, `{"stages":13}`] {
+    for body in [routing(stages: 0), routing(stages: 13)] {
       expect season.trial(body).status() == 400
       expect post_routing(season.ann, season.tour, body).status() == 400
     }
@@ -1259,11 +1273,11 @@ test "a tour with no shows needs one stage, and can give back the rest" {
 test "a tour can give back a spare stage, but not one that it needs" {
   with_server(() => {
     season = Season([10], [13], stages: 3)
-    trial = season.trial(`{}`)
+    trial = season.trial(routing())
     expect trial.json_at("playable") == "true" and trial.int_at("stages_needed") == 2
-    season.expect_problems(`{"stages":1}`, ["no_stage,date:13,venue:Bowl"], 2)
+    season.expect_problems(routing(stages: 1), ["no_stage,date:13,venue:Bowl"], 2)
     season.expect_stages(3)
-    season.reroute(`{"stages":2}`, stages_needed: 2)
+    season.reroute(routing(stages: 2), stages_needed: 2)
     season.expect_stages(2)
     expect season.shows() == ["Arena 10 1 07 11", "Bowl 13 2 10 14"]
   })
@@ -1272,7 +1286,7 @@ test "a tour can give back a spare stage, but not one that it needs" {
 test "a routing can cancel a show, and give its stage to the show of one that leaves" {
   with_server(() => {
     season = Season([10], [13], stages: 2)
-    season.reroute(routing_of([10], stages: 1), stages_needed: 1)
+    season.reroute(routing(cancel: [on(10)], stages: 1), stages_needed: 1)
     expect season.shows() == ["Bowl 13 1 10 14"]
       and season.trip("stages.0.visits.0") == "depot Bowl 08 10"
     expect season.held(season.bowl) == [10, 11, 12, 13, 14] and season.held(season.arena).is_empty()
@@ -1283,8 +1297,8 @@ test "a routing can cancel a show, and give its stage to the show of one that le
 // 19, for which it sets out on June 13.
 fn season_with_a_spare_stage() -> Season {
   season = Season([10], [13], stages: 2)
-  confirm(season.ann, season.tour, season.park, [19])
-  expect season.ann.delete("/tours/{season.tour}/shows/{june(13)}").status() == 204
+  book_all(season.ann, season.tour, season.park, [19])
+  expect cancel(season.ann, season.tour, 13).status() == 204
   expect season.shows() == ["Arena 10 1 07 11", "Park 19 2 16 20"]
   season
 }
@@ -1293,7 +1307,7 @@ test "a show whose stage leaves keeps its days, and needs no fresh approval" {
   with_server(() => {
     season = season_with_a_spare_stage()
     close(season.meg, season.park, [])
-    season.reroute(`{"stages":1}`, stages_needed: 1)
+    season.reroute(routing(stages: 1), stages_needed: 1)
     expect season.shows() == ["Arena 10 1 07 11", "Park 19 1 16 20"]
     expect season.trip("stages.0.visits.1") == "Arena Park 14 16"
     expect season.held(season.park) == [16, 17, 18, 19, 20]
@@ -1304,10 +1318,10 @@ test "a routing's hauls may be what lets a stage go" {
   with_server(() => {
     season = Season([10], [15], stages: 2)
     expect season.shows() == ["Arena 10 1 07 11", "Bowl 15 2 12 16"]
-    expect season.trial(`{}`).int_at("stages_needed") == 2
-    overnight = haul_of(season.arena, season.bowl, 0)
-    expect season.trial(routing_of(hauls: [overnight])).int_at("stages_needed") == 1
-    season.reroute(routing_of(hauls: [overnight], stages: 1), stages_needed: 1)
+    expect season.trial(routing()).int_at("stages_needed") == 2
+    overnight = haul(season.arena, season.bowl, 0, 1, 1)
+    expect season.trial(routing(hauls: [overnight])).int_at("stages_needed") == 1
+    season.reroute(routing(hauls: [overnight], stages: 1), stages_needed: 1)
     expect season.trip("stages.0.visits.1") == "Arena Bowl 12 12"
   })
 }
@@ -1316,12 +1330,12 @@ test "a stage that was given back takes no shows, until a routing adds it again"
   with_server(() => {
     season = Season([10], stages: 2)
     Season { ann, tour, bowl, .. } = season
-    season.reroute(`{"stages":1}`, stages_needed: 1)
+    season.reroute(routing(stages: 1), stages_needed: 1)
     extra = season.page("extra-dates?from=2027-06-11&through=2027-06-17&venue={bowl}")
     expect season.plain(extra.json_at("venues.0.dates")) == "[16,17]"
     refusal = book(ann, tour, bowl, 13)
     expect refusal.status() == 409 and refusal.text_at("error") == "no_stage"
-    season.reroute(routing_of(add: [(bowl, 13)], stages: 2), stages_needed: 2)
+    season.reroute(routing(add: [at(bowl, 13)], stages: 2), stages_needed: 2)
     expect season.trip("stages.1.visits.0") == "depot Bowl 08 10"
   })
 }
@@ -1333,12 +1347,12 @@ test "a stage can be given back on the road until it sets out, and not even afte
     season.wait_until(june(today_in_june))
     if today_in_june < 13 {
       driven = season.page("itinerary").json_at("stages.0.visits.0")
-      season.reroute(`{"stages":1}`, stages_needed: 1)
+      season.reroute(routing(stages: 1), stages_needed: 1)
       expect season.page("itinerary").json_at("stages.0.visits.0") == driven
     } else {
-      season.expect_problems(`{"stages":1}`, ["too_late"], none)
-      season.reroute(`{"stages":3}`, stages_needed: 2)
-      season.reroute(`{"stages":2}`, stages_needed: 2)
+      season.expect_problems(routing(stages: 1), ["too_late"], none)
+      season.reroute(routing(stages: 3), stages_needed: 2)
+      season.reroute(routing(stages: 2), stages_needed: 2)
     }
   })
 }
@@ -1349,7 +1363,7 @@ test "a stage that's given back as a show asks for it goes to just one of them" 
     Season { ann, tour, bowl, .. } = season
     statuses = simulate(only: [], () => tasks.map_index(2, i => {
       if i == 0 { return book(ann, tour, bowl, 13).status() }
-      post_routing(ann, tour, `{"stages":1}`).status()
+      post_routing(ann, tour, routing(stages: 1)).status()
     }))
 
     expect statuses == [201, 409] or statuses == [409, 200]
@@ -1374,9 +1388,9 @@ test "a trip is estimated until its haul has the promoter's days, or a trial's" 
     season = Season([10], [16])
     Season { ann, tour, arena, bowl, .. } = season
     expect_estimated(season.page("itinerary").body, [true, true])
-    expect set_haul(ann, tour, bowl, arena, 1, 1, 1).status() == 204
+    expect set_haul(ann, tour, haul(bowl, arena, 1, 1, 1)).status() == 204
     expect_estimated(season.page("itinerary").body, [true, false])
-    trial = season.trial(routing_of(hauls: [haul_of("depot", arena, 1)]))
+    trial = season.trial(routing(hauls: [haul("depot", arena, 1, 1, 1)]))
     expect_estimated(trial.json_at("itinerary"), [false, false])
     expect_estimated(season.page("itinerary").body, [true, false])
   })
@@ -1390,14 +1404,13 @@ test "a convoy that stays where it is has nothing to estimate" {
 type End = Int where 0 <= it < 4
 
 // Expects a visit to be estimated unless it goes nowhere, or its ends are among those `checked`.
-fn expect_guesses_marked(itinerary: Str, checked: [Haul]) {
+fn expect_guesses_marked(itinerary: Str, checked: [Set<Text>]) {
   doc = json.parse(itinerary)
   stages = doc.at("stages").items().map(stage => stage.at("visits"))
   for visits in stages + [doc.at("sound"), doc.at("band")] {
     for visit in visits.items() {
       ends = Set.of([visit.at("from").text(), visit.at("venue").text()])
-      is_checked = checked.any(haul => Set.of([haul.from, haul.to]) == ends)
-      expect visit.at("estimated").bool() == (ends.size == 2 and not is_checked)
+      expect visit.at("estimated").bool() == (ends.size == 2 and not checked.has(ends))
     }
   }
 }
@@ -1411,19 +1424,19 @@ test "just the trips with no days of the promoter's own are estimated, finished 
     var season = Season(stages: 2)
     ends: List<Text> = ["depot", season.arena, season.bowl, add_venue(season.meg, "Annex", 1)]
     for i, end in route {
-      if end != 0 { confirm(season.ann, season.tour, ends[end], [7 + 9 * i]) }
+      if end != 0 { book_all(season.ann, season.tour, ends[end], [7 + 9 * i]) }
     }
 
     if is_over { season.wait_until(in_2027(7, 1)) }
 
-    var checked = List<Haul>()
+    var checked = List<Set<Text>>()
     for (from, to) in roads.filter(((from, to)) => from != to) {
       expect_guesses_marked(season.page("itinerary").body, checked)
-      haul = haul_of(ends[from], ends[to], 2)
-      checked.push(haul)
-      trial = try_routing(season.ann, season.tour, routing_of(hauls: [haul]))
+      given = haul(ends[from], ends[to], 2, 1, 1)
+      checked.push(Set.of([ends[from], ends[to]]))
+      trial = try_routing(season.ann, season.tour, routing(hauls: [given]))
       expect_guesses_marked(trial.json_at("itinerary"), checked)
-      expect season.ann.post("/tours/{season.tour}/hauls", json.encode(haul)).status() == 204
+      expect set_haul(season.ann, season.tour, given).status() == 204
     }
 
     expect_guesses_marked(season.page("itinerary").body, checked)
@@ -1440,7 +1453,7 @@ test "no route, even a new one, gives away that there's a tour" {
   need_a_venue = ["POST /tours/:id/shows", "POST /tours/:id/hauls"]
   two_worlds.run(with_server, worlds => {
     (ann, bo) = (sign_up("ann"), sign_up("bo"))
-    secret = tour_json("Steel", 1)
+    secret = tour_json("Steel", fleet_of(1))
     _ = worlds.secretly(owner: ann, outsiders: [bo], () => ann.post("/tours", secret))
   }, except: need_a_venue)
 }
@@ -1453,9 +1466,9 @@ data Town { ann: TestClient, meg: TestClient, arena: Text, bowl: Text }
 
 // Calls each route, on the secret tour and on one of the outsider's own, for every day of June.
 fn Town.probe(self, outsider: TestClient, secret_tour: Str) -> List<Reply> {
-  own_tour = add_tour(outsider, "Iron", 2)
+  own_tour = add_tour(outsider, "Iron", fleet_of(2))
   var replies: List<Reply> = [
-    outsider.post("/tours", tour_json("Steel", 1)),
+    outsider.post("/tours", tour_json("Steel", fleet_of(1))),
     post_venue(outsider, "Dome", 3),
     outsider.get("/tours"),
     outsider.get("/venues"),
@@ -1465,7 +1478,7 @@ fn Town.probe(self, outsider: TestClient, secret_tour: Str) -> List<Reply> {
     replies.push(free_in_june(outsider, venue))
     replies.push(outsider.get("/venues/{venue}/holds?{all_june}"))
     for tour in [secret_tour, own_tour] {
-      replies.push(set_haul(outsider, tour, "depot", venue, 2))
+      replies.push(set_haul(outsider, tour, haul("depot", venue, 2, 0, 0)))
       for page in ["shows", "itinerary", "hauls", "extra-dates"] {
         replies.push(outsider.get("/tours/{tour}/{page}?{all_june}"))
       }
@@ -1473,11 +1486,11 @@ fn Town.probe(self, outsider: TestClient, secret_tour: Str) -> List<Reply> {
       replies.push(outsider.get("/tours/{tour}/extra-dates?{all_june}&venue={venue}"))
       for date in 1..=30 {
         replies.push(book(outsider, tour, venue, date))
-        replies.push(outsider.delete("/tours/{tour}/shows/{june(date)}"))
-        changes = routing_of(add: [(venue, date)])
+        replies.push(cancel(outsider, tour, date))
+        changes = routing(add: [at(venue, date)])
         replies.push(try_routing(outsider, tour, changes))
         replies.push(post_routing(outsider, tour, changes))
-        replies.push(post_routing(outsider, tour, routing_of(cancel: [date])))
+        replies.push(post_routing(outsider, tour, routing(cancel: [on(date)])))
       }
     }
 
@@ -1534,20 +1547,11 @@ fn first_difference(a: [Text], b: [Text]) -> (Text, Text)? {
   none
 }
 
-fn add_tour_with(promoter: TestClient, name: Str, fleet: Fleet) -> Text {
-  body = json.object().put("name", name).put("fleet", fleet).finish()
-  promoter.post("/tours", body).text_at("id")
-}
-
-fn confirm(promoter: TestClient, tour: Str, venue: Str, days_in_june: [Int]) {
-  for date in days_in_june { expect book(promoter, tour, venue, date).status() == 201 }
-}
-
 // It holds the Bowl from June 5 to 11, and the Arena from June 17 to 21.
 fn Town.add_steel_tour(self) -> Text {
-  tour = add_tour(@ann, "Steel", 1)
-  confirm(@ann, tour, @bowl, [8, 10])
-  confirm(@ann, tour, @arena, [20])
+  tour = add_tour(@ann, "Steel", fleet_of(1))
+  book_all(@ann, tour, @bowl, [8, 10])
+  book_all(@ann, tour, @arena, [20])
   tour
 }
 
@@ -1555,9 +1559,7 @@ test "a tour that has given its days back leaves no trace" {
   outsider = each("meg", "bo")
   told = told_to(outsider, town => {
     tour = town.add_steel_tour()
-    for date in [8, 10, 20] {
-      expect town.ann.delete("/tours/{tour}/shows/{june(date)}").status() == 204
-    }
+    for date in [8, 10, 20] { expect cancel(town.ann, tour, date).status() == 204 }
 
     tour
   })
@@ -1569,9 +1571,9 @@ test "another member learns nothing of a tour but the days that it holds" {
   // The same days are held by two tours, of two promoters, for shows on other dates.
   told = told_to("bo", town => {
     other = Fleet { ..fleet_of(3), build_days: 1, sound_setup_days: 0, dismantle_days: 3 }
-    confirm(town.meg, add_tour_with(town.meg, "Zinc", other), town.bowl, [6, 7, 8])
-    tour = add_tour_with(town.ann, "Brass", other)
-    confirm(town.ann, tour, town.arena, [18])
+    book_all(town.meg, add_tour(town.meg, "Zinc", other), town.bowl, [6, 7, 8])
+    tour = add_tour(town.ann, "Brass", other)
+    book_all(town.ann, tour, town.arena, [18])
     tour
   })
 
@@ -1583,9 +1585,9 @@ test "a manager also learns its name and its shows at their own venue, but no mo
   name = each("Steel", "Brass")
   told = told_to("meg", town => {
     other = Fleet { ..fleet_of(3), depot: site(9).place, build_days: 3, sound_setup_days: 0 }
-    tour = add_tour_with(town.ann, name, other)
-    expect set_haul(town.ann, tour, town.bowl, town.arena, 9).status() == 204
-    confirm(town.ann, tour, town.bowl, [8, 9, 10])
+    tour = add_tour(town.ann, name, other)
+    expect set_haul(town.ann, tour, haul(town.bowl, town.arena, 9, 0, 0)).status() == 204
+    book_all(town.ann, tour, town.bowl, [8, 9, 10])
     expect book(town.ann, tour, town.arena, 20).int_at("stage") == 2
     tour
   })
@@ -1629,18 +1631,18 @@ fn set_up_customer(name: Str) -> Customer {
     expect set_promoters(owner, venue, is_open, [name]).status() == 204
   }
 
-  tour = add_tour(owner, "{name} tour", 2)
-  for date in [10, 12, 14, 20] { expect book(owner, tour, venue, date).status() == 201 }
-  expect owner.delete("/tours/{tour}/shows/2027-06-20").status() == 204
+  tour = add_tour(owner, "{name} tour", fleet_of(2))
+  book_all(owner, tour, venue, [10, 12, 14, 20])
+  expect cancel(owner, tour, 20).status() == 204
   expect owner.get("/venues/{venue}/holds?{all_june}").status() == 200
   expect owner.get("/tours/{tour}/extra-dates?{all_june}").status() == 200
-  expect set_haul(owner, tour, "depot", venue, 2).status() == 204
-  changes = json.encode(Changes {
-    cancel: [:on(june(12)), :at(NewShow { venue, date: june(14) })],
-    add: [NewShow { venue, date: june(22) }],
-    hauls: [haul_of(venue, "depot", 3)],
+  expect set_haul(owner, tour, haul("depot", venue, 2, 0, 0)).status() == 204
+  changes = routing(
+    cancel: [on(12), at(venue, 14)],
+    add: [at(venue, 22)],
+    hauls: [haul(venue, "depot", 3, 1, 1)],
     stages: 3,
-  })
+  )
 
   expect try_routing(owner, tour, changes).status() == 200
   expect post_routing(owner, tour, changes).status() == 200
