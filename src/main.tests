@@ -3,48 +3,23 @@
 import codec
 import json
 import tasks
-import time { Date }
 import server/access_test { Customer }
 import server/request_search
-import server/scenarios { Reply, TestClient, anonymous, as_user, kill, start, wait }
+import server/scenarios { Reply, TestClient, anonymous, as_user, kill, start }
 import server/two_worlds
 import server/verbs { Verbs }
-import ./fleet { Fleet, StageCount }
+import ./fleet { Fleet }
 import ./samples { fleet_of, site }
+import ./scenes/client {
+  add_tour, add_venue, all_june, at, book, book_all, cancel, close, free_in_june, haul, in_2027,
+  june, log_in, offer, on, post_login, post_routing, post_venue, promoters_of, restart, routing,
+  set_haul, set_promoters, show_json, sign_up, tour_json, try_routing, wait_until, withdraw,
+}
+import ./scenes/season { Season }
 
 with scenarios
 
 fn with_server(scenario: fn()) { scenarios.run(main, scenario) }
-
-// `path` is "/join" or "/login". Every member has the same password.
-fn post_login(path: Str, name: Str) -> Reply {
-  anonymous()
-    .post(path, json.object().put("name", name).put("password", "a long password").finish())
-}
-
-fn sign_up(name: Str) -> TestClient {
-  reply = post_login("/join", name)
-  expect reply.status() == 200
-  as_user(name).with_login(reply)
-}
-
-fn log_in(name: Str) -> TestClient { as_user(name).with_login(post_login("/login", name)) }
-
-fn restart() {
-  kill()
-  start([])
-}
-
-fn in_2027(month: Int, day: Int) -> Date { Date.of(2027, month, day) else panic("it's a date") }
-
-fn june(day: Int) -> Date { in_2027(6, day) }
-
-const all_june = "from=2027-06-01&through=2027-06-30"
-
-// Lets whole days pass. After a long wait, members have to log in again.
-fn wait_until(date: Date) {
-  wait(24h * (date.day_number() - time.date(Clock.now()).day_number()))
-}
 
 // ## Members
 
@@ -135,14 +110,6 @@ test "a member who already has another name still logs in, books and is listed" 
 
 // ## Venues
 
-// The tests' places are on the equator, where a degree is a little over 111 km.
-fn post_venue(manager: TestClient, name: Str, longitude: Int) -> Reply {
-  manager.post(
-    "/venues",
-    "\{\"name\":\"{name}\",\"place\":\{\"latitude\":0,\"longitude\":{longitude}}}",
-  )
-}
-
 test "a venue needs a manager, a name and a place on the Earth" {
   with_server(() => {
     meg = sign_up("meg")
@@ -166,19 +133,6 @@ test "a copy of a venue is accepted, and its manager's name tells it apart" {
     expect listed.text_at("venues.0.id") == arena and listed.text_at("venues.0.manager") == "meg"
     expect listed.json_at("venues.1") == twin.body.trim()
   })
-}
-
-fn offer(manager: TestClient, venue: Str, from: Str, through: Str) -> Reply {
-  period = json.object().put("from", from).put("through", through).finish()
-  manager.post("/venues/{venue}/free-days", period)
-}
-
-fn withdraw(manager: TestClient, venue: Str, from: Str, through: Str) -> Reply {
-  manager.delete("/venues/{venue}/free-days?from={from}&through={through}")
-}
-
-fn free_in_june(client: TestClient, venue: Str) -> Reply {
-  client.get("/venues/{venue}/free-days?{all_june}")
 }
 
 test "a manager offers and withdraws days, which any member can see" {
@@ -249,14 +203,6 @@ test "free days come in periods of up to a year, from today to five years ahead"
 
 // ## Tours
 
-fn tour_json(name: Str, fleet: Fleet) -> Text {
-  json.object().put("name", name).put("fleet", fleet).finish()
-}
-
-fn add_tour(promoter: TestClient, name: Str, fleet: Fleet) -> Text {
-  promoter.post("/tours", tour_json(name, fleet)).text_at("id")
-}
-
 test "a tour needs a stage, and only its promoter lists it" {
   with_server(() => {
     (ann, bo) = (sign_up("ann"), sign_up("bo"))
@@ -269,30 +215,6 @@ test "a tour needs a stage, and only its promoter lists it" {
 }
 
 // ## Shows
-
-// Adds a venue that's free for all of June.
-fn add_venue(manager: TestClient, name: Str, longitude: Int) -> Text {
-  venue = post_venue(manager, name, longitude).text_at("id")
-  expect offer(manager, venue, "2027-06-01", "2027-06-30").status() == 204
-  venue
-}
-
-fn show_json(venue: Str, date: Date) -> Text {
-  json.object().put("venue", venue).put("date", date).finish()
-}
-
-fn book(promoter: TestClient, tour: Str, venue: Str, day_in_june: Int) -> Reply {
-  promoter.post("/tours/{tour}/shows", show_json(venue, june(day_in_june)))
-}
-
-// Books these shows, and expects each to be confirmed.
-fn book_all(promoter: TestClient, tour: Str, venue: Str, days_in_june: [Int]) {
-  for date in days_in_june { expect book(promoter, tour, venue, date).status() == 201 }
-}
-
-fn cancel(promoter: TestClient, tour: Str, day_in_june: Int) -> Reply {
-  promoter.delete("/tours/{tour}/shows/{june(day_in_june)}")
-}
 
 test "a show gets a stage, and holds its venue from first delivery to final removal" {
   with_server(() => {
@@ -534,16 +456,6 @@ test "extra dates come in pages of venues" {
 
 // ## Hauls
 
-// A haul as JSON, with each convoy's days.
-fn haul(from: Str, to: Str, stage: Int, sound: Int, band: Int) -> Text {
-  days = json.object().put("stage", stage).put("sound", sound).put("band", band)
-  json.object().put("from", from).put("to", to).object("days", days).finish()
-}
-
-fn set_haul(promoter: TestClient, tour: Str, body: Str) -> Reply {
-  promoter.post("/tours/{tour}/hauls", body)
-}
-
 test "a promoter's own travel times count, but can't strand a confirmed show" {
   with_server(() => {
     ann = sign_up("ann")
@@ -628,19 +540,6 @@ test "a return show has to be canceled before a time that would strand it is acc
 }
 
 // ## Who may book
-
-fn set_promoters(manager: TestClient, venue: Str, is_open: Bool, names: List<Text>) -> Reply {
-  setting = json.object().put("open", is_open).put("promoters", names)
-  manager.post("/venues/{venue}/promoters", setting.finish())
-}
-
-fn close(manager: TestClient, venue: Str, except: List<Text>) {
-  expect set_promoters(manager, venue, false, except).status() == 204
-}
-
-fn promoters_of(manager: TestClient, venue: Str) -> Reply {
-  manager.get("/venues/{venue}/promoters")
-}
 
 test "a venue is open until its manager closes it, and only they read or change its list" {
   with_server(() => {
@@ -787,111 +686,6 @@ test "a show that races with the closing of its venue is confirmed before that, 
 }
 
 // ## Routings
-
-// A routing as JSON, with just the parts that are given. Its entries come from `on`, `at` and
-// `haul`.
-fn routing(cancel: [Text] = [], add: [Text] = [], hauls: [Text] = [], stages: Int? = none) -> Text {
-  var parts = List<Text>()
-  for (name, entries) in [("cancel", cancel), ("add", add), ("hauls", hauls)] {
-    if not entries.is_empty() { parts.push("\"{name}\":[{entries.join(",")}]") }
-  }
-
-  if stages is some(count) { parts.push("\"stages\":{count}") }
-  "\{{parts.join(",")}}"
-}
-
-// A bare date to cancel.
-fn on(day_in_june: Int) -> Text { json.encode(june(day_in_june)) }
-
-// A show to add, or to cancel by its venue.
-fn at(venue: Str, day_in_june: Int) -> Text { show_json(venue, june(day_in_june)) }
-
-fn try_routing(promoter: TestClient, tour: Str, body: Str) -> Reply {
-  promoter.post("/tours/{tour}/routing/trial", body)
-}
-
-fn post_routing(promoter: TestClient, tour: Str, body: Str) -> Reply {
-  promoter.post("/tours/{tour}/routing", body)
-}
-
-// Meg manages three venues. Ann's tour has these shows at the Arena and the Bowl.
-data Season { ann: TestClient, meg: TestClient, tour: Text, arena: Text, bowl: Text, park: Text }
-
-fn Season.new(at_arena: [Int] = [], at_bowl: [Int] = [], stages: StageCount = 1) -> Season {
-  (meg, ann) = (sign_up("meg"), sign_up("ann"))
-  (arena, bowl) = (add_venue(meg, "Arena", 1), add_venue(meg, "Bowl", 2))
-  tour = add_tour(ann, "Steel", fleet_of(stages))
-  book_all(ann, tour, arena, at_arena)
-  book_all(ann, tour, bowl, at_bowl)
-  Season { ann, meg, tour, arena, bowl, park: add_venue(meg, "Park", 3) }
-}
-
-// Waits, and logs both members in again.
-fn Season.wait_until(edit self, date: Date) {
-  wait_until(date)
-  (@ann, @meg) = (log_in("ann"), log_in("meg"))
-}
-
-// Puts the venues' names for their ids, and leaves out the quotes, the year and the month.
-fn Season.plain(self, text: Str) -> Text {
-  named = text.replace(@arena, "Arena").replace(@bowl, "Bowl").replace(@park, "Park")
-  named.replace("2027-06-", "").replace("\"", "").trim()
-}
-
-fn Season.page(self, name: Str) -> Reply { @ann.get("/tours/{@tour}/{name}") }
-
-// All that a routing could change.
-fn Season.saved(self) -> List<Text> {
-  pages = [@ann.get("/tours"), @page("shows"), @page("itinerary"), @page("hauls")]
-  pages.map(page => page.body) + [@arena, @bowl, @park].map(venue => free_in_june(@ann, venue).body)
-}
-
-// Tries a routing, and expects that to change nothing.
-fn Season.trial(self, body: Str) -> Reply {
-  before = @saved()
-  reply = try_routing(@ann, @tour, body)
-  expect @saved() == before
-  reply
-}
-
-// Expects a trial to have just these problems, and confirming it to get the first and do nothing.
-fn Season.expect_problems(self, body: Str, problems: [Str], stages_needed: Int?) {
-  reply = @trial(body)
-  needed = stages_needed.map(count => ",stages_needed:{count}") else ""
-  listed = problems.map(problem => "\{error:{problem}}").join(",")
-  expect reply.status() == 200
-  expect @plain(reply.body) == "\{playable:false,problems:[{listed}]{needed}}"
-  before = @saved()
-  refusal = post_routing(@ann, @tour, body)
-  expect refusal.status() == 409 and refusal.text_at("error") == problems[0].cut(',').0
-  expect @saved() == before
-}
-
-// Tries a routing and then confirms it, and expects the tour to be as the trial said.
-fn Season.reroute(self, body: Str, stages_needed: Int) {
-  trial = @trial(body)
-  expect trial.json_at("playable") == "true" and trial.json_at("problems") == "[]"
-  expect trial.int_at("stages_needed") == stages_needed
-  confirmed = post_routing(@ann, @tour, body)
-  expect confirmed.status() == 200 and confirmed.json_at("shows") == trial.json_at("shows")
-  expect @page("shows").body == confirmed.body
-  expect @page("itinerary").body.trim() == trial.json_at("itinerary")
-}
-
-// Each show's venue, date, stage and held days, as in "Arena 10 1 07 11".
-fn Season.shows(self) -> List<Text> {
-  reply = @page("shows")
-  List.filled_by(reply.int_at("shows.size"), i => {
-    fields = ["venue", "date", "stage", "held_from", "held_through"]
-    fields.map(field => @plain(reply.json_at("shows.{i}.{field}"))).join(" ")
-  })
-}
-
-// The days in June that aren't free.
-fn Season.held(self, venue: Str) -> List<Int> {
-  free = free_in_june(@ann, venue)
-  List.filled_by(30, i => i + 1).filter(date => not free.contains("{june(date)}"))
-}
 
 test "a routing is confirmed just as its trial said" {
   with_server(() => {
@@ -1245,13 +1039,6 @@ test "of two routings that cancel the same named show at once, just one is confi
 fn Season.expect_stages(self, count: Int) {
   expect @ann.get("/tours").int_at("tours.0.fleet.stages") == count
   expect @page("itinerary").int_at("stages.size") == count
-}
-
-// A visit's trip, as in "depot Bowl 08 10". `visit` is its path in the itinerary.
-fn Season.trip(self, visit: Str) -> Text {
-  reply = @page("itinerary")
-  fields = ["from", "venue", "sets_out", "arrives"]
-  fields.map(field => @plain(reply.json_at("{visit}.{field}"))).join(" ")
 }
 
 test "a tour with no shows needs one stage, and can give back the rest" {
