@@ -5,7 +5,7 @@ import json
 import tasks
 import server/access_test { Customer }
 import server/request_search
-import server/scenarios { Reply, TestClient, anonymous, as_user, kill, start }
+import server/scenarios { Reply, TestClient, kill, start }
 import server/two_worlds
 import server/verbs { Verbs }
 import ./fleet { Fleet }
@@ -19,55 +19,7 @@ import ./scenes/season { Season }
 
 with scenarios
 
-fn with_server(scenario: fn()) { scenarios.run(main, scenario) }
-
-// ## Members
-
-test "a member joins and logs in by a form as by JSON, and only with their own password" {
-  with_server(() => {
-    form = "name=ann&password=another+password"
-    for path in ["/join", "/login"] {
-      expect as_user("ann").with_login(anonymous().post(path, form, :form)).get("/tours").status()
-        == 200
-    }
-
-    expect post_login("/login", "ann").status() == 401
-  })
-}
-
-fn expect_not_ascii(name: Str) {
-  refusal = post_login("/join", name)
-  expect refusal.status() == 400 and refusal.text_at("error") == "bad_name"
-  expect refusal.text_at("message").contains("printable ASCII")
-}
-
-test "a new member's name is printable ASCII, so a stranger's can't pass for ann's" {
-  with_server(() => {
-    (meg, _) = (sign_up("meg"), sign_up("ann"))
-
-    // The library would save the Kelvin sign as a K.
-    for name in ["\u{430}nn", "ａｎｎ", "José", "\u{212a}im", "a\tb", "a\u{7f}"] {
-      expect_not_ascii(name)
-      expect post_login("/login", name).status() == 401
-    }
-
-    // The library refuses these in its own words.
-    for name in ["", " ", " bo", "a/b", "..", "x".repeat(65), "a\u{0}"] {
-      refusal = post_login("/join", name)
-      expect refusal.status() == 400 and refusal.text_at("error") == "bad_name"
-    }
-
-    for byte in u8(0x20)..=0x7e {
-      expect post_login("/join", "n{byte}{Char(byte)}n").status()
-        == if byte == '/' { 400 } else { 200 }
-    }
-
-    expect post_login("/join", "O'Neil Tours 2").text_at("name") == "O'Neil Tours 2"
-    expect post_login("/join", "ANN").status() == 409
-    expect post_venue(meg, "Estádio", 1).text_at("name") == "Estádio"
-    expect meg.post("/tours", tour_json("Aço", fleet_of(1))).text_at("name") == "Aço"
-  })
-}
+pub fn with_server(scenario: fn()) { scenarios.run(main, scenario) }
 
 // Signs members up under any name that the library allows, as the server once did.
 fn serve_old_sign_ups() {
@@ -87,269 +39,12 @@ fn either_server() -> u8 {
 }
 
 // Starts the server on data that already has these members.
-fn with_old_members(names: [Text], scenario: fn()) {
+pub fn with_old_members(names: [Text], scenario: fn()) {
   scenarios.run(either_server, settings: ["SERVER=old"], () => {
     for name in names { _ = sign_up(name) }
     kill()
     start(["SERVER=new"])
     scenario()
-  })
-}
-
-test "a member who already has another name still logs in, books and is listed" {
-  with_old_members(["José"], () => {
-    (meg, jose) = (sign_up("meg"), log_in("José"))
-    arena = add_venue(meg, "Arena", 1)
-    close(meg, arena, ["José"])
-    book_all(jose, add_tour(jose, "Steel", fleet_of(1)), arena, [10])
-    expect promoters_of(meg, arena).json_at("promoters") == `["José"]`
-    expect post_venue(jose, "Bowl", 2).text_at("manager") == "José"
-    expect_not_ascii("José")
-  })
-}
-
-// ## Venues
-
-test "a venue needs a manager, a name and a place on the Earth" {
-  with_server(() => {
-    meg = sign_up("meg")
-    expect post_venue(anonymous(), "Arena", 0).status() == 401
-    expect post_venue(meg, " ", 0).status() == 400
-    expect post_venue(meg, "Arena", 181).status() == 400
-    expect post_venue(meg, "Arena", 180).text_at("name") == "Arena"
-  })
-}
-
-test "a copy of a venue is accepted, and its manager's name tells it apart" {
-  with_server(() => {
-    (meg, ann) = (sign_up("meg"), sign_up("ann"))
-    arena = post_venue(meg, "Arena", 1).text_at("id")
-    _ = sign_up("Zoe")
-    twin = post_venue(log_in("ZOE"), "Arena", 1)
-    expect twin.status() == 201 and twin.text_at("manager") == "Zoe"
-    if each(false, true) { restart() }
-
-    listed = ann.get("/venues")
-    expect listed.text_at("venues.0.id") == arena and listed.text_at("venues.0.manager") == "meg"
-    expect listed.json_at("venues.1") == twin.body.trim()
-  })
-}
-
-test "a manager offers and withdraws days, which any member can see" {
-  with_server(() => {
-    (meg, bo) = (sign_up("meg"), sign_up("bo"))
-    arena = post_venue(meg, "Arena", 0).text_at("id")
-    expect bo.get("/venues").text_at("venues.0.id") == arena
-    expect offer(meg, arena, "2027-05-30", "2027-06-04").status() == 204
-    expect withdraw(meg, arena, "2027-06-02", "2027-06-03").status() == 204
-    expect offer(bo, arena, "2027-06-10", "2027-06-10").status() == 403
-    expect withdraw(bo, arena, "2027-06-01", "2027-06-01").status() == 403
-    expect free_in_june(bo, arena).json_at("free_days") == `["2027-06-01","2027-06-04"]`
-    expect free_in_june(bo, "nowhere").status() == 404
-  })
-}
-
-test "a day that has passed isn't listed as free, but today is" {
-  with_server(() => {
-    (meg, ann) = (sign_up("meg"), sign_up("ann"))
-    arena = add_venue(meg, "Arena", 1)
-    expect offer(meg, arena, "2027-03-01", "2027-03-10").status() == 204
-    (today, count) = each((1, 10), (5, 6), (10, 1), (11, 0), (21, 0))
-    wait_until(in_2027(3, today))
-    reply = ann.get("/venues/{arena}/free-days?from=2027-03-01&through=2027-03-31")
-    left = List.filled_by(count, i => in_2027(3, today + i))
-    expect reply.status() == 200
-    expect reply.body.trim() == json.object().put("free_days", left).finish()
-  })
-}
-
-// The members' names are alike, and one is an address, which the library treats differently.
-type Lister = Int where 0 <= it < 4
-const lister_names: List<Text> = ["meg", "Meg B", "meg@example.com", "MEG2"]
-
-test "a venue's manager is the one member who can change its free days" (listers: [Lister; 4]) {
-  with_server(() => {
-    clients = lister_names.map(name => {
-      _ = sign_up(name)
-      log_in(name.upper_ascii())
-    })
-
-    created = listers.map(lister => post_venue(clients[lister], "Arena", 1))
-    for i, client in clients {
-      listed = client.get("/venues")
-      for row, reply in created {
-        expect listed.json_at("venues.{row}") == reply.body.trim()
-        venue = listed.text_at("venues.{row}.id")
-        status = if listed.text_at("venues.{row}.manager") == lister_names[i] { 204 } else { 403 }
-        expect offer(client, venue, "2027-06-01", "2027-06-01").status() == status
-        expect withdraw(client, venue, "2027-06-01", "2027-06-01").status() == status
-      }
-    }
-  })
-}
-
-test "free days come in periods of up to a year, from today to five years ahead" {
-  with_server(() => {
-    meg = sign_up("meg")
-    arena = post_venue(meg, "Arena", 0).text_at("id")
-    expect offer(meg, arena, "2027-03-01", "2028-02-29").status() == 204
-    expect offer(meg, arena, "2027-03-01", "2028-03-01").status() == 400
-    expect offer(meg, arena, "2027-06-02", "2027-06-01").status() == 400
-    expect offer(meg, arena, "2027-02-28", "2027-03-01").status() == 400
-    expect offer(meg, arena, "2032-03-01", "2032-03-01").status() == 204
-    expect offer(meg, arena, "9999-12-31", "9999-12-31").status() == 400
-  })
-}
-
-// ## Tours
-
-test "a tour needs a stage, and only its promoter lists it" {
-  with_server(() => {
-    (ann, bo) = (sign_up("ann"), sign_up("bo"))
-    no_stages = tour_json("Steel", fleet_of(2)).replace(`"stages":2`, `"stages":0`)
-    expect ann.post("/tours", no_stages).text_at("field") == "fleet.stages"
-    tour = add_tour(ann, "Steel", fleet_of(2))
-    expect ann.get("/tours").text_at("tours.0.id") == tour
-    expect bo.get("/tours").int_at("tours.size") == 0
-  })
-}
-
-// ## Shows
-
-test "a show gets a stage, and holds its venue from first delivery to final removal" {
-  with_server(() => {
-    (meg, ann) = (sign_up("meg"), sign_up("ann"))
-    (arena, bowl) = (add_venue(meg, "Arena", 1), add_venue(meg, "Bowl", 3))
-    tour = add_tour(ann, "Steel", fleet_of(2))
-    first = book(ann, tour, arena, 10)
-    expect first.status() == 201 and first.int_at("stage") == 1
-    expect first.text_at("held_from") == "2027-06-07"
-      and first.text_at("held_through") == "2027-06-11"
-    expect book(ann, tour, bowl, 12).text_at("error") == "sound_cannot_arrive"
-    expect book(ann, tour, bowl, 13).int_at("stage") == 2
-    expect book(ann, tour, arena, 16).int_at("stage") == 1
-    expect book(ann, tour, add_venue(meg, "Dome", 5), 20).int_at("stage") == 2
-    expect book(ann, tour, add_venue(meg, "Field", -7), 28).text_at("error") == "no_stage"
-
-    restart()
-    expect ann.get("/tours/{tour}/shows").int_at("shows.size") == 4
-    expect free_in_june(meg, arena).int_at("free_days.size") == 20
-  })
-}
-
-test "a venue has to be free for the building and the dismantling, and stays held" {
-  with_server(() => {
-    (meg, ann, bo) = (sign_up("meg"), sign_up("ann"), sign_up("bo"))
-    arena = add_venue(meg, "Arena", 1)
-    (anns, bos) = (add_tour(ann, "Steel", fleet_of(1)), add_tour(bo, "Iron", fleet_of(1)))
-    for date in [3, 30] {
-      expect book(ann, anns, arena, date).text_at("error") == "venue_unavailable"
-    }
-
-    expect book(ann, anns, "nowhere", 10).text_at("field") == "venue"
-    expect book(bo, anns, arena, 10).status() == 404
-    expect book(ann, anns, arena, 10).status() == 201
-
-    // The manager can neither take a held day back nor offer it again.
-    expect withdraw(meg, arena, "2027-06-01", "2027-06-07").text_at("error") == "day_held"
-    expect offer(meg, arena, "2027-06-07", "2027-06-30").status() == 204
-    expect free_in_june(meg, arena).int_at("free_days.size") == 25
-    for date in [6, 14] {
-      expect book(bo, bos, arena, date).text_at("error") == "venue_unavailable"
-    }
-
-    book_all(bo, bos, arena, [5, 15])
-  })
-}
-
-test "a manager sees who holds their venue, and none of the tour's other shows" {
-  with_server(() => {
-    (meg, ann) = (sign_up("meg"), sign_up("ann"))
-    (arena, tour) = (add_venue(meg, "Arena", 1), add_tour(ann, "Steel", fleet_of(2)))
-    book_all(ann, tour, arena, [5, 10, 16])
-    expect book(ann, tour, add_venue(ann, "Bowl", 2), 13).status() == 201
-    path = "/venues/{arena}/holds?from=2027-06-11&through=2027-06-13"
-    expect ann.get(path).status() == 403
-    expect meg.get(path).json_at("holds")
-      == [
-        `[{"tour_name":"Steel","held_from":"2027-06-07","held_through":"2027-06-11",`,
-        `"shows":["2027-06-10"]},`,
-        `{"tour_name":"Steel","held_from":"2027-06-13","held_through":"2027-06-17",`,
-        `"shows":["2027-06-16"]}]`,
-      ].join("")
-  })
-}
-
-test "a manager still sees a hold that has passed, though no day around it is free" {
-  with_server(() => {
-    var season = Season([10])
-    path = "/venues/{season.arena}/holds?{all_june}"
-    held = season.meg.get(path)
-    season.wait_until(in_2027(7, 1))
-    meg = season.meg
-    expect meg.get(path).body == held.body and held.int_at("holds.size") == 1
-    expect free_in_june(meg, season.arena).json_at("free_days") == "[]"
-  })
-}
-
-test "canceling a show frees its days, but only until its stage sets out" {
-  with_server(() => {
-    (meg, ann) = (sign_up("meg"), sign_up("ann"))
-    (arena, tour) = (add_venue(meg, "Arena", 1), add_tour(ann, "Steel", fleet_of(1)))
-    book_all(ann, tour, arena, [10, 13, 16])
-    expect free_in_june(meg, arena).int_at("free_days.size") == 19
-    expect cancel(meg, tour, 13).status() == 404
-    for status in [204, 404] { expect cancel(ann, tour, 13).status() == status }
-
-    expect free_in_june(meg, arena).text_at("free_days.6") == "2027-06-12"
-
-    wait_until(june(6))
-    later = log_in("ann")
-    expect cancel(later, tour, 10).text_at("error") == "too_late"
-    expect cancel(later, tour, 16).status() == 204
-    expect free_in_june(later, arena).int_at("free_days.size") == 20  // June 6, and 12 to 30
-  })
-}
-
-test "of two tours and a manager who all want a day at once, just one gets it" {
-  with_server(() => {
-    (meg, ann, bo) = (sign_up("meg"), sign_up("ann"), sign_up("bo"))
-    arena = add_venue(meg, "Arena", 1)
-    (anns, bos) = (add_tour(ann, "Steel", fleet_of(1)), add_tour(bo, "Iron", fleet_of(1)))
-    statuses = simulate(only: [], () => tasks.map_index(3, i => match i {
-      0 => book(ann, anns, arena, 10).status()
-      1 => book(bo, bos, arena, 14).status()
-      else => withdraw(meg, arena, "2027-06-11", "2027-06-11").status()
-    }))
-
-    expect statuses.sorted() == [201, 409, 409] or statuses == [409, 409, 204]
-  })
-}
-
-test "two shows that are requested at once can't share the only stage" {
-  with_server(() => {
-    ann = sign_up("ann")
-    venues = [add_venue(ann, "Arena", 1), add_venue(ann, "Bowl", 3)]
-    tour = add_tour(ann, "Steel", fleet_of(1))
-    statuses = simulate(only: [], () => {
-      tasks.map_index(2, i => book(ann, tour, venues[i], 10 + 4 * i).status())
-    })
-
-    expect statuses.sorted() == [201, 409]
-  })
-}
-
-test "whatever fails, a confirmed show is kept with its holds, and a retry confirms it once" {
-  with_server(() => {
-    ann = sign_up("ann")
-    (arena, tour) = (add_venue(ann, "Arena", 1), add_tour(ann, "Steel", fleet_of(1)))
-    keyed = ann.with_header("idempotency-key", "k")
-    reply = simulate(() => book(keyed, tour, arena, 10))
-    shows = ann.get("/tours/{tour}/shows").int_at("shows.size")
-    if reply.end is :status(201) { expect shows == 1 }
-    expect free_in_june(ann, arena).int_at("free_days.size") == 30 - 5 * shows
-    expect book(keyed, tour, arena, 10).status() == 201
-    expect ann.get("/tours/{tour}/shows").int_at("shows.size") == 1
   })
 }
 
