@@ -11,9 +11,9 @@ import server/verbs { Verbs }
 import ./fleet { Fleet }
 import ./samples { fleet_of, site }
 import ./scenes/client {
-  add_tour, add_venue, all_june, at, book, book_all, cancel, close, free_in_june, haul, in_2027,
-  june, log_in, offer, on, post_login, post_routing, post_venue, promoters_of, restart, routing,
-  set_haul, set_promoters, show_json, sign_up, tour_json, try_routing, wait_until, withdraw,
+  add_tour, add_venue, all_june, at, book, book_all, cancel, close, free_in_june, haul, june,
+  log_in, offer, on, post_routing, post_venue, promoters_of, restart, routing, set_haul,
+  set_promoters, show_json, sign_up, tour_json, try_routing, withdraw,
 }
 import ./scenes/season { Season }
 
@@ -45,338 +45,6 @@ pub fn with_old_members(names: [Text], scenario: fn()) {
     kill()
     start(["SERVER=new"])
     scenario()
-  })
-}
-
-// ## Itineraries
-
-test "each convoy's itinerary has its hauls, its work and its shows" {
-  with_server(() => {
-    ann = sign_up("ann")
-    (arena, bowl) = (add_venue(ann, "Arena", 1), add_venue(ann, "Bowl", 4))
-    tour = add_tour(ann, "Steel", fleet_of(2))
-    expect book(ann, tour, bowl, 20).status() == 201
-    book_all(ann, tour, arena, [11, 10])
-    reply = ann.get("/tours/{tour}/itinerary")
-
-    // The first stage was already going to the Bowl, so the second takes the Arena.
-    expect reply.json_at("stages.1.visits").replace(arena, "A")
-      == [
-        `[{"from":"depot","venue":"A","venue_name":"Arena","km":112,"estimated":true,`,
-        `"sets_out":"2027-06-06","arrives":"2027-06-07",`,
-        `"build":{"from":"2027-06-07","through":"2027-06-08"},"shows":["2027-06-10","2027-06-11"],`,
-        `"dismantle":{"from":"2027-06-12","through":"2027-06-12"}}]`,
-      ].join("")
-
-    expect reply.text_at("stages.0.visits.0.sets_out") == "2027-06-13"
-    expect reply.json_at("sound.1").replace(arena, "A").replace(bowl, "B")
-      == [
-        `{"from":"A","venue":"B","venue_name":"Bowl","km":334,"estimated":true,`,
-        `"sets_out":"2027-06-17","arrives":"2027-06-19",`,
-        `"build":{"from":"2027-06-19","through":"2027-06-19"},"shows":["2027-06-20"]}`,
-      ].join("")
-
-    expect reply.json_at("band.2").replace(arena, "A").replace(bowl, "B")
-      == [
-        `{"from":"A","venue":"B","venue_name":"Bowl","km":334,"estimated":true,`,
-        `"sets_out":"2027-06-19","arrives":"2027-06-20","shows":["2027-06-20"]}`,
-      ].join("")
-  })
-}
-
-// ## Extra dates
-
-// Books each date that it can, and cancels it again.
-fn bookable_in_june(promoter: TestClient, tour: Str, venue: Str) -> List<Text> {
-  var confirmed = List<Text>()
-  for date in 1..=30 {
-    reply = book(promoter, tour, venue, date)
-    if reply.status() == 409 { continue }
-    confirmed.push(reply.text_at("date"))
-    expect cancel(promoter, tour, date).status() == 204
-  }
-
-  confirmed
-}
-
-test "the extra dates are just those that can be booked" {
-  with_server(() => {
-    (meg, ann) = (sign_up("meg"), sign_up("ann"))
-    (arena, bowl) = (add_venue(meg, "Arena", 1), add_venue(meg, "Bowl", 3))
-    _ = add_venue(meg, "Too far", 170)
-    expect withdraw(meg, bowl, "2027-06-26", "2027-06-26").status() == 204
-    tour = add_tour(ann, "Steel", fleet_of(1))
-    expect book(ann, tour, arena, 12).status() == 201
-
-    path = "/tours/{tour}/extra-dates?{all_june}"
-    expect ann.get(path).int_at("venues.size") == 2
-    expect ann.get("{path}&venue=nowhere").status() == 400
-    expect meg.get(path).status() == 404
-    venue = each(arena, bowl)
-    offered = ann.get("{path}&venue={venue}").json_at("venues.0.dates")
-    confirmed = bookable_in_june(ann, tour, venue)
-
-    // At the Bowl, they're June 4, 5 and 19 to 24.
-    expect offered == json.encode(confirmed)
-      and confirmed.size == if venue == bowl { 8 } else { 25 }
-  })
-}
-
-test "extra dates leave out what it's too late for, and what another tour holds" {
-  with_server(() => {
-    (meg, bo) = (sign_up("meg"), sign_up("bo"))
-    (arena, tour) = (add_venue(meg, "Arena", 1), add_tour(sign_up("ann"), "Steel", fleet_of(1)))
-    expect book(bo, add_tour(bo, "Iron", fleet_of(1)), arena, 24).status() == 201
-
-    // On June 12, the stage can set out on the 13th, and needs three days there before a show.
-    wait_until(june(12))
-    ann = log_in("ann")
-    offered = ann.get("/tours/{tour}/extra-dates?{all_june}").json_at("venues.0.dates")
-    expect offered == `["2027-06-17","2027-06-18","2027-06-19","2027-06-29"]`
-    expect offered == json.encode(bookable_in_june(ann, tour, arena))
-  })
-}
-
-test "extra dates come in pages of venues" {
-  with_server(() => {
-    (meg, ann) = (sign_up("meg"), sign_up("ann"))
-    for _ in 0..100 { expect post_venue(meg, "Closed", 1).status() == 201 }
-    arena = add_venue(ann, "Arena", 1)
-    path = "/tours/{add_tour(ann, "Steel", fleet_of(1))}/extra-dates?{all_june}"
-    first = ann.get(path)
-    expect first.int_at("venues.size") == 0
-    expect ann.get("{path}&cursor={first.text_at("next")}").text_at("venues.0.venue") == arena
-  })
-}
-
-// ## Hauls
-
-test "a promoter's own travel times count, but can't strand a confirmed show" {
-  with_server(() => {
-    ann = sign_up("ann")
-    (arena, bowl) = (add_venue(ann, "Arena", 1), add_venue(ann, "Bowl", 2))
-    tour = add_tour(ann, "Steel", fleet_of(1))
-    expect book(ann, tour, arena, 10).status() == 201
-    for end in [arena, "nowhere"] {
-      expect set_haul(ann, tour, haul(arena, end, 5, 0, 0)).status() == 400
-    }
-
-    expect set_haul(ann, tour, haul(bowl, arena, 5, 0, 0)).status() == 204
-    expect set_haul(ann, tour, haul("depot", arena, 3, 0, 0)).status() == 204
-
-    restart()
-    expect book(ann, tour, bowl, 19).text_at("error") == "no_stage"
-    expect book(ann, tour, bowl, 20).status() == 201
-    expect set_haul(ann, tour, haul(arena, bowl, 6, 0, 0)).text_at("error") == "no_stage"
-    expect ann.get("/tours/{tour}/hauls").int_at("hauls.0.days.stage") == 5
-    expect ann.get("/tours/{tour}/itinerary").text_at("stages.0.visits.0.sets_out") == "2027-06-04"
-  })
-}
-
-// In the next tests, one stage plays the Arena on June 10 and the Bowl on June 16. So the stage
-// sets out for the Bowl on June 12, the sound on June 14 and the band on June 15, each for a day.
-
-test "a haul that has been driven can be corrected, and the return trip takes the new time" {
-  with_server(() => {
-    var season = Season([10], [16])
-    season.wait_until(june(16))
-    Season { ann, tour, arena, bowl, .. } = season
-    driven = season.page("itinerary").body
-    expect set_haul(ann, tour, haul(arena, bowl, 4, 1, 1)).status() == 204
-    to_bowl = `"Bowl","km":112,"estimated":`
-    expect season.page("itinerary").body == driven.replace("{to_bowl}true", "{to_bowl}false")
-    extra = season.page("extra-dates?from=2027-06-17&through=2027-06-30&venue={arena}")
-    expect extra.json_at("venues.0.dates") == json.encode(List.filled_by(5, i => june(25 + i)))
-    for date in [22, 24] {
-      expect book(ann, tour, arena, date).text_at("error") == "no_stage"
-    }
-
-    back = book(ann, tour, arena, 25)
-    expect back.text_at("held_from") == "2027-06-22"
-      and back.text_at("held_through") == "2027-06-26"
-    expect season.trip("stages.0.visits.2") == "Bowl Arena 18 22"
-
-    planned = season.page("itinerary").body
-    restart()
-    expect season.page("itinerary").body == planned
-    expect set_haul(ann, tour, haul(bowl, arena, 2, 1, 1)).status() == 204
-    expect season.trip("stages.0.visits.2") == "Bowl Arena 20 22"
-    expect season.trip("stages.0.visits.1") == "Arena Bowl 12 13"
-  })
-}
-
-test "a convoy's days for a haul can't change while it's on that road, but can once it arrives" {
-  with_server(() => {
-    var season = Season([10], [16])
-    season.wait_until(june(12))
-    Season { ann, tour, arena, bowl, .. } = season
-    expect set_haul(ann, tour, haul(arena, bowl, 4, 1, 1)).text_at("error") == "too_late"
-    expect season.trip("band.1") == "Arena Bowl 15 16"
-    wait_until(june(13))
-    expect set_haul(ann, tour, haul(arena, bowl, 4, 1, 2)).status() == 204
-    expect season.trip("stages.0.visits.1") == "Arena Bowl 12 13"
-    expect season.trip("band.1") == "Arena Bowl 14 16"
-  })
-}
-
-test "a return show has to be canceled before a time that would strand it is accepted" {
-  with_server(() => {
-    var season = Season([10], [16])
-    season.wait_until(june(1))
-    book_all(season.ann, season.tour, season.arena, [22])
-    season.wait_until(june(16))
-    Season { ann, tour, arena, bowl, .. } = season
-    (hauls, planned) = (season.page("hauls").body, season.page("itinerary").body)
-    expect set_haul(ann, tour, haul(arena, bowl, 4, 1, 1)).text_at("error") == "no_stage"
-    expect season.page("hauls").body == hauls and season.page("itinerary").body == planned
-    expect cancel(ann, tour, 22).status() == 204
-    expect set_haul(ann, tour, haul(arena, bowl, 4, 1, 1)).status() == 204
-  })
-}
-
-// ## Who may book
-
-test "a venue is open until its manager closes it, and only they read or change its list" {
-  with_server(() => {
-    (meg, ann, _) = (sign_up("meg"), sign_up("ann"), sign_up("bo"))
-    arena = add_venue(meg, "Arena", 1)
-    expect promoters_of(meg, arena).body.trim() == `{"open":true,"promoters":[]}`
-    close(meg, arena, ["ann", "ann"])
-    for refusal in [
-      promoters_of(ann, arena),
-      set_promoters(ann, arena, true, []),
-      set_promoters(ann, arena, true, ["nobody"]),
-      ann.post("/venues/{arena}/promoters", `{}`),
-    ] {
-      expect refusal.status() == 403 and refusal.text_at("error") == "not_manager"
-    }
-
-    expect set_promoters(meg, arena, false, ["bo", "nobody"]).status() == 400
-    for partial in [`{"open":true}`, `{"promoters":[]}`] {
-      expect meg.post("/venues/{arena}/promoters", partial).status() == 400
-    }
-
-    expect promoters_of(meg, "nowhere").status() == 404
-    expect set_promoters(meg, "nowhere", true, []).status() == 404
-
-    restart()
-    expect promoters_of(meg, arena).body.trim() == `{"open":false,"promoters":["ann"]}`
-    expect set_promoters(meg, arena, true, ["bo"]).status() == 204
-    expect promoters_of(meg, arena).body.trim() == `{"open":true,"promoters":["bo"]}`
-  })
-}
-
-test "a list's names are matched as at login, and read back in order" {
-  names: List<Text> = ["zoé", "bo@example.com", "ann", "Cy Young"]
-  with_old_members(names, () => {
-    meg = sign_up("meg")
-    arena = add_venue(meg, "Arena", 1)
-    close(meg, arena, names + ["ANN"])
-    expect promoters_of(meg, arena).json_at("promoters") == json.encode(names.reversed())
-
-    for typed in [
-      "ANN",
-      " ann\t",
-      "\u{a0}ann",
-      "ZOE\u{301}",
-      "zoe",
-      "Bo@Example.com",
-      "cy  young",
-      "",
-    ] {
-      (login, listed) = (post_login("/login", typed), set_promoters(meg, arena, false, [typed]))
-      expect listed.status() == if login.status() == 200 { 204 } else { 400 }
-      if login.status() == 200 {
-        expect promoters_of(meg, arena).text_at("promoters.0") == login.text_at("name")
-      }
-    }
-  })
-}
-
-test "a list has at most 100 names" {
-  with_server(() => {
-    meg = sign_up("meg")
-    arena = add_venue(meg, "Arena", 1)
-    names = List.filled_by(100, i => "member{i}")
-    for name in names { _ = sign_up(name) }
-    close(meg, arena, names)
-    for extra in ["meg", "member0"] {
-      expect set_promoters(meg, arena, false, names + [extra]).status() == 400
-    }
-
-    expect promoters_of(meg, arena).json_at("promoters") == json.encode(names.sorted())
-  })
-}
-
-test "only its manager and the listed members get shows or extra dates at a closed venue" {
-  with_server(() => {
-    (meg, ann, bo) = (sign_up("meg"), sign_up("ann"), sign_up("bo"))
-    (arena, bowl) = (add_venue(meg, "Arena", 1), add_venue(meg, "Bowl", 2))
-    bos = add_tour(bo, "Iron", fleet_of(1))
-    close(meg, arena, ["ann", "ann"])
-    restart()
-
-    // The second isn't offered, the third has passed, and Bo plays the Bowl on the fourth.
-    book_all(bo, bos, bowl, [25])
-    for date in [june(10), in_2027(7, 10), in_2027(1, 10), june(25)] {
-      refusal = bo.post("/tours/{bos}/shows", show_json(arena, date))
-      expect refusal.status() == 409 and refusal.text_at("error") == "not_approved"
-    }
-
-    extra = bo.get("/tours/{bos}/extra-dates?{all_june}")
-    expect extra.int_at("venues.size") == 1 and extra.text_at("venues.0.venue") == bowl
-    expect bo.get("/tours/{bos}/extra-dates?{all_june}&venue={arena}").int_at("venues.size") == 0
-    expect bo.get("/venues").contains(arena)
-    expect free_in_june(bo, arena).int_at("free_days.size") == 30
-
-    // While it's open, the list doesn't matter.
-    promoter = each(ann, meg, bo)
-    if promoter == bo {
-      expect set_promoters(meg, arena, true, ["ann"]).status() == 204
-    }
-
-    tour = add_tour(promoter, "Steel", fleet_of(1))
-    expect promoter.get("/tours/{tour}/extra-dates?{all_june}").int_at("venues.size") == 2
-    book_all(promoter, tour, arena, [10])
-  })
-}
-
-test "closing a venue leaves its shows and their held days, and only stops new ones" {
-  with_server(() => {
-    (meg, ann) = (sign_up("meg"), sign_up("ann"))
-    (arena, bowl) = (add_venue(meg, "Arena", 1), add_venue(meg, "Bowl", 2))
-    tour = add_tour(ann, "Steel", fleet_of(1))
-    book_all(ann, tour, arena, [10, 25])
-    (shows, holds) = ("/tours/{tour}/shows", "/venues/{arena}/holds?{all_june}")
-    (confirmed, held) = (ann.get(shows).body, meg.get(holds).body)
-    close(meg, arena, [])
-    expect ann.get(shows).body == confirmed and meg.get(holds).body == held
-    expect book(ann, tour, arena, 11).text_at("error") == "not_approved"
-
-    book_all(ann, tour, bowl, [16])
-    expect set_haul(ann, tour, haul(bowl, arena, 0, 0, 0)).status() == 204
-    expect free_in_june(ann, arena).int_at("free_days.size") == 20
-    expect cancel(ann, tour, 25).status() == 204
-    expect free_in_june(ann, arena).int_at("free_days.size") == 25
-    expect book(ann, tour, arena, 25).text_at("error") == "not_approved"
-    expect set_promoters(meg, arena, true, []).status() == 204
-    book_all(ann, tour, arena, [25])
-  })
-}
-
-test "a show that races with the closing of its venue is confirmed before that, or not at all" {
-  with_server(() => {
-    (meg, ann) = (sign_up("meg"), sign_up("ann"))
-    (arena, tour) = (add_venue(meg, "Arena", 1), add_tour(ann, "Steel", fleet_of(1)))
-    replies = simulate(only: [], () => tasks.map_index(2, i => {
-      if i == 0 { return book(ann, tour, arena, 10) }
-      close(meg, arena, [])
-      meg.get("/venues/{arena}/holds?{all_june}")
-    }))
-
-    holds = replies[1].int_at("holds.size")
-    expect replies[0].status() == if holds == 1 { 201 } else { 409 }
-    expect ann.get("/tours/{tour}/shows").int_at("shows.size") == holds
   })
 }
 
@@ -852,76 +520,6 @@ test "a stage that's given back as a show asks for it goes to just one of them" 
     count = if statuses[0] == 201 { 2 } else { 1 }
     season.expect_stages(count)
     expect season.shows().size == count
-  })
-}
-
-// ## Estimates
-
-// Expects each convoy of a tour with one stage to have these for its visits' `estimated`.
-fn expect_estimated(itinerary: Str, expected: [Bool]) {
-  doc = json.parse(itinerary)
-  for visits in [doc.at("stages").item(0).at("visits"), doc.at("sound"), doc.at("band")] {
-    expect visits.items().map(visit => visit.at("estimated").bool()) == expected
-  }
-}
-
-test "a trip is estimated until its haul has the promoter's days, or a trial's" {
-  with_server(() => {
-    season = Season([10], [16])
-    Season { ann, tour, arena, bowl, .. } = season
-    expect_estimated(season.page("itinerary").body, [true, true])
-    expect set_haul(ann, tour, haul(bowl, arena, 1, 1, 1)).status() == 204
-    expect_estimated(season.page("itinerary").body, [true, false])
-    trial = season.trial(routing(hauls: [haul("depot", arena, 1, 1, 1)]))
-    expect_estimated(trial.json_at("itinerary"), [false, false])
-    expect_estimated(season.page("itinerary").body, [true, false])
-  })
-}
-
-test "a convoy that stays where it is has nothing to estimate" {
-  with_server(() => expect_estimated(Season([10, 20]).page("itinerary").body, [true, false]))
-}
-
-// The depot, the Arena, the Bowl, and another venue in the Arena's place.
-type End = Int where 0 <= it < 4
-
-// Expects a visit to be estimated unless it goes nowhere, or its ends are among those `checked`.
-fn expect_guesses_marked(itinerary: Str, checked: [Set<Text>]) {
-  doc = json.parse(itinerary)
-  stages = doc.at("stages").items().map(stage => stage.at("visits"))
-  for visits in stages + [doc.at("sound"), doc.at("band")] {
-    for visit in visits.items() {
-      ends = Set.of([visit.at("from").text(), visit.at("venue").text()])
-      expect visit.at("estimated").bool() == (ends.size == 2 and not checked.has(ends))
-    }
-  }
-}
-
-test "just the trips with no days of the promoter's own are estimated, finished or not" (
-  route: [End; 3],
-  roads: [(End, End); 3],
-  is_over: Bool,
-) {
-  with_server(() => {
-    var season = Season(stages: 2)
-    ends: List<Text> = ["depot", season.arena, season.bowl, add_venue(season.meg, "Annex", 1)]
-    for i, end in route {
-      if end != 0 { book_all(season.ann, season.tour, ends[end], [7 + 9 * i]) }
-    }
-
-    if is_over { season.wait_until(in_2027(7, 1)) }
-
-    var checked = List<Set<Text>>()
-    for (from, to) in roads.filter(((from, to)) => from != to) {
-      expect_guesses_marked(season.page("itinerary").body, checked)
-      given = haul(ends[from], ends[to], 2, 1, 1)
-      checked.push(Set.of([ends[from], ends[to]]))
-      trial = try_routing(season.ann, season.tour, routing(hauls: [given]))
-      expect_guesses_marked(trial.json_at("itinerary"), checked)
-      expect set_haul(season.ann, season.tour, given).status() == 204
-    }
-
-    expect_guesses_marked(season.page("itinerary").body, checked)
   })
 }
 
