@@ -2,7 +2,7 @@
 import tasks
 import server/scenarios
 import ../main { with_server }
-import ./client { at, on, post_routing, routing, try_routing }
+import ./client { at, close, on, post_routing, routing, try_routing }
 import ./season { Season }
 
 with scenarios
@@ -42,6 +42,18 @@ test "a routing may cancel by venue and by date alone, but each date just once" 
     season.expect_bad_cancellation(routing(cancel: [at("nowhere", 10)]))
     season.reroute(routing(cancel: [at_arena, on(16)]), stages_needed: 1)
     expect season.shows().is_empty()
+  })
+}
+
+test "at a closed venue, a named show can be canceled and added again, but not moved" {
+  with_server(() => {
+    season = Season([10])
+    Season { meg, arena, .. } = season
+    close(meg, arena, [])
+    season.reroute(routing(cancel: [at(arena, 10)], add: [at(arena, 10)]), stages_needed: 1)
+    expect season.shows() == ["Arena 10 1 07 11"]
+    moved = routing(cancel: [at(arena, 10)], add: [at(arena, 11)])
+    season.expect_problems(moved, ["not_approved,date:11,venue:Arena"], 1)
   })
 }
 

@@ -110,6 +110,10 @@ pub fn cancel(promoter: TestClient, tour: Str, day_in_june: Int) -> Reply {
   promoter.delete("/tours/{tour}/shows/{june(day_in_june)}")
 }
 
+pub fn expect_refusal(reply: Reply, error: Str) {
+  expect reply.status() == 409 and reply.text_at("error") == error
+}
+
 // ## Hauls and routings
 
 // A haul as JSON, with each convoy's days.

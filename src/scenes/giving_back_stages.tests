@@ -3,7 +3,7 @@ import tasks
 import server/scenarios
 import ../main { with_server }
 import ./client {
-  at, book, book_all, cancel, close, haul, june, on, post_routing, restart, routing,
+  at, book, book_all, cancel, close, expect_refusal, haul, june, on, post_routing, restart, routing,
 }
 import ./season { Season }
 
@@ -94,8 +94,7 @@ test "a stage that was given back takes no shows, until a routing adds it again"
     season.reroute(routing(stages: 1), stages_needed: 1)
     extra = season.page("extra-dates?from=2027-06-11&through=2027-06-17&venue={bowl}")
     expect season.plain(extra.json_at("venues.0.dates")) == "[16,17]"
-    refusal = book(ann, tour, bowl, 13)
-    expect refusal.status() == 409 and refusal.text_at("error") == "no_stage"
+    expect_refusal(book(ann, tour, bowl, 13), "no_stage")
     season.reroute(routing(add: [at(bowl, 13)], stages: 2), stages_needed: 2)
     expect season.trip("stages.1.visits.0") == "depot Bowl 08 10"
   })

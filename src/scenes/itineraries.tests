@@ -44,6 +44,26 @@ test "each convoy's itinerary has its hauls, its work and its shows" {
   })
 }
 
+test "with no days of setting up, the sound is never built, and makes a visit for each night" {
+  with_server(() => {
+    season = Season([10, 11], sound_setup_days: 0)
+    reply = season.page("itinerary")
+    expect season.plain(reply.json_at("stages.0.visits"))
+      == [
+        "[\{from:depot,venue:Arena,venue_name:Arena,km:112,estimated:true,sets_out:07,arrives:08,",
+        "build:\{from:08,through:09},shows:[10,11],dismantle:\{from:12,through:12}}]",
+      ].join("")
+
+    expect season.plain(reply.json_at("sound"))
+      == [
+        "[\{from:depot,venue:Arena,venue_name:Arena,km:112,estimated:true,",
+        "sets_out:09,arrives:10,shows:[10]},",
+        "\{from:Arena,venue:Arena,venue_name:Arena,km:0,estimated:false,",
+        "sets_out:11,arrives:11,shows:[11]}]",
+      ].join("")
+  })
+}
+
 // ## Estimates
 
 // Expects each convoy of a tour with one stage to have these for its visits' `estimated`.

@@ -5,8 +5,8 @@ import server/scenarios
 import ../main { with_old_members, with_server }
 import ../samples { fleet_of }
 import ./client {
-  add_tour, add_venue, all_june, book, book_all, cancel, close, free_in_june, haul, in_2027, june,
-  post_login, promoters_of, restart, set_haul, set_promoters, show_json, sign_up,
+  add_tour, add_venue, all_june, book, book_all, cancel, close, expect_refusal, free_in_june, haul,
+  in_2027, june, post_login, promoters_of, restart, set_haul, set_promoters, show_json, sign_up,
 }
 
 with scenarios
@@ -94,8 +94,7 @@ test "only its manager and the listed members get shows or extra dates at a clos
     // The second isn't offered, the third has passed, and Bo plays the Bowl on the fourth.
     book_all(bo, bos, bowl, [25])
     for date in [june(10), in_2027(7, 10), in_2027(1, 10), june(25)] {
-      refusal = bo.post("/tours/{bos}/shows", show_json(arena, date))
-      expect refusal.status() == 409 and refusal.text_at("error") == "not_approved"
+      expect_refusal(bo.post("/tours/{bos}/shows", show_json(arena, date)), "not_approved")
     }
 
     extra = bo.get("/tours/{bos}/extra-dates?{all_june}")
@@ -126,14 +125,14 @@ test "closing a venue leaves its shows and their held days, and only stops new o
     (confirmed, held) = (ann.get(shows).body, meg.get(holds).body)
     close(meg, arena, [])
     expect ann.get(shows).body == confirmed and meg.get(holds).body == held
-    expect book(ann, tour, arena, 11).text_at("error") == "not_approved"
+    expect_refusal(book(ann, tour, arena, 11), "not_approved")
 
     book_all(ann, tour, bowl, [16])
     expect set_haul(ann, tour, haul(bowl, arena, 0, 0, 0)).status() == 204
     expect free_in_june(ann, arena).int_at("free_days.size") == 20
     expect cancel(ann, tour, 25).status() == 204
     expect free_in_june(ann, arena).int_at("free_days.size") == 25
-    expect book(ann, tour, arena, 25).text_at("error") == "not_approved"
+    expect_refusal(book(ann, tour, arena, 25), "not_approved")
     expect set_promoters(meg, arena, true, []).status() == 204
     book_all(ann, tour, arena, [25])
   })

@@ -5,8 +5,8 @@ import server/scenarios
 import ../main { with_server }
 import ../samples { fleet_of }
 import ./client {
-  add_tour, at, book, book_all, close, haul, june, offer, on, post_routing, post_venue, restart,
-  routing, show_json, sign_up, withdraw,
+  add_tour, at, book, book_all, close, expect_refusal, haul, june, offer, on, post_routing,
+  post_venue, restart, routing, show_json, sign_up, withdraw,
 }
 import ./season { Season }
 
@@ -145,8 +145,10 @@ test "a trial lists every problem by date, with the days that are lacking or sho
     )
 
     before = season.saved()
-    refusal = post_routing(season.ann, season.tour, routing(add: add, stages: 2))
-    expect refusal.status() == 409 and refusal.text_at("error") == "not_approved"
+    expect_refusal(
+      post_routing(season.ann, season.tour, routing(add: add, stages: 2)),
+      "not_approved",
+    )
     expect season.saved() == before
   })
 }
@@ -163,6 +165,29 @@ test "an empty routing is playable, and two shows on a date stop a trial" {
 
     both = routing(add: [at(season.arena, 10), at(each(season.bowl, season.arena), 10)])
     season.expect_problems(both, ["date_taken,date:10"], none)
+  })
+}
+
+test "a single request asks the calendar first, but a routing finds that the date is taken" {
+  with_server(() => {
+    season = Season([10])
+    Season { ann, meg, tour, bowl, .. } = season
+    expect withdraw(meg, bowl, "2027-06-08", "2027-06-08").status() == 204
+    expect_refusal(book(ann, tour, bowl, 10), "venue_unavailable")
+    season.expect_problems(routing(add: [at(bowl, 10)]), ["date_taken,date:10"], none)
+  })
+}
+
+test "a single request asks the calendar first, but a routing finds that it's too late" {
+  with_server(() => {
+    var season = Season()
+    season.wait_until(june(12))
+
+    // The first needs days in May, which weren't offered.
+    for (date, error) in [(2, "venue_unavailable"), (10, "too_late")] {
+      expect_refusal(book(season.ann, season.tour, season.arena, date), error)
+      season.expect_problems(routing(add: [at(season.arena, date)]), ["too_late"], none)
+    }
   })
 }
 

@@ -1,11 +1,11 @@
 // The tour and the venues that most scenes begin with.
 import time { Date }
 import server/scenarios { Reply, TestClient }
-import ../fleet { StageCount }
+import ../fleet { Fleet, SetupDays, StageCount }
 import ../samples { fleet_of }
 import ./client {
-  add_tour, add_venue, book_all, free_in_june, june, log_in, post_routing, sign_up, try_routing,
-  wait_until,
+  add_tour, add_venue, book_all, expect_refusal, free_in_june, june, log_in, post_routing, sign_up,
+  try_routing, wait_until,
 }
 
 // Meg manages the Arena, the Bowl and the Park, which are 1, 2 and 3 degrees from the depot, and
@@ -20,10 +20,15 @@ pub data Season {
 }
 
 // The tour has these shows at the Arena and the Bowl.
-pub fn Season.new(at_arena: [Int] = [], at_bowl: [Int] = [], stages: StageCount = 1) -> Season {
+pub fn Season.new(
+  at_arena: [Int] = [],
+  at_bowl: [Int] = [],
+  stages: StageCount = 1,
+  sound_setup_days: SetupDays = 1,
+) -> Season {
   (meg, ann) = (sign_up("meg"), sign_up("ann"))
   (arena, bowl) = (add_venue(meg, "Arena", 1), add_venue(meg, "Bowl", 2))
-  tour = add_tour(ann, "Steel", fleet_of(stages))
+  tour = add_tour(ann, "Steel", Fleet { ..fleet_of(stages), sound_setup_days })
   book_all(ann, tour, arena, at_arena)
   book_all(ann, tour, bowl, at_bowl)
   Season { ann, meg, tour, arena, bowl, park: add_venue(meg, "Park", 3) }
@@ -91,8 +96,7 @@ pub fn Season.expect_problems(self, body: Str, problems: [Str], stages_needed: I
   expect reply.status() == 200
   expect @plain(reply.body) == "\{playable:false,problems:[{listed}]{needed}}"
   before = @saved()
-  refusal = post_routing(@ann, @tour, body)
-  expect refusal.status() == 409 and refusal.text_at("error") == problems[0].cut(',').0
+  expect_refusal(post_routing(@ann, @tour, body), problems[0].cut(',').0)
   expect @saved() == before
 }
 

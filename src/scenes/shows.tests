@@ -4,8 +4,8 @@ import server/scenarios
 import ../main { with_server }
 import ../samples { fleet_of }
 import ./client {
-  add_tour, add_venue, all_june, book, book_all, cancel, free_in_june, in_2027, june, log_in, offer,
-  restart, sign_up, wait_until, withdraw,
+  add_tour, add_venue, all_june, book, book_all, cancel, expect_refusal, free_in_june, in_2027,
+  june, log_in, offer, on, restart, routing, sign_up, wait_until, withdraw,
 }
 import ./season { Season }
 
@@ -20,11 +20,11 @@ test "a show gets a stage, and holds its venue from first delivery to final remo
     expect first.status() == 201 and first.int_at("stage") == 1
     expect first.text_at("held_from") == "2027-06-07"
       and first.text_at("held_through") == "2027-06-11"
-    expect book(ann, tour, bowl, 12).text_at("error") == "sound_cannot_arrive"
+    expect_refusal(book(ann, tour, bowl, 12), "sound_cannot_arrive")
     expect book(ann, tour, bowl, 13).int_at("stage") == 2
     expect book(ann, tour, arena, 16).int_at("stage") == 1
     expect book(ann, tour, add_venue(meg, "Dome", 5), 20).int_at("stage") == 2
-    expect book(ann, tour, add_venue(meg, "Field", -7), 28).text_at("error") == "no_stage"
+    expect_refusal(book(ann, tour, add_venue(meg, "Field", -7), 28), "no_stage")
 
     restart()
     expect ann.get("/tours/{tour}/shows").int_at("shows.size") == 4
@@ -38,7 +38,7 @@ test "a venue has to be free for the building and the dismantling, and stays hel
     arena = add_venue(meg, "Arena", 1)
     (anns, bos) = (add_tour(ann, "Steel", fleet_of(1)), add_tour(bo, "Iron", fleet_of(1)))
     for date in [3, 30] {
-      expect book(ann, anns, arena, date).text_at("error") == "venue_unavailable"
+      expect_refusal(book(ann, anns, arena, date), "venue_unavailable")
     }
 
     expect book(ann, anns, "nowhere", 10).text_at("field") == "venue"
@@ -46,11 +46,11 @@ test "a venue has to be free for the building and the dismantling, and stays hel
     expect book(ann, anns, arena, 10).status() == 201
 
     // The manager can neither take a held day back nor offer it again.
-    expect withdraw(meg, arena, "2027-06-01", "2027-06-07").text_at("error") == "day_held"
+    expect_refusal(withdraw(meg, arena, "2027-06-01", "2027-06-07"), "day_held")
     expect offer(meg, arena, "2027-06-07", "2027-06-30").status() == 204
     expect free_in_june(meg, arena).int_at("free_days.size") == 25
     for date in [6, 14] {
-      expect book(bo, bos, arena, date).text_at("error") == "venue_unavailable"
+      expect_refusal(book(bo, bos, arena, date), "venue_unavailable")
     }
 
     book_all(bo, bos, arena, [5, 15])
@@ -100,9 +100,20 @@ test "canceling a show frees its days, but only until its stage sets out" {
 
     wait_until(june(6))
     later = log_in("ann")
-    expect cancel(later, tour, 10).text_at("error") == "too_late"
+    expect_refusal(cancel(later, tour, 10), "too_late")
     expect cancel(later, tour, 16).status() == 204
     expect free_in_june(later, arena).int_at("free_days.size") == 20  // June 6, and 12 to 30
+  })
+}
+
+test "a later night can be canceled, unless the sound would then have been packed already" {
+  with_server(() => {
+    var season = Season([10, 12, 14], sound_setup_days: 2)
+    season.wait_until(june(11))
+    expect_refusal(cancel(season.ann, season.tour, 12), "too_late")
+    season.expect_problems(routing(cancel: [on(12)]), ["too_late"], none)
+    expect cancel(season.ann, season.tour, 14).status() == 204
+    expect season.shows() == ["Arena 10 1 06 13", "Arena 12 1 06 13"]
   })
 }
 

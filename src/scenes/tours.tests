@@ -16,3 +16,18 @@ test "a tour needs a stage, and only its promoter lists it" {
     expect bo.get("/tours").int_at("tours.size") == 0
   })
 }
+
+test "tours come in pages of 100" {
+  with_server(() => {
+    ann = sign_up("ann")
+    var added = List<Text>()
+    for _ in 0..101 {
+      added.push(ann.post("/tours", tour_json("Steel", fleet_of(1))).body.trim())
+    }
+
+    first = ann.get("/tours")
+    expect first.json_at("tours") == "[{added[..100].join(",")}]"
+    last = ann.get("/tours?cursor={first.text_at("next")}")
+    expect last.body.trim() == "\{\"tours\":[{added[100]}]}"
+  })
+}

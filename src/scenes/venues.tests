@@ -34,6 +34,22 @@ test "a copy of a venue is accepted, and its manager's name tells it apart" {
   })
 }
 
+test "venues come in pages of 100" {
+  with_server(() => {
+    (meg, ann) = (sign_up("meg"), sign_up("ann"))
+    var added = List<Text>()
+    for i in 0..101 {
+      added.push(post_venue(if i < 2 { meg } else { ann }, "Arena", 1).body.trim())
+    }
+
+    first = ann.get("/venues")
+    expect first.json_at("venues") == "[{added[..100].join(",")}]"
+    last = ann.get("/venues?cursor={first.text_at("next")}")
+    expect last.body.trim() == "\{\"venues\":[{added[100]}]}"
+    expect last.text_at("venues.0.manager") == "ann"
+  })
+}
+
 test "a manager offers and withdraws days, which any member can see" {
   with_server(() => {
     (meg, bo) = (sign_up("meg"), sign_up("bo"))
