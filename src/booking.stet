@@ -3,6 +3,7 @@ import server/private_rows { Private, Reader }
 import ./dates { Day }
 import ./fleet { Fleet }
 import ./itinerary { Show }
+import ./past
 import ./plan { Plan, Refusal }
 import ./state { Slot, Slots, State, Tour, TourKey }
 
@@ -52,7 +53,9 @@ pub fn missing_days(slots: Slots, key: TourKey, fleet: Fleet, show: Show) -> Lis
 // Returns the tour's plan with one more show, or fails with a Refusal. It changes nothing.
 pub fn propose(slots: Slots, key: TourKey, plan: Plan, show: Show, today: Day) -> Plan {
   claim if succeeds {
-    result.keeps_past(plan, today) and result.as_of == today and identical(result.fleet, plan.fleet)
+    past.is_kept(plan, result, today)
+      and result.as_of == today
+      and identical(result.fleet, plan.fleet)
   }
 
   claim if succeeds { has_room(slots, key, plan, result) }

@@ -2,6 +2,7 @@
 import server/store
 import ./dates { Day }
 import ./fleet { Convoy, Fleet, Site }
+import ./past
 
 pub data Show { site: Site, day: Day }
 
@@ -10,6 +11,9 @@ pub data Stay { site: Site, first_day: Day, last_day: Day } where first_day <= l
 
 // The convoy is on the road from `sets_out` until the day before its stay.
 pub data Visit { sets_out: Day, stay: Stay } where sets_out <= stay.first_day
+
+// Whether the trip to the venue has begun. One that begins today has.
+pub fn Visit.has_set_out(self, today: Day) -> Bool { @sets_out <= today }
 
 // Whether the trip to the venue is over.
 fn Visit.has_arrived(self, today: Day) -> Bool { @stay.first_day <= today }
@@ -31,6 +35,15 @@ pub proof fn is_never_in_two_places(itinerary: Itinerary, a: Size, b: Size, day:
   require itinerary.visits[a].sets_out <= day <= itinerary.visits[a].stay.last_day
   require itinerary.visits[b].sets_out <= day <= itinerary.visits[b].stay.last_day
   claim a == b
+}
+
+pub fn Itinerary.has_left_depot(self, today: Day) -> Bool {
+  @visits.any(visit => visit.has_set_out(today))
+}
+
+// Whether the convoy has set out for a stay that begins on that day.
+pub fn Itinerary.has_set_out_for(self, first_day: Day, today: Day) -> Bool {
+  @visits.any(visit => visit.has_set_out(today) and visit.stay.first_day == first_day)
 }
 
 pub fn Stay.includes(self, venue_id: Str, day: Day) -> Bool {
@@ -129,7 +142,7 @@ pub spec fn Itinerary.can_be_driven(self, fleet: Fleet, convoy: Convoy, today: D
 pub fn Itinerary.is_retimed_on_the_road(self, fleet: Fleet, convoy: Convoy, today: Day) -> Bool {
   at = @visits.find_where(visit => not visit.has_arrived(today)) else return false
   visit = @visits[at]
-  visit.sets_out <= today
+  visit.has_set_out(today)
     and departure(fleet, convoy, @visits.get(at - 1)?.stay, visit.stay) != visit.sets_out
 }
 
@@ -230,138 +243,6 @@ pub fn route(
   Itinerary { visits }
 }
 
-type Activity = driving | building | standing | dismantling
-
-// What the convoy does for this visit on that day, if anything.
-spec fn Visit.activity(self, fleet: Fleet, convoy: Convoy, day: Day) -> Activity? {
-  if day < @sets_out or day > @stay.last_day { return none }
-  if day < @stay.first_day { return :driving }
-  if day < @stay.first_day + fleet.days_before(convoy) { return :building }
-  if day <= @stay.last_day - fleet.days_after(convoy) { :standing } else { :dismantling }
-}
-
-// Whether the convoy does the same for both visits on each day until today's end. A haul that it
-// has begun also ends on the same day.
-spec fn Visit.is_kept_by(self, other: Visit, fleet: Fleet, convoy: Convoy, today: Day) -> Bool {
-  other.stay.site.id == @stay.site.id
-    and other.stay.first_day == @stay.first_day
-    and every day: Day {
-      if day <= today {
-        other.activity(fleet, convoy, day) == @activity(fleet, convoy, day)
-      }
-    }
-}
-
-// Whether each visit that either convoy has set out on is kept by the other.
-pub spec fn Itinerary.agrees_until(
-  self,
-  other: Itinerary,
-  fleet: Fleet,
-  convoy: Convoy,
-  today: Day,
-) -> Bool {
-  @is_kept_by(other, fleet, convoy, today) and other.is_kept_by(self, fleet, convoy, today)
-}
-
-spec fn Itinerary.is_kept_by(
-  self,
-  other: Itinerary,
-  fleet: Fleet,
-  convoy: Convoy,
-  today: Day,
-) -> Bool {
-  every i, visit in @visits {
-    if visit.sets_out <= today {
-      i < other.visits.size and visit.is_kept_by(other.visits[i], fleet, convoy, today)
-    }
-  }
-}
-
-// What can no longer be changed about a visit that the convoy has set out on.
-data PastVisit {
-  venue_id: Text,
-  sets_out: Day,
-  arrives: Day,
-  last_show: Day?,  // Until the day after it, a stay can still be made longer or shorter.
-}
-
-spec fn PastVisit.records(self, visit: Visit, fleet: Fleet, convoy: Convoy, today: Day) -> Bool {
-  @venue_id == visit.stay.site.id
-    and @sets_out == visit.sets_out
-    and @arrives == visit.stay.first_day
-    and match @last_show {
-      some(day) => day < today and day + fleet.days_after(convoy) == visit.stay.last_day
-      none => today + fleet.days_after(convoy) <= visit.stay.last_day
-    }
-}
-
-// A PastVisit neither lets the past change, nor fixes anything that's still open.
-pub proof fn records_just_what_has_happened(
-  past: PastVisit,
-  a: Visit,
-  b: Visit,
-  fleet: Fleet,
-  convoy: Convoy,
-  today: Day,
-) {
-  require a.sets_out <= today, past.records(a, fleet, convoy, today)
-  require a.stay.has_room_for_a_show(fleet, convoy), b.stay.has_room_for_a_show(fleet, convoy)
-  claim past.records(b, fleet, convoy, today) == a.is_kept_by(b, fleet, convoy, today)
-
-  // If the two visits' records differ, it shows on one of these days.
-  if a.is_kept_by(b, fleet, convoy, today) {
-    prove b.activity(fleet, convoy, a.sets_out) == a.activity(fleet, convoy, a.sets_out)
-    prove b.activity(fleet, convoy, b.sets_out) == a.activity(fleet, convoy, b.sets_out)
-    parting = min(today, min(a.stay.last_day, b.stay.last_day) - fleet.days_after(convoy) + 1)
-    prove b.activity(fleet, convoy, parting) == a.activity(fleet, convoy, parting)
-  }
-}
-
-spec fn Stay.has_room_for_a_show(self, fleet: Fleet, convoy: Convoy) -> Bool {
-  @first_day + fleet.days_before(convoy) + fleet.days_after(convoy) <= @last_day
-}
-
-fn Itinerary.past(self, fleet: Fleet, convoy: Convoy, today: Day) -> List<PastVisit> {
-  claim result.size <= @visits.size
-  claim every i, visit in @visits { (visit.sets_out <= today) == (i < result.size) }
-  claim every i, past in result { past.records(@visits[i], fleet, convoy, today) }
-
-  var past = List<PastVisit>()
-  for visit in @visits {
-    if visit.sets_out > today { break }
-    last_show = visit.stay.last_day - fleet.days_after(convoy)
-    past.push(PastVisit {
-      venue_id: visit.stay.site.id,
-      sets_out: visit.sets_out,
-      arrives: visit.stay.first_day,
-      last_show: if last_show < today { last_show } else { none },
-    })
-  }
-
-  past
-}
-
-pub fn Itinerary.has_same_past(
-  self,
-  other: Itinerary,
-  fleet: Fleet,
-  convoy: Convoy,
-  today: Day,
-) -> Bool {
-  claim if result { @agrees_until(other, fleet, convoy, today) }
-
-  @past(fleet, convoy, today) == other.past(fleet, convoy, today)
-}
-
-pub fn Itinerary.has_left_depot(self, today: Day) -> Bool {
-  @visits.any(visit => visit.sets_out <= today)
-}
-
-// Whether the convoy has set out for a stay that begins on that day.
-pub fn Itinerary.has_set_out_for(self, first_day: Day, today: Day) -> Bool {
-  @visits.any(visit => visit.sets_out <= today and visit.stay.first_day == first_day)
-}
-
 // Whether the first of these stays fit all that the convoy has done and set out on.
 pub fn Itinerary.can_keep_past(
   self,
@@ -370,9 +251,9 @@ pub fn Itinerary.can_keep_past(
   stays: [Stay],
   today: Day,
 ) -> Bool {
-  begun = stays.first_items(@visits.count(visit => visit.sets_out <= today))
+  begun = stays.first_items(@visits.count(visit => visit.has_set_out(today)))
   route(fleet, convoy, begun, self, today) is some(new)
-    and new.has_same_past(self, fleet, convoy, today)
+    and past.is_kept_for(convoy, fleet, self, new, today)
 }
 
 // How many days later the show would have to be for the convoy to get there from the `previous`

@@ -122,7 +122,7 @@ fn Matching.link(edit self, source: Source, stay: Size) {
 fn Matching.keep_past(edit self, stage: Size, visits: [Visit]) {
   var source: Source = stage
   for visit in visits {
-    if visit.sets_out > @today { return }
+    if not visit.has_set_out(@today) { return }
     stay = @stay_beginning(visit.stay.first_day) else fail Shortfall.stage_under_way
     previous = @stays.get(source - @fleet.stages)
     sets_out = itinerary.revised_departure(@fleet, :stage, previous, @stays[stay], visit, @today)

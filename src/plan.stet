@@ -5,6 +5,7 @@ import ./dates { Day }
 import ./fleet { Convoy, Fleet, HaulDays }
 import ./itinerary { Itinerary, Show, Stay }
 import ./leapfrog
+import ./past
 
 pub const max_shows = 500
 pub const max_known_hauls = 1_000
@@ -111,7 +112,7 @@ pub fn Plan.venue_days(self) -> Set<(Text, Day)> {
 
 // Returns the plan with one more show, or fails with a Refusal.
 pub fn Plan.with_show(self, show: Show, today: Day) -> Plan {
-  claim if succeeds { result.keeps_past(self, today) and result.as_of == today }
+  claim if succeeds { past.is_kept(self, result, today) and result.as_of == today }
   claim if succeeds {
     is_permutation(result.shows, @shows + [show]) and identical(result.fleet, @fleet)
   }
@@ -136,7 +137,7 @@ pub fn Plan.with_show(self, show: Show, today: Day) -> Plan {
 
 // Returns the plan without that day's show, or fails with a Refusal.
 pub fn Plan.without_show(self, day: Day, today: Day) -> Plan {
-  claim if succeeds { result.keeps_past(self, today) and result.as_of == today }
+  claim if succeeds { past.is_kept(self, result, today) and result.as_of == today }
   claim if succeeds {
     identical(result.shows, @shows.filter(show => show.day != day))
   }
@@ -149,7 +150,7 @@ pub fn Plan.without_show(self, day: Day, today: Day) -> Plan {
 
 // Returns the plan with new travel times between two sites, or fails with a Refusal.
 pub fn Plan.with_haul(self, a: Str, b: Str, days: HaulDays, today: Day) -> Plan {
-  claim if succeeds { result.keeps_past(self, today) and result.as_of == today }
+  claim if succeeds { past.is_kept(self, result, today) and result.as_of == today }
   claim if succeeds { identical(result.shows, @shows) }
   claim if succeeds {
     result.fleet.known_hauls.get(fleet.ends(a, b)) == days
@@ -176,42 +177,11 @@ pub fn Plan.with_haul(self, a: Str, b: Str, days: HaulDays, today: Day) -> Plan 
   @replanned(corrected, @shows, today)
 }
 
-// Whether every convoy does just what it did in `earlier`, up to the end of today. A stage that's
-// been added or given back since then has been idle.
-pub fn Plan.keeps_past(self, earlier: Plan, today: Day) -> Bool {
-  claim if result {
-    (every i, stage in @stages {
-      if i < earlier.stages.size {
-        stage.agrees_until(earlier.stages[i], @fleet, :stage, today)
-      } else {
-        every visit in stage.visits { visit.sets_out > today }
-      }
-    })
-      and (every i in @stages.size..earlier.stages.size {
-        every visit in earlier.stages[i].visits { visit.sets_out > today }
-      })
-      and @sound.agrees_until(earlier.sound, @fleet, :sound, today)
-      and @band.agrees_until(earlier.band, @fleet, :band, today)
-  }
-
-  for given_back in @stages.size..earlier.stages.size {
-    if earlier.stages[given_back].has_left_depot(today) { return false }
-  }
-
-  for i, stage in @stages {
-    was = earlier.stages.get(i) else Itinerary.idle()
-    if not stage.has_same_past(was, @fleet, :stage, today) { return false }
-  }
-
-  @sound.has_same_past(earlier.sound, @fleet, :sound, today)
-    and @band.has_same_past(earlier.band, @fleet, :band, today)
-}
-
 // Every change to a plan is made here. The fleet may have more stages, which start at the depot, or
 // fewer, and then the last ones leave their shows to the others.
 pub fn Plan.replanned(self, fleet: Fleet, take shows: List<Show>, today: Day) -> Plan {
   proved require itinerary.are_in_order(shows)
-  claim if succeeds { result.keeps_past(self, today) and result.as_of == today }
+  claim if succeeds { past.is_kept(self, result, today) and result.as_of == today }
   claim if succeeds {
     identical(result.shows, shows) and identical(result.fleet, fleet)
   }
@@ -230,7 +200,7 @@ pub fn Plan.replanned(self, fleet: Fleet, take shows: List<Show>, today: Day) ->
 
   stages = route_stages(fleet, stays, chosen, @stages, today)
   plan = Plan { fleet, shows, stages, sound, band, as_of: today }
-  if not plan.keeps_past(self, today) { fail Refusal.too_late }
+  if not past.is_kept(self, plan, today) { fail Refusal.too_late }
   plan
 }
 

@@ -64,7 +64,7 @@ test "while a convoy is on the road, any other days for its haul are too late" {
 
   expect plan.with_haul(a, b, other, today) fails Refusal.too_late
   expect plan.with_haul(a, b, same, today).stages == plan.stages
-  expect plan.with_haul(a, b, other, 40).keeps_past(plan, 40)
+  expect past.is_kept(plan, plan.with_haul(a, b, other, 40), 40)
 }
 
 // The days of each stage's shows.
@@ -106,8 +106,8 @@ test "a stage can be added on the road, and sets out from the depot no sooner th
   expect plan.replanned(fleet_of(2), plan.shows + [show(4, 19)], 12) fails Refusal.no_stage
   larger = plan.replanned(fleet_of(2), plan.shows + [show(4, 20)], 12)
   expect larger.stages[0] == plan.stages[0] and larger.stages[1].visits[0].sets_out == 13
-  expect larger.keeps_past(plan, 12) and not larger.keeps_past(plan, 13)
-  expect plan.keeps_past(larger, 12) and not plan.keeps_past(larger, 13)
+  expect past.is_kept(plan, larger, 12) and not past.is_kept(plan, larger, 13)
+  expect past.is_kept(larger, plan, 12) and not past.is_kept(larger, plan, 13)
 }
 
 test "the last stage leaves its shows to the nearest of the others, which keep their own" {

@@ -12,6 +12,7 @@ import ./dates { Day }
 import ./fleet { Fleet, StageCount }
 import ./hauls { Haul }
 import ./itinerary { Show }
+import ./past
 import ./plan { Plan }
 import ./routing { Draft, Problem, Routing }
 import ./shows { NewShow, ShowList, ShowView }
@@ -167,7 +168,7 @@ fn judge(
 
   // A routing keeps every rule that single requests keep.
   claim if succeeds and result.outcome is :playable(new) {
-    new.keeps_past(plan, today) and new.as_of == today
+    past.is_kept(plan, new, today) and new.as_of == today
   }
 
   claim if succeeds and result.outcome is :playable(new) {

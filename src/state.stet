@@ -5,6 +5,7 @@ import server/store
 import ./dates { Day }
 import ./fleet { Fleet, Site }
 import ./geography { Place }
+import ./past
 import ./plan { Plan }
 
 const max_venues_per_manager = 100
@@ -205,8 +206,8 @@ pub State is saved_state.Stored {
       plan = plan_in(now, reader) else return false
       today = dates.day_of(tx.now)
       match plan_in(was, reader) {
-        some(old_plan) => plan.keeps_past(old_plan, today)
-        none => plan.shows.is_empty() or plan.keeps_past(Plan(plan.fleet), today)
+        some(old_plan) => past.is_kept(old_plan, plan, today)
+        none => plan.shows.is_empty() or past.is_kept(Plan(plan.fleet), plan, today)
       }
     })
 
