@@ -2,7 +2,6 @@
 import server/store
 import ./dates { Day }
 import ./fleet { Convoy, Fleet, Site }
-import ./past
 
 pub data Show { site: Site, day: Day }
 
@@ -16,7 +15,7 @@ pub data Visit { sets_out: Day, stay: Stay } where sets_out <= stay.first_day
 pub fn Visit.has_set_out(self, today: Day) -> Bool { @sets_out <= today }
 
 // Whether the trip to the venue is over.
-fn Visit.has_arrived(self, today: Day) -> Bool { @stay.first_day <= today }
+pub fn Visit.has_arrived(self, today: Day) -> Bool { @stay.first_day <= today }
 
 // Between visits, a convoy waits on its trucks near the last venue. It sets out as late as it can,
 // which leaves its plans open for as long as possible.
@@ -138,14 +137,6 @@ pub spec fn Itinerary.can_be_driven(self, fleet: Fleet, convoy: Convoy, today: D
   }
 }
 
-// Whether the convoy is on the road, and `fleet` has other days for that haul than it set out with.
-pub fn Itinerary.is_retimed_on_the_road(self, fleet: Fleet, convoy: Convoy, today: Day) -> Bool {
-  at = @visits.find_where(visit => not visit.has_arrived(today)) else return false
-  visit = @visits[at]
-  visit.has_set_out(today)
-    and departure(fleet, convoy, @visits.get(at - 1)?.stay, visit.stay) != visit.sets_out
-}
-
 // Returns the shortest stays that serve these shows, in the order of the shows. If there's no time
 // to take everything down and put it up again between two shows at a venue, they share a stay.
 pub fn stays_for(fleet: Fleet, convoy: Convoy, shows: [Show]) -> List<Stay> {
@@ -241,36 +232,4 @@ pub fn route(
   }
 
   Itinerary { visits }
-}
-
-// Whether the first of these stays fit all that the convoy has done and set out on.
-pub fn Itinerary.can_keep_past(
-  self,
-  fleet: Fleet,
-  convoy: Convoy,
-  stays: [Stay],
-  today: Day,
-) -> Bool {
-  begun = stays.first_items(@visits.count(visit => visit.has_set_out(today)))
-  route(fleet, convoy, begun, self, today) is some(new)
-    and past.is_kept_for(convoy, fleet, self, new, today)
-}
-
-// How many days later the show would have to be for the convoy to get there from the `previous`
-// one, or else from the depot. It's none if there's time, or if the convoy has already set out.
-pub fn Itinerary.days_short(
-  self,
-  fleet: Fleet,
-  convoy: Convoy,
-  previous: read Show?,
-  show: Show,
-  today: Day,
-) -> Int? {
-  first_day = show.day - fleet.days_before(convoy)
-  busy_through = previous.map(before => before.day + fleet.days_after(convoy)) else today
-  stays_up = previous?.site.id == show.site.id and busy_through >= first_day
-  if stays_up or @has_set_out_for(first_day, today) { return none }
-  travel_days = fleet.travel_days(convoy, previous?.site else fleet.home(), show.site)
-  arrives = max(busy_through, today) + 1 + travel_days
-  if arrives > first_day { arrives - first_day } else { none }
 }

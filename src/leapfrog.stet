@@ -33,7 +33,7 @@ fn Matching.new(fleet: Fleet, stays: [Stay], current: [Itinerary], today: Day) -
     is_spent: List.filled(sources, false),
   }
 
-  for stage, planned in current { matching.keep_past(stage, planned.visits) }
+  for stage, planned in current { matching.pin_begun_visits(stage, planned.visits) }
   matching
 }
 
@@ -119,7 +119,7 @@ fn Matching.link(edit self, source: Source, stay: Size) {
 }
 
 // Ties a stage to each of the visits that it has set out on.
-fn Matching.keep_past(edit self, stage: Size, visits: [Visit]) {
+fn Matching.pin_begun_visits(edit self, stage: Size, visits: [Visit]) {
   var source: Source = stage
   for visit in visits {
     if not visit.has_set_out(@today) { return }

@@ -1,7 +1,8 @@
 // The rule that the past can't change: the guard that enforces it, and what it means.
 //
 // `is_kept` is the guard. The planner runs it on every new plan, and `State.rules` on every saved
-// one. It's proved to notice any change to the past.
+// one. It's proved to notice any change to the past, so the rule doesn't rest on the earlier tests
+// in too_late.stet, which only choose the refusal.
 import ./dates { Day }
 import ./fleet { Convoy, Fleet }
 import ./itinerary { Itinerary, Stay, Visit }

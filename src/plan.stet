@@ -6,6 +6,7 @@ import ./fleet { Convoy, Fleet, HaulDays }
 import ./itinerary { Itinerary, Show, Stay }
 import ./leapfrog
 import ./past
+import ./too_late
 
 pub const max_shows = 500
 pub const max_known_hauls = 1_000
@@ -168,12 +169,7 @@ pub fn Plan.with_haul(self, a: Str, b: Str, days: HaulDays, today: Day) -> Plan 
   var corrected = copy @fleet
   corrected.known_hauls[fleet.ends(a, b)] = days
   if corrected.known_hauls.size > max_known_hauls { fail Refusal.too_many_hauls }
-  if @stages.any(stage => stage.is_retimed_on_the_road(corrected, :stage, today))
-      or @sound.is_retimed_on_the_road(corrected, :sound, today)
-      or @band.is_retimed_on_the_road(corrected, :band, today) {
-    fail Refusal.too_late
-  }
-
+  if too_late.for_haul(self, corrected, today) { fail Refusal.too_late }
   @replanned(corrected, @shows, today)
 }
 

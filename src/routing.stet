@@ -4,6 +4,7 @@ import ./fleet { Convoy, Fleet, HaulDays, StageCount }
 import ./itinerary { Itinerary, Show }
 import ./leapfrog
 import ./plan { max_known_hauls, max_shows, Plan, Refusal }
+import ./too_late
 
 pub data Routing {
   cancel: List<Day> = [],
@@ -64,31 +65,8 @@ pub fn Draft.new(plan: Plan, routing: Routing, today: Day) -> Draft {
   var fleet = Fleet { ..plan.fleet, stages: routing.stages }
   for ends, days in routing.hauls { fleet.known_hauls[ends] = days }
   if fleet.known_hauls.size > max_known_hauls { fail Problem { refusal: :too_many_hauls } }
-
-  draft = Draft { fleet, shows, new_shows: shows.filter(show => not plan.shows.has(show)) }
-  if draft.is_too_late(plan, today) { fail Problem { refusal: :too_late } }
-  draft
-}
-
-fn Draft.is_too_late(self, plan: Plan, today: Day) -> Bool {
-  if @shows.filter(show => show.day <= today) != plan.shows.filter(show => show.day <= today) {
-    return true
-  }
-
-  if @fleet.stages < leapfrog.fewest_stages(plan.stages, today) { return true }
-
-  // A stage may leave a show to another stage, but the sound and the band go to every one.
-  stays = itinerary.stays_for(@fleet, :stage, @shows)
-  for stage in plan.stages {
-    own = stays.filter(stay => stage.has_set_out_for(stay.first_day, today))
-    if not stage.can_keep_past(@fleet, :stage, own, today) { return true }
-  }
-
-  not @can_keep_past(:sound, plan.sound, today) or not @can_keep_past(:band, plan.band, today)
-}
-
-fn Draft.can_keep_past(self, convoy: Convoy, current: Itinerary, today: Day) -> Bool {
-  current.can_keep_past(@fleet, convoy, itinerary.stays_for(@fleet, convoy, @shows), today)
+  if too_late.for_routing(plan, fleet, shows, today) { fail Problem { refusal: :too_late } }
+  Draft { fleet, shows, new_shows: shows.filter(show => not plan.shows.has(show)) }
 }
 
 pub data Travel {
@@ -131,9 +109,28 @@ fn Draft.late_arrivals(
 ) -> List<Problem> {
   var problems = List<Problem>()
   for i, show in @shows {
-    days_short = current.days_short(@fleet, convoy, @shows.get(i - 1), show, today) else continue
+    days_short = @days_short(convoy, current, @shows.get(i - 1), show, today) else continue
     problems.push(Problem { ..Problem.of(show, refusal), days_short })
   }
 
   problems
+}
+
+// How many days later the show would have to be for the convoy to get there from the `previous`
+// one, or else from the depot. It's none if there's time, or if the convoy has already set out.
+fn Draft.days_short(
+  self,
+  convoy: Convoy,
+  current: Itinerary,
+  previous: read Show?,
+  show: Show,
+  today: Day,
+) -> Int? {
+  first_day = show.day - @fleet.days_before(convoy)
+  busy_through = previous.map(before => before.day + @fleet.days_after(convoy)) else today
+  stays_up = previous?.site.id == show.site.id and busy_through >= first_day
+  if stays_up or current.has_set_out_for(first_day, today) { return none }
+  travel_days = @fleet.travel_days(convoy, previous?.site else @fleet.home(), show.site)
+  arrives = max(busy_through, today) + 1 + travel_days
+  if arrives > first_day { arrives - first_day } else { none }
 }
