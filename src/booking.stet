@@ -4,7 +4,8 @@ import ./dates { Day }
 import ./fleet { Fleet }
 import ./itinerary { Show }
 import ./past
-import ./plan { Plan, Refusal }
+import ./plan { Plan }
+import ./refusal { Refusal }
 import ./state { Slot, Slots, State, Tour, TourKey }
 
 // Whether the tour may have this day.

@@ -7,7 +7,6 @@ import ./access { Viewer }
 import ./booking
 import ./dates { Day }
 import ./fleet { HaulDays }
-import ./shows
 import ./state { database, State, Venues }
 
 pub fn add_routes(edit router: http.Router<Text>) {
@@ -76,7 +75,7 @@ pub fn correct(edit state: State, viewer: Viewer, id: Str, haul: Haul, today: Da
   tour = access.tour(state, viewer, id)
   haul.check_ends_exist(state.venues)
   plan = tour.plan.with_haul(haul.from, haul.to, haul.days, today) catch refusal {
-    fail shows.refused(refusal)
+    fail refusal.to_error()
   }
 
   booking.save(edit state, viewer.key(id), tour, plan)

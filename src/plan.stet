@@ -6,21 +6,11 @@ import ./fleet { Convoy, Fleet, HaulDays }
 import ./itinerary { Itinerary, Show, Stay }
 import ./leapfrog
 import ./past
+import ./refusal { Refusal }
 import ./too_late
 
 pub const max_shows = 500
 pub const max_known_hauls = 1_000
-
-pub type Refusal =
-  | not_approved
-  | venue_unavailable
-  | date_taken
-  | too_many_shows
-  | too_many_hauls
-  | too_late
-  | band_cannot_arrive
-  | sound_cannot_arrive
-  | no_stage
 
 pub type Plan {
   pub readonly fleet: Fleet,

@@ -3,7 +3,8 @@ import ./dates { Day }
 import ./fleet { Convoy, Fleet, HaulDays, StageCount }
 import ./itinerary { Itinerary, Show }
 import ./leapfrog
-import ./plan { max_known_hauls, max_shows, Plan, Refusal }
+import ./plan { max_known_hauls, max_shows, Plan }
+import ./refusal { Refusal }
 import ./too_late
 
 pub data Routing {

@@ -337,7 +337,7 @@ pub fn confirm(
       booking.save(edit state, key, tour, plan)
       shows.list_of(plan)
     }
-    :unplayable(problems) => fail shows.refused(problems[0].refusal)
+    :unplayable(problems) => fail problems[0].refusal.to_error()
   }
 }
 

@@ -9,29 +9,14 @@ import ./access { Viewer }
 import ./booking
 import ./dates { Day }
 import ./itinerary { Show }
-import ./plan { Plan, Refusal }
+import ./plan { Plan }
+import ./refusal { Refusal }
 import ./state { database, site_of, State }
 
 pub fn add_routes(edit router: http.Router<Text>) {
   router.write("POST /tours/:id/shows", request_show)
   router.read("GET /tours/:id/shows", list)
   router.write("DELETE /tours/:id/shows/:date", request_cancellation)
-}
-
-table explanation(refusal: Refusal) -> error.Sentence {
-  :not_approved        => "The venue's manager hasn't approved you."
-  :venue_unavailable   => "The venue isn't free on every day from first delivery to final removal."
-  :date_taken          => "The tour already has a show on that date."
-  :too_many_shows      => "The tour has too many shows."
-  :too_many_hauls      => "The tour has travel times for too many hauls."
-  :too_late            => "That would change what a convoy does today, or has already done."
-  :band_cannot_arrive  => "The band couldn't reach every show in time."
-  :sound_cannot_arrive => "The sound equipment couldn't reach every show in time."
-  :no_stage            => "The stages couldn't be dismantled, hauled and rebuilt in time."
-}
-
-pub fn refused(refusal: Refusal) -> error.Error {
-  error.conflict(explanation(refusal), code: "{refusal}")
 }
 
 pub data ShowView is Json {
@@ -76,12 +61,12 @@ pub fn confirm(edit state: State, viewer: Viewer, id: Str, new: NewShow, today: 
   tour = access.tour(state, viewer, id)
   site = error.check_field("venue", site_of(state.venues, new.venue), "isn't a venue")
   if not access.may_book(state.venues, state.approvals, viewer, site.id) {
-    fail refused(:not_approved)
+    fail Refusal.not_approved.to_error()
   }
 
   show = Show { site, day: new.date.day_number() }
   plan = booking.propose(state.slots, viewer.key(id), tour.plan, show, today) catch refusal {
-    fail refused(refusal)
+    fail refusal.to_error()
   }
 
   booking.save(edit state, viewer.key(id), tour, plan)
@@ -120,6 +105,6 @@ pub fn cancel(edit state: State, viewer: Viewer, id: Str, date: Date, today: Day
 
   tour = access.tour(state, viewer, id)
   show = error.found(tour.plan.shows.first_where(other => other.day == date.day_number()))
-  plan = tour.plan.without_show(show.day, today) catch refusal { fail refused(refusal) }
+  plan = tour.plan.without_show(show.day, today) catch refusal { fail refusal.to_error() }
   booking.save(edit state, viewer.key(id), tour, plan)
 }
