@@ -26,12 +26,8 @@ pub fn is_available(slots: Slots, key: TourKey, fleet: Fleet, show: Show) -> Boo
     if show.needs(fleet, :stage, show.site.id, day) { is_open(slots, key, (show.site.id, day)) }
   }
 
-  for day in show.day - fleet.days_before(:stage)..=show.day + fleet.days_after(:stage) {
-    slot = slots.get((show.site.id, day))
-    if slot != :free and slot != :held(key) { return false }
-  }
-
-  true
+  (first, last) = days_needed(fleet, show)
+  first_missing_day(slots, key, show.site.id, first, last) is none
 }
 
 // The days that the show needs its venue for and the tour may not have, in order.
@@ -42,13 +38,38 @@ pub fn missing_days(slots: Slots, key: TourKey, fleet: Fleet, show: Show) -> Lis
         and not is_open(slots, key, (show.site.id, day)))
   }
 
-  var missing = List<Day>()
-  for day in show.day - fleet.days_before(:stage)..show.day + fleet.days_after(:stage) + 1 {
-    slot = slots.get((show.site.id, day))
-    if slot != :free and slot != :held(key) { missing.push(day) }
+  (first, last) = days_needed(fleet, show)
+  var missing = List<Day>(), from = first
+  while first_missing_day(slots, key, show.site.id, from, last) is some(day) {
+    missing.push(day)
+    from = day + 1
   }
 
   missing
+}
+
+// The days of the first delivery and the final removal.
+fn days_needed(fleet: Fleet, show: Show) -> (Day, Day) {
+  (show.day - fleet.days_before(:stage), show.day + fleet.days_after(:stage))
+}
+
+// The first of these days that the tour may not have. It reads no further, which a search for extra
+// dates relies on, since that asks about every day at every venue.
+fn first_missing_day(slots: Slots, key: TourKey, venue_id: Str, first: Day, last: Day) -> Day? {
+  claim if result is some(day) {
+    first <= day <= last and not is_open(slots, key, (venue_id, day))
+  }
+
+  claim every day: Day {
+    if first <= day < (result else last + 1) { is_open(slots, key, (venue_id, day)) }
+  }
+
+  for day in first..=last {
+    slot = slots.get((venue_id, day))
+    if slot != :free and slot != :held(key) { return day }
+  }
+
+  none
 }
 
 // Returns the tour's plan with one more show, or fails with a Refusal. It changes nothing.
