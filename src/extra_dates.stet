@@ -6,14 +6,13 @@ import server/http { Request, SignedIn }
 import server/store
 import server/verbs { Verbs }
 import ./access { Viewer }
+import ./booker { Booker }
 import ./booking
 import ./dates { Day, Period }
 import ./fleet { Site }
 import ./itinerary { Show }
 import ./plan { Plan }
-import ./state {
-  Approvals, database, is_allowed_at, site_of, Slots, State, TourKey, venue_name, Venues,
-}
+import ./state { database, site_of, State, venue_name }
 
 pub fn add_routes(edit router: http.Router<Text>) {
   router.read("GET /tours/:id/extra-dates", search)
@@ -36,22 +35,12 @@ fn search(caller: SignedIn<Text>, request: Request, id: Str, query: Search) -> E
 pub fn search_for(state: State, viewer: Viewer, id: Str, query: Search, today: Day) -> ExtraDates {
   days = Period { from: query.from, through: query.through }.days()
   plan = access.tour(state, viewer, id).plan
-  find(state.venues, state.approvals, state.slots, viewer, viewer.key(id), plan, query, days, today)
+  find(Booker(state, viewer, id), plan, query, days, today)
 }
 
-fn find(
-  venues: Venues,
-  approvals: Approvals,
-  slots: Slots,
-  viewer: Viewer,
-  key: TourKey,
-  plan: Plan,
-  query: Search,
-  days: (Day, Day),
-  today: Day,
-) -> ExtraDates {
+fn find(booker: Booker, plan: Plan, query: Search, days: (Day, Day), today: Day) -> ExtraDates {
   claim if succeeds {
-    every offered in result.venues { is_allowed_at(venues, approvals, offered.venue, viewer.id()) }
+    every offered in result.venues { booker.is_allowed_at(offered.venue) }
   }
 
   (first, last) = days
@@ -60,19 +49,19 @@ fn find(
     none => {
       work_per_venue = (last - first + 1) * (plan.shows.size + 1)
       page_size = min(work_per_page.ceil_div(work_per_venue), max_venues_per_page)
-      venues.all().page<Text>(query.cursor, page_size, (venue_id, _) => venue_id)
+      booker.venues.all().page<Text>(query.cursor, page_size, (venue_id, _) => venue_id)
     }
   }
 
   var found = List<VenueDates>()
   for venue_id in page.items {
-    site = error.check_field("venue", site_of(venues, venue_id), "isn't a venue")
-    if not access.may_book(venues, approvals, viewer, venue_id) { continue }
-    workable = workable_days(slots, key, plan, site, first, last, today)
+    site = error.check_field("venue", site_of(booker.venues, venue_id), "isn't a venue")
+    if not booker.may_book(venue_id) { continue }
+    workable = workable_days(booker, plan, site, first, last, today)
     if workable.is_empty() { continue }
     found.push(VenueDates {
       venue: venue_id,
-      venue_name: venue_name(venues, venue_id),
+      venue_name: venue_name(booker.venues, venue_id),
       dates: workable.map(day => dates.date_of(day)),
     })
   }
@@ -81,8 +70,7 @@ fn find(
 }
 
 fn workable_days(
-  slots: Slots,
-  key: TourKey,
+  booker: Booker,
   plan: Plan,
   site: Site,
   first: Day,
@@ -93,12 +81,15 @@ fn workable_days(
   claim every day: Day {
     result.has(day)
       == (first <= day <= last
-        and booking.propose(slots, key, plan, Show { site, day }, today) succeeds)
+        and booking.propose(booker.slots, booker.key, plan, Show { site, day }, today) succeeds)
   }
 
   var workable = List<Day>()
   for day in first..last + 1 {
-    _ = booking.propose(slots, key, plan, Show { site, day }, today) catch _ { continue }
+    _ = booking.propose(booker.slots, booker.key, plan, Show { site, day }, today) catch _ {
+      continue
+    }
+
     workable.push(day)
   }
 

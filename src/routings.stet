@@ -6,6 +6,7 @@ import server/http { Request, Response, SignedIn }
 import server/private_rows { Reader }
 import server/verbs { Verbs }
 import ./access { Viewer }
+import ./booker { Booker }
 import ./booking
 import ./convoys { ItineraryView }
 import ./dates { Day }
@@ -16,7 +17,7 @@ import ./past
 import ./plan { Plan }
 import ./routing { Draft, Problem, Routing }
 import ./shows { NewShow, ShowList, ShowView }
-import ./state { Approvals, database, is_allowed_at, site_of, Slots, State, TourKey, Venues }
+import ./state { database, site_of, State, Venues }
 
 const max_entries = 200
 
@@ -149,16 +150,7 @@ data Verdict { outcome: Outcome, stages_needed: Int? = none }
 type Outcome = playable(Plan) | unplayable(List<Problem>)
 
 // Both routes go by this. It changes nothing.
-fn judge(
-  venues: Venues,
-  approvals: Approvals,
-  slots: Slots,
-  viewer: Viewer,
-  key: TourKey,
-  plan: Plan,
-  changes: Changes,
-  today: Day,
-) -> Verdict {
+fn judge(booker: Booker, plan: Plan, changes: Changes, today: Day) -> Verdict {
   claim if succeeds and result.outcome is :playable(new) { changes.are_made(plan, new) }
   claim if succeeds and result.outcome is :playable(new) {
     every day: (Text, Day) {
@@ -176,18 +168,21 @@ fn judge(
     identical(new.fleet, Fleet { ..plan.fleet, stages, known_hauls })
   }
 
-  claim if succeeds and result.outcome is :playable(new) { booking.has_room(slots, key, plan, new) }
+  claim if succeeds and result.outcome is :playable(new) {
+    booking.has_room(booker.slots, booker.key, plan, new)
+  }
+
   claim if succeeds and result.outcome is :playable(new) {
     every show in new.shows {
       plan.shows.has(show)
-        or (venues.row(show.site.id)?.place == show.site.place
-          and is_allowed_at(venues, approvals, show.site.id, viewer.id()))
+        or (booker.venues.row(show.site.id)?.place == show.site.place
+          and booker.is_allowed_at(show.site.id))
     }
   }
 
-  routing = changes.read(venues, plan)
+  routing = changes.read(booker.venues, plan)
   draft = Draft(plan, routing, today) catch stop { return Verdict { outcome: :unplayable([stop]) } }
-  var problems = venue_problems(venues, approvals, slots, viewer, key, plan.fleet, draft.new_shows)
+  var problems = venue_problems(booker, plan.fleet, draft.new_shows)
   travel = draft.travel(plan, today)
   outcome: Outcome = if problems.is_empty() and travel.problems.is_empty() {
     :playable(plan.replanned(draft.fleet, draft.shows, today) catch _ {
@@ -202,29 +197,19 @@ fn judge(
   Verdict { outcome, stages_needed: travel.stages_needed }
 }
 
-fn venue_problems(
-  venues: Venues,
-  approvals: Approvals,
-  slots: Slots,
-  viewer: Viewer,
-  key: TourKey,
-  fleet: Fleet,
-  new_shows: [Show],
-) -> List<Problem> {
+fn venue_problems(booker: Booker, fleet: Fleet, new_shows: [Show]) -> List<Problem> {
   claim result.is_empty() == every show in new_shows {
-    is_allowed_at(venues, approvals, show.site.id, viewer.id()) and every day: Day {
+    booker.is_allowed_at(show.site.id) and every day: Day {
       if show.needs(fleet, :stage, show.site.id, day) {
-        booking.is_open(slots, key, (show.site.id, day))
+        booking.is_open(booker.slots, booker.key, (show.site.id, day))
       }
     }
   }
 
   new_shows.filter_map(show => {
-    if not access.may_book(venues, approvals, viewer, show.site.id) {
-      return Problem.of(show, :not_approved)
-    }
+    if not booker.may_book(show.site.id) { return Problem.of(show, :not_approved) }
 
-    days = booking.missing_days(slots, key, fleet, show)
+    days = booking.missing_days(booker.slots, booker.key, fleet, show)
     if days.is_empty() { none } else { Problem { ..Problem.of(show, :venue_unavailable), days } }
   })
 }
@@ -262,16 +247,7 @@ fn request_trial(caller: SignedIn<Text>, request: Request, id: Str, changes: Cha
 
 pub fn trial_for(state: State, viewer: Viewer, id: Str, changes: Changes, today: Day) -> Trial {
   current = access.tour(state, viewer, id).plan
-  Verdict { outcome, stages_needed } = judge(
-    state.venues,
-    state.approvals,
-    state.slots,
-    viewer,
-    viewer.key(id),
-    current,
-    changes,
-    today,
-  )
+  Verdict { outcome, stages_needed } = judge(Booker(state, viewer, id), current, changes, today)
 
   match outcome {
     :playable(plan) => Trial {
@@ -329,12 +305,11 @@ pub fn confirm(
     }
   }
 
-  (key, tour) = (viewer.key(id), access.tour(state, viewer, id))
-  verdict =
-    judge(state.venues, state.approvals, state.slots, viewer, key, tour.plan, changes, today)
+  tour = access.tour(state, viewer, id)
+  verdict = judge(Booker(state, viewer, id), tour.plan, changes, today)
   match verdict.outcome {
     :playable(plan) => {
-      booking.save(edit state, key, tour, plan)
+      booking.save(edit state, viewer.key(id), tour, plan)
       shows.list_of(plan)
     }
     :unplayable(problems) => fail problems[0].refusal.to_error()
