@@ -1,7 +1,7 @@
 import random
 import ./fleet { Site, StageCount }
 import ./model { Booking, Diary, Haul, Terms }
-import ./routing { Draft, Problem, Routing }
+import ./draft { Draft, Problem, Routing }
 import ./samples { fleet_of, site }
 
 fn show(longitude: Int, day: Day) -> Show { Show { site: site(longitude), day } }

@@ -16,7 +16,7 @@ import ./state { Slots, State, Tour, TourKey }
 
 // Every route under /tours/:id, and one day of a venue's holds. Add a case for each new one.
 pub type Question =
-  | confirm(shows.NewShow)
+  | confirm(shows.NamedShow)
   | cancel(Date)
   | correct(hauls.Haul)
   | trial(routings.Changes)

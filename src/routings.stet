@@ -15,8 +15,8 @@ import ./hauls { Haul }
 import ./itinerary { Show }
 import ./past
 import ./plan { Plan }
-import ./routing { Draft, Problem, Routing }
-import ./shows { NewShow, ShowList, ShowView }
+import ./draft { Draft, Problem, Routing }
+import ./shows { NamedShow, ShowList, ShowView }
 import ./state { database, site_of, State, Venues }
 
 const max_entries = 200
@@ -35,19 +35,19 @@ pub fn add_routes(edit router: http.Router<Text>) {
 }
 
 // Whichever show is on that date, or only one that's at that venue.
-pub type Cancellation = on(Date) | at(NewShow)
+pub type Cancellation = on(Date) | at(NamedShow)
 
 pub Cancellation is Json { tag = :untagged }
 
 // A Routing as clients send it.
 pub data Changes is Json {
   cancel: List<Cancellation> = [],
-  add: List<NewShow> = [],
+  add: List<NamedShow> = [],
   hauls: List<Haul> = [],
   stages: StageCount? = none,
 }
 
-spec fn asks_for(new: NewShow, show: Show) -> Bool {
+spec fn asks_for(new: NamedShow, show: Show) -> Bool {
   show.site.id == new.venue and show.day == new.date.day_number()
 }
 

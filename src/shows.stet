@@ -38,15 +38,16 @@ fn view(plan: Plan, show: Show) -> ShowView {
   }
 }
 
-pub data NewShow is Json { venue: Text, date: Date }
+// A show as clients name it, to book it or to cancel it in a routing.
+pub data NamedShow is Json { venue: Text, date: Date }
 
-fn request_show(caller: SignedIn<Text>, request: Request, id: Str, new: NewShow) -> Response {
+fn request_show(caller: SignedIn<Text>, request: Request, id: Str, new: NamedShow) -> Response {
   database.write(request, caller, (state, tx) => {
     Created(confirm(edit state, access.writer_for(tx), id, new, dates.day_of(tx.now))).respond()
   })
 }
 
-pub fn confirm(edit state: State, viewer: Viewer, id: Str, new: NewShow, today: Day) -> ShowView {
+pub fn confirm(edit state: State, viewer: Viewer, id: Str, new: NamedShow, today: Day) -> ShowView {
   // A show that's confirmed is saved, for the venue and the date that were asked for.
   claim if succeeds {
     state.tours.row(viewer.key(id)) is some(saved) and every reader: Reader {

@@ -1,4 +1,4 @@
-// A set of changes to one tour, and what would keep its convoys from playing the result.
+// The tour that a routing would leave, and what would keep its convoys from playing it.
 import ./dates { Day }
 import ./fleet { Convoy, Fleet, HaulDays, StageCount }
 import ./itinerary { Itinerary, Show }
@@ -7,6 +7,7 @@ import ./plan { max_known_hauls, max_shows, Plan }
 import ./refusal { Refusal }
 import ./too_late
 
+// A set of changes to one tour.
 pub data Routing {
   cancel: List<Day> = [],
   add: List<Show> = [],
