@@ -15,12 +15,13 @@ import ./accounts
 import ./convoys
 import ./extra_dates
 import ./hauls
-import ./privacy
+import ./privacy  // so that it's proved
 import ./promoters
 import ./routings
 import ./shows
 import ./state { database }
 import ./tours
+import ./trial_proof  // so that it's proved
 import ./venues
 
 // A tour that isn't on sale yet is a secret, and so is a venue's list of promoters. So a saved one

@@ -4,6 +4,7 @@ import time { Date }
 import server/private_rows { Private }
 import ./access { Hold, Viewer }
 import ./booking
+import ./changes { Changes }
 import ./convoys
 import ./dates { Day }
 import ./extra_dates
@@ -19,8 +20,8 @@ pub type Question =
   | confirm(shows.NamedShow)
   | cancel(Date)
   | correct(hauls.Haul)
-  | trial(routings.Changes)
-  | reroute(routings.Changes)
+  | trial(Changes)
+  | reroute(Changes)
   | shows
   | hauls
   | itinerary
