@@ -84,156 +84,192 @@ pub spec fn is_allowed_at(
   }
 }
 
+// ## The rules
+
 pub State is saved_state.Stored {
   keeps_members = true
 
   // This runs after every change, whichever route made it. If a rule is broken, nothing is saved.
+  // Each `proved require` has it proved that no route can break that rule, and has to stay in this
+  // function for that.
   fn rules(before: State, after: State, edit tx: Tx) {
-    State { venues, slots, tours, approvals } = after
+    // Only a tour's promoter changes it or its holds, so the rules read the tours as them. Their
+    // functions are handed this reader, and make none of their own for a tour.
+    reader = private_rows.read_as(tx.user_id)
+    today = dates.day_of(tx.now)
 
-    // Confirmed shows depend on where their venues are.
-    venues_are_fixed = venues.all_old_rows(before.venues, _ => false)
-      and venues.all_new_values(before.venues, venue => venue.manager, id => id == tx.user_id)
-    kept_venues = tx.keeps_rule("a venue keeps its place, and whoever added it", venues_are_fixed)
+    // Venues
+    kept_venues = tx.keeps_rule(
+      "a venue keeps its place, and whoever added it",
+      venues_are_fixed(before, after, tx.user_id),
+    )
     proved require kept_venues
 
-    only_own_lists = approvals.all_changes(before.approvals, (venue_id, _, now) => {
-      venues.get(venue_id)?.manager == tx.user_id and (now is none or now?.owner == tx.user_id)
-    })
-
-    kept_lists =
-      tx.keeps_rule("only its manager changes a venue's list, and it stays theirs", only_own_lists)
+    // Who may book
+    kept_lists = tx.keeps_rule(
+      "only its manager changes a venue's list, and it stays theirs",
+      only_own_lists_change(before, after, tx.user_id),
+    )
     proved require kept_lists
 
-    lists_change_alone = approvals.all_changes(before.approvals, (_, _, _) => {
-      tours.all_old_rows(before.tours, _ => false) and slots.all_old_rows(before.slots, _ => false)
-    })
-
-    kept_bookings =
-      tx.keeps_rule("changing a list takes away no show and no day", lists_change_alone)
+    kept_bookings = tx.keeps_rule(
+      "changing a list takes away no show and no day",
+      lists_change_alone(before, after),
+    )
     proved require kept_bookings
 
-    days_change_fairly = slots.all_changes(
-      before.slots,
-      ((venue_id, _), was, now) => match (was, now) {
-        (none, some(:free)) | (some(:free), none) => venues.get(venue_id)?.manager == tx.user_id
-        (some(:free), some(:held(key))) | (some(:held(key)), some(:free)) => key.0 == tx.user_id
-        else => was == now
-      },
+    kept_allowed = tx.keeps_rule(
+      "a new show is at a venue that allows its promoter",
+      shows_are_allowed(before, after, reader),
     )
+    proved require kept_allowed
 
+    // Days
     kept_days = tx.keeps_rule(
       "a day is only held if its manager offered it, and only its holder gives it up",
-      days_change_fairly,
+      days_change_fairly(before, after, tx.user_id),
     )
     proved require kept_days
 
-    only_own_tours = tours.all_changes(before.tours, ((promoter, _), _, stored) => {
-      promoter == tx.user_id and stored?.owner == tx.user_id
-    })
-
-    kept_tours =
-      tx.keeps_rule("only its promoter changes a tour, and it stays theirs", only_own_tours)
-    proved require kept_tours
-
-    // Only a tour's promoter changes it or its holds, so the next rules read the tours as them.
-    reader = private_rows.read_as(tx.user_id)
-
-    needed_days_are_held = tours.all_changes(before.tours, (key, _, stored) => {
-      plan_in(stored, reader) is some(plan)
-        and plan.venue_days().all(venue_day => slots.get(venue_day) == :held(key))
-    })
-      and slots.all_changes(before.slots, (venue_day, was, now) => match was {
-        some(:held(key)) => was == now or not after.tour_needs(reader, key, venue_day)
-        else => true
-      })
-
-    kept_needed = tx.keeps_rule("a tour holds every day that it needs", needed_days_are_held)
+    kept_needed = tx.keeps_rule(
+      "a tour holds every day that it needs",
+      needed_days_are_held(before, after, reader),
+    )
     proved require kept_needed
 
-    held_days_are_needed = slots.all_changes(before.slots, (venue_day, was, now) => match now {
-      some(:held(key)) => was == now or after.tour_needs(reader, key, venue_day)
-      else => true
-    })
-      and tours.all_changes(before.tours, (key, was, now) => {
-        old_plan = plan_in(was, reader) else return true
-        needed = plan_in(now, reader)?.venue_days() else return false
-        old_plan.venue_days().all(day => needed.has(day) or slots.get(day) != :held(key))
-      })
-
-    kept_no_more = tx.keeps_rule("a tour holds no day that it doesn't need", held_days_are_needed)
+    kept_no_more = tx.keeps_rule(
+      "a tour holds no day that it doesn't need",
+      held_days_are_needed(before, after, reader),
+    )
     proved require kept_no_more
 
-    // Those two rules look at what has changed. This is what they're meant to add up to.
+    // Those two rules look at what has changed. This is what they're meant to add up to. The `if`
+    // leaves out state.tests, which breaks the rules on purpose. package.stet keeps any route from
+    // skipping it.
     if not tx.skips_proof {
       proved require if before.holds_match_plans() { after.holds_match_plans() }
     }
 
-    // A plan keeps a copy of each venue's place, from which its travel times come.
-    places_are_real = tours.all_changes(before.tours, (_, was, now) => {
-      old_shows = plan_in(was, reader)?.shows else []
-      plan_in(now, reader) is some(plan) and plan.shows.all(show => {
-        venues.get(show.site.id)?.place == show.site.place or old_shows.has(show)
-      })
-    })
+    // Tours
+    kept_tours = tx.keeps_rule(
+      "only its promoter changes a tour, and it stays theirs",
+      only_own_tours_change(before, after, tx.user_id),
+    )
+    proved require kept_tours
 
-    kept_places = tx.keeps_rule("a new show is planned for where its venue is", places_are_real)
+    kept_places = tx.keeps_rule(
+      "a new show is planned for where its venue is",
+      places_are_real(before, after, reader),
+    )
     proved require kept_places
 
-    shows_are_allowed = tours.all_changes(before.tours, ((promoter, _), was, now) => {
-      old_shows = plan_in(was, reader)?.shows else []
-      plan_in(now, reader) is some(plan) and plan.shows.all(show => {
-        allows(venues, approvals, show.site.id, promoter) or old_shows.has(show)
-      })
-    })
-
-    kept_allowed =
-      tx.keeps_rule("a new show is at a venue that allows its promoter", shows_are_allowed)
-    proved require kept_allowed
-
-    // The next rule reads the old itineraries with the new fleet's days of work.
-    fleets_are_fixed = tours.all_changes(before.tours, (_, was, now) => {
-      old_plan = plan_in(was, reader) else return true
-      new = plan_in(now, reader)?.fleet else return false
-      new == Fleet { ..old_plan.fleet, stages: new.stages, known_hauls: new.known_hauls }
-    })
-
-    kept_fleets =
-      tx.keeps_rule("a tour keeps its fleet, but for stages and hauls", fleets_are_fixed)
+    kept_fleets = tx.keeps_rule(
+      "a tour keeps its fleet, but for stages and hauls",
+      fleets_are_fixed(before, after, reader),
+    )
     proved require kept_fleets
 
-    past_is_fixed = tours.all_changes(before.tours, (_, was, now) => {
-      plan = plan_in(now, reader) else return false
-      today = dates.day_of(tx.now)
-      match plan_in(was, reader) {
-        some(old_plan) => past.is_kept(old_plan, plan, today)
-        none => plan.shows.is_empty() or past.is_kept(Plan(plan.fleet), plan, today)
-      }
-    })
-
-    kept_past = tx.keeps_rule("what a convoy has done stays done", past_is_fixed)
+    kept_past = tx.keeps_rule(
+      "what a convoy has done stays done",
+      past_is_fixed(before, after, reader, today),
+    )
     proved require kept_past
 
-    // A plan's claims on travel times leave out the trips that had arrived by its `as_of`.
-    none_is_postdated = tours.all_changes(before.tours, (_, _, now) => {
-      plan_in(now, reader) is some(plan) and plan.as_of <= dates.day_of(tx.now)
-    })
-
-    kept_dates = tx.keeps_rule("a trip isn't finished until it arrives", none_is_postdated)
+    kept_dates = tx.keeps_rule(
+      "a trip isn't finished until it arrives",
+      none_is_postdated(before, after, reader, today),
+    )
     proved require kept_dates
 
+    // Limits, which an honest request may go over
     tx.guard_rule(
       "a promoter has at most 1,000 tours",
-      tours.count_under(tx.user_id) <= max_tours_per_promoter,
+      after.tours.count_under(tx.user_id) <= max_tours_per_promoter,
       message: "You have too many tours.",
     )
 
     tx.guard_rule(
       "a manager has at most 100 venues",
-      venues.count_by(it => it.manager, tx.user_id) <= max_venues_per_manager,
+      after.venues.count_by(it => it.manager, tx.user_id) <= max_venues_per_manager,
       message: "You have too many venues.",
     )
   }
+}
+
+fn plan_in(stored: Private<Tour>?, reader: Reader) -> Plan? { (try stored).read(reader)?.plan }
+
+// ## Venues
+
+// Confirmed shows depend on where their venues are.
+fn venues_are_fixed(before: State, after: State, user_id: Str) -> Bool {
+  after.venues.all_old_rows(before.venues, _ => false)
+    and after.venues.all_new_values(before.venues, venue => venue.manager, id => id == user_id)
+}
+
+// ## Who may book
+
+fn only_own_lists_change(before: State, after: State, user_id: Str) -> Bool {
+  after.approvals.all_changes(before.approvals, (venue_id, _, now) => {
+    after.venues.get(venue_id)?.manager == user_id and (now is none or now?.owner == user_id)
+  })
+}
+
+fn lists_change_alone(before: State, after: State) -> Bool {
+  after.approvals.all_changes(before.approvals, (_, _, _) => {
+    after.tours.all_old_rows(before.tours, _ => false)
+      and after.slots.all_old_rows(before.slots, _ => false)
+  })
+}
+
+fn shows_are_allowed(before: State, after: State, reader: Reader) -> Bool {
+  after.tours.all_changes(before.tours, ((promoter, _), was, now) => {
+    old_shows = plan_in(was, reader)?.shows else []
+    plan_in(now, reader) is some(plan) and plan.shows.all(show => {
+      allows(after.venues, after.approvals, show.site.id, promoter) or old_shows.has(show)
+    })
+  })
+}
+
+// ## Days
+
+// Unless this is inline, the prover can't follow it through the loop in `withdraw_days`.
+inline fn days_change_fairly(before: State, after: State, user_id: Str) -> Bool {
+  State { venues, slots, .. } = after
+  slots.all_changes(before.slots, ((venue_id, _), was, now) => match (was, now) {
+    (none, some(:free)) | (some(:free), none) => venues.get(venue_id)?.manager == user_id
+    (some(:free), some(:held(key))) | (some(:held(key)), some(:free)) => key.0 == user_id
+    else => was == now
+  })
+}
+
+fn needed_days_are_held(before: State, after: State, reader: Reader) -> Bool {
+  after.tours.all_changes(before.tours, (key, _, stored) => {
+    plan_in(stored, reader) is some(plan)
+      and plan.venue_days().all(venue_day => after.slots.get(venue_day) == :held(key))
+  })
+    and after.slots.all_changes(before.slots, (venue_day, was, now) => match was {
+      some(:held(key)) => was == now or not after.tour_needs(reader, key, venue_day)
+      else => true
+    })
+}
+
+fn held_days_are_needed(before: State, after: State, reader: Reader) -> Bool {
+  after.slots.all_changes(before.slots, (venue_day, was, now) => match now {
+    some(:held(key)) => was == now or after.tour_needs(reader, key, venue_day)
+    else => true
+  })
+    and after.tours.all_changes(before.tours, (key, was, now) => {
+      old_plan = plan_in(was, reader) else return true
+      needed = plan_in(now, reader)?.venue_days() else return false
+      old_plan.venue_days().all(day => needed.has(day) or after.slots.get(day) != :held(key))
+    })
+}
+
+// A routing may change some 27,000 days, so this mustn't copy the tour, as `get` would.
+fn State.tour_needs(self, reader: Reader, key: TourKey, venue_day: (Text, Day)) -> Bool {
+  @tours.read(key, stored => {
+    stored.read(reader) is some(tour) and tour.plan.needs(venue_day.0, venue_day.1)
+  }) == true
 }
 
 // Each tour holds just the days that it needs, and no other day is held.
@@ -250,11 +286,46 @@ spec fn State.holds_match_plans(self) -> Bool {
 
 pub proof fn holds_match_plans_at_first() { claim State {}.holds_match_plans() }
 
-fn plan_in(stored: Private<Tour>?, reader: Reader) -> Plan? { (try stored).read(reader)?.plan }
+// ## Tours
 
-// A routing may change some 27,000 days, so this mustn't copy the tour, as `get` would.
-fn State.tour_needs(self, reader: Reader, key: TourKey, venue_day: (Text, Day)) -> Bool {
-  @tours.read(key, stored => {
-    stored.read(reader) is some(tour) and tour.plan.needs(venue_day.0, venue_day.1)
-  }) == true
+fn only_own_tours_change(before: State, after: State, user_id: Str) -> Bool {
+  after.tours.all_changes(before.tours, ((promoter, _), _, stored) => {
+    promoter == user_id and stored?.owner == user_id
+  })
+}
+
+// A plan keeps a copy of each venue's place, from which its travel times come.
+fn places_are_real(before: State, after: State, reader: Reader) -> Bool {
+  after.tours.all_changes(before.tours, (_, was, now) => {
+    old_shows = plan_in(was, reader)?.shows else []
+    plan_in(now, reader) is some(plan) and plan.shows.all(show => {
+      after.venues.get(show.site.id)?.place == show.site.place or old_shows.has(show)
+    })
+  })
+}
+
+fn fleets_are_fixed(before: State, after: State, reader: Reader) -> Bool {
+  after.tours.all_changes(before.tours, (_, was, now) => {
+    old_plan = plan_in(was, reader) else return true
+    new = plan_in(now, reader)?.fleet else return false
+    new == Fleet { ..old_plan.fleet, stages: new.stages, known_hauls: new.known_hauls }
+  })
+}
+
+// This reads the old itineraries with the new fleet's days of work, so it needs the rule on fleets.
+fn past_is_fixed(before: State, after: State, reader: Reader, today: Day) -> Bool {
+  after.tours.all_changes(before.tours, (_, was, now) => {
+    plan = plan_in(now, reader) else return false
+    match plan_in(was, reader) {
+      some(old_plan) => past.is_kept(old_plan, plan, today)
+      none => plan.shows.is_empty() or past.is_kept(Plan(plan.fleet), plan, today)
+    }
+  })
+}
+
+// A plan's claims on travel times leave out the trips that had arrived by its `as_of`.
+fn none_is_postdated(before: State, after: State, reader: Reader, today: Day) -> Bool {
+  after.tours.all_changes(before.tours, (_, _, now) => {
+    plan_in(now, reader) is some(plan) and plan.as_of <= today
+  })
 }
