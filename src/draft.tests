@@ -1,8 +1,7 @@
-import ./samples { fleet_of, site }
+import ./samples { fleet_of, show, site }
 
-fn show(longitude: Int, day: Day) -> Show { Show { site: site(longitude), day } }
-
-fn planned(shows: [Show]) -> Plan { Plan(fleet_of(2)).replanned(fleet_of(2), shows, 0) }
+// Plans all of the shows together, as a routing does, on two stages.
+fn planned_at_once(shows: [Show]) -> Plan { Plan(fleet_of(2)).replanned(fleet_of(2), shows, 0) }
 
 fn changing(cancel: List<Day>, add: List<Show>) -> Routing { Routing { cancel, add, stages: 2 } }
 
@@ -18,7 +17,7 @@ fn stop(plan: Plan, routing: Routing, today: Day) -> Problem? {
 }
 
 test "a show that's canceled and added again isn't new, even in the past, but a moved one is" {
-  plan = planned([show(1, 10), show(2, 30), show(3, 40)])
+  plan = planned_at_once([show(1, 10), show(2, 30), show(3, 40)])
   routing = changing([40, 10, 30], [show(3, 41), show(1, 10), show(4, 30)])
   draft = Draft(plan, routing, 12)
   expect draft.shows == [show(1, 10), show(4, 30), show(3, 41)]
@@ -26,7 +25,7 @@ test "a show that's canceled and added again isn't new, even in the past, but a 
 }
 
 test "the earliest date with two shows comes first, then the limits, and then the past" {
-  plan = planned(List.filled_by(499, i => show(1, 10 + i)))
+  plan = planned_at_once(List.filled_by(499, i => show(1, 10 + i)))
   var routing = changing([], [show(1, 700), show(2, 5), show(1, 700), show(1, 20)])
   for i in 0..=1_000 {
     routing.hauls[("a", "b{i}")] = HaulDays { stage: 1, sound: 1, band: 1 }
@@ -45,7 +44,7 @@ test "the earliest date with two shows comes first, then the limits, and then th
 }
 
 test "it's too late for a show of today's, even one that no convoy would notice" {
-  plan = planned([show(1, 10), show(1, 11), show(1, 13)])
+  plan = planned_at_once([show(1, 10), show(1, 11), show(1, 13)])
   routing = each(changing([11], []), changing([], [show(1, 12)]))
   day = routing.cancel.first() else 12
   expect stop(plan, routing, day)?.refusal == :too_late
@@ -54,7 +53,7 @@ test "it's too late for a show of today's, even one that no convoy would notice"
 
 test "it's too late to change where a convoy is going, or when it gets there" {
   // From the first show, the stage drives on days 35 and 36, the sound on 38 and the band on 39.
-  plan = planned([show(0, 20), show(2, 40)])
+  plan = planned_at_once([show(0, 20), show(2, 40)])
   same = HaulDays { stage: 2, sound: 1, band: 1 }
   (routing, today) = each(
     (changing([40], [show(-2, 40)]), 35),
@@ -80,7 +79,7 @@ fn short(late: Show, refusal: Refusal, days_short: Int) -> Problem {
 
 test "a convoy that should have left by today is short of days, and it isn't too late" {
   new = show(4, 12)  // The band drives for a day, and the sound for two.
-  expect travel(planned([]), [new], 11).problems == [
+  expect travel(planned_at_once([]), [new], 11).problems == [
     short(new, :band_cannot_arrive, 1),
     short(new, :sound_cannot_arrive, 3),
     Problem.of(new, :no_stage),
@@ -89,13 +88,13 @@ test "a convoy that should have left by today is short of days, and it isn't too
 
 test "a new show may leave an old one out of reach" {
   former = show(4, 20)
-  expect travel(planned([former]), [show(0, 18)], 0)
+  expect travel(planned_at_once([former]), [show(0, 18)], 0)
     == Travel { problems: [short(former, :sound_cannot_arrive, 2)], stages_needed: 2 }
 }
 
 test "a stage that has set out is needed from then on, along with those before it" {
   // The second stage sets out on day 9, and the first has nothing to do.
-  plan = planned([show(1, 10), show(2, 14)]).without_show(10, 0)
+  plan = planned_at_once([show(1, 10), show(2, 14)]).without_show(10, 0)
   today = each(8, 9, 99)
   expect travel(plan, [], today)
     == Travel { problems: [], stages_needed: if today < 9 { 1 } else { 2 } }

@@ -1,10 +1,10 @@
-import ./samples { fleet_of, site }
+import ./samples { fleet_of, show }
 
 // Each show is a longitude and a day. Each visit is the days of setting out, arriving and
 // finishing.
 fn visits_for(convoy: Convoy, shows: [(Int, Day)]) -> List<(Day, Day, Day)>? {
   fleet = fleet_of(1)
-  stays = stays_for(fleet, convoy, shows.map(((at, day)) => Show { site: site(at), day }))
+  stays = stays_for(fleet, convoy, shows.map(((at, day)) => show(at, day)))
   itinerary = try route(fleet, convoy, stays, Itinerary.idle(), 0)
   itinerary.visits.map(visit => (visit.sets_out, visit.stay.first_day, visit.stay.last_day))
 }

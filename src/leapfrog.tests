@@ -1,10 +1,9 @@
 import ./fleet { StageCount }
-import ./itinerary { Show }
-import ./samples { fleet_of, site }
+import ./samples { fleet_of, show, site }
 
 // Each show is a longitude and a day.
 fn stays_at(shows: [(Int, Day)]) -> List<Stay> {
-  itinerary.stays_for(fleet_of(1), :stage, shows.map(((at, day)) => Show { site: site(at), day }))
+  itinerary.stays_for(fleet_of(1), :stage, shows.map(((at, day)) => show(at, day)))
 }
 
 // `current` has the shows that each stage was going to.

@@ -2,18 +2,17 @@ import random
 import ./fleet { Site, StageCount }
 import ./model { Booking, Diary, Haul, Terms }
 import ./draft { Draft, Problem, Routing }
-import ./samples { fleet_of, site }
+import ./samples { fleet_of, show, site }
 
-fn show(longitude: Int, day: Day) -> Show { Show { site: site(longitude), day } }
-
-fn planned(stages: StageCount, shows: [Show]) -> Plan {
+// Books the shows one at a time, so their order decides which stages they get.
+fn booked_in_turn(stages: StageCount, shows: [Show]) -> Plan {
   var plan = Plan(fleet_of(stages))
   for next in shows { plan = plan.with_show(next, 0) }
   plan
 }
 
 test "a refusal says what can't arrive" {
-  plan = planned(1, [show(0, 20)])
+  plan = booked_in_turn(1, [show(0, 20)])
   expect plan.with_show(show(2, 20), 0) fails Refusal.date_taken
   expect plan.with_show(show(2, 21), 0) fails Refusal.band_cannot_arrive
   expect plan.with_show(show(2, 22), 0) fails Refusal.sound_cannot_arrive
@@ -22,13 +21,13 @@ test "a refusal says what can't arrive" {
 }
 
 test "a new show mustn't strand a later one" {
-  plan = planned(1, [show(0, 20)])
+  plan = booked_in_turn(1, [show(0, 20)])
   expect plan.with_show(show(2, 14), 0) fails Refusal.no_stage
   expect plan.with_show(show(2, 13), 0).shows.map(each_show => each_show.day) == [13, 20]
 }
 
 test "a night can be added to a stage that's up, until it starts to come down" {
-  plan = planned(2, [show(1, 20)])
+  plan = booked_in_turn(2, [show(1, 20)])
   expect plan.with_show(show(1, 23), 20).stages[0].visits[0].stay.last_day == 24
   expect plan.with_show(show(1, 23), 21) fails Refusal.too_late
   expect plan.with_show(show(1, 19), 16) fails Refusal.too_late
@@ -36,7 +35,7 @@ test "a night can be added to a stage that's up, until it starts to come down" {
 }
 
 test "a show can be canceled until its stage sets out, and a last night after that" {
-  plan = planned(1, [show(2, 20), show(2, 22)])  // The stage sets out on day 15.
+  plan = booked_in_turn(1, [show(2, 20), show(2, 22)])  // The stage sets out on day 15.
   expect plan.without_show(20, 14).stages[0].visits[0].sets_out == 17
   expect plan.without_show(20, 15) fails Refusal.too_late
   expect plan.without_show(22, 20).stages[0].visits[0].stay.last_day == 21
@@ -52,7 +51,7 @@ test "a night can't be canceled if the sound would then have been packed and set
 
 test "while a convoy is on the road, any other days for its haul are too late" {
   // From the first show, the stage drives on days 35 and 36, the sound on 38 and the band on 39.
-  plan = planned(1, [show(0, 20), show(2, 40)])
+  plan = booked_in_turn(1, [show(0, 20), show(2, 40)])
   (a, b, days) = (site(0).id, site(2).id, each(0, 3, 366))
   same = HaulDays { stage: 2, sound: 1, band: 1 }
   (today, other) = each(
@@ -73,7 +72,7 @@ fn shows_by_stage(plan: Plan) -> List<List<Day>> {
 }
 
 test "a run of nights keeps its stage when one is added or canceled" {
-  plan = planned(2, [show(9, 20), show(10, 40), show(10, 43), show(10, 46), show(9, 60)])
+  plan = booked_in_turn(2, [show(9, 20), show(10, 40), show(10, 43), show(10, 46), show(9, 60)])
   expect shows_by_stage(plan) == [[20, 40, 43, 46, 60], []]
   expect shows_by_stage(plan.without_show(40, 0)) == [[20, 43, 46, 60], []]
   expect shows_by_stage(plan.without_show(43, 0)) == [[20, 40, 46, 60], []]
@@ -81,7 +80,7 @@ test "a run of nights keeps its stage when one is added or canceled" {
 }
 
 test "a run of nights keeps its stage when both of its ends move, and a moved show doesn't" {
-  plan = planned(2, [show(4, 20), show(3, 23), show(3, 40), show(3, 43), show(3, 46)])
+  plan = booked_in_turn(2, [show(4, 20), show(3, 23), show(3, 40), show(3, 43), show(3, 46)])
   expect shows_by_stage(plan) == [[20], [23, 40, 43, 46]]
 
   // Without the show on day 23, the first stage is nearer than the second, which is at the depot.
@@ -92,17 +91,17 @@ test "a run of nights keeps its stage when both of its ends move, and a moved sh
 }
 
 test "a stage that's idle between two shows takes a new one nearby" {
-  plan = planned(2, [show(9, 20), show(9, 60), show(10, 40)])
+  plan = booked_in_turn(2, [show(9, 20), show(9, 60), show(10, 40)])
   expect shows_by_stage(plan) == [[20, 40, 60], []]
 }
 
 test "a stage that takes an earlier show keeps its later one" {
-  plan = planned(2, [show(3, 40), show(3, 10), show(-3, 17)])
+  plan = booked_in_turn(2, [show(3, 40), show(3, 10), show(-3, 17)])
   expect shows_by_stage(plan) == [[17, 40], [10]]
 }
 
 test "a stage can be added on the road, and sets out from the depot no sooner than tomorrow" {
-  plan = planned(1, [show(1, 10), show(2, 16)])
+  plan = booked_in_turn(1, [show(1, 10), show(2, 16)])
   expect plan.replanned(fleet_of(2), plan.shows + [show(4, 19)], 12) fails Refusal.no_stage
   larger = plan.replanned(fleet_of(2), plan.shows + [show(4, 20)], 12)
   expect larger.stages[0] == plan.stages[0] and larger.stages[1].visits[0].sets_out == 13
@@ -111,7 +110,7 @@ test "a stage can be added on the road, and sets out from the depot no sooner th
 }
 
 test "the last stage leaves its shows to the nearest of the others, which keep their own" {
-  plan = planned(3, [show(1, 12), show(2, 15), show(3, 18), show(3, 30), show(1, 33)])
+  plan = booked_in_turn(3, [show(1, 12), show(2, 15), show(3, 18), show(3, 30), show(1, 33)])
     .without_show(15, 0)
   expect shows_by_stage(plan) == [[12, 33], [], [18, 30]]
   smaller = plan.replanned(fleet_of(2), plan.shows, 0)
@@ -122,14 +121,14 @@ test "the last stage leaves its shows to the nearest of the others, which keep t
 
 test "a stage can't be given back once it has set out, even if another could take its place" {
   // The second stage sets out on day 18, and the first could on day 26.
-  plan = planned(2, [show(8, 20), show(9, 23), show(9, 30)]).without_show(23, 0)
+  plan = booked_in_turn(2, [show(8, 20), show(9, 23), show(9, 30)]).without_show(23, 0)
   expect shows_by_stage(plan) == [[20], [30]]
   expect shows_by_stage(plan.replanned(fleet_of(1), plan.shows, 17)) == [[20, 30]]
   expect plan.replanned(fleet_of(1), plan.shows, each(18, 27, 99)) fails Refusal.too_late
 }
 
 test "a tour has at most 500 shows" {
-  plan = planned(2, List.filled_by(500, i => show(i % 3, 10 + 4 * i)))
+  plan = booked_in_turn(2, List.filled_by(500, i => show(i % 3, 10 + 4 * i)))
   expect plan.with_show(show(0, 3_000), 0) fails Refusal.too_many_shows
 }
 
@@ -183,10 +182,10 @@ fn checked_diaries(plan: Plan, terms: Terms) -> List<Diary> {
   diaries
 }
 
-// A plan, and what the model knows of it.
-type Trial { plan: Plan, terms: Terms, today: Day = 0 }
+// Makes each change to both a plan and the model, and compares the two.
+type Harness { plan: Plan, terms: Terms, today: Day = 0 }
 
-fn Trial.new(terms: Terms) -> Trial {
+fn Harness.new(terms: Terms) -> Harness {
   own = Fleet {
     ..fleet_of(terms.stages),
     build_days: terms.build,
@@ -194,23 +193,23 @@ fn Trial.new(terms: Terms) -> Trial {
     dismantle_days: terms.dismantle,
   }
 
-  Trial { plan: Plan(own), terms }
+  Harness { plan: Plan(own), terms }
 }
 
 // What the convoys of these terms were to do. It's none if they lack a stage that has set out.
-fn Trial.so_far(self, terms: Terms) -> List<Diary>? {
+fn Harness.so_far(self, terms: Terms) -> List<Diary>? {
   diaries = checked_diaries(@plan, @terms)
   (try model.resized(diaries[..@terms.stages], terms.stages, @today)) + diaries[@terms.stages..]
 }
 
 // Whether the show has a stage that remains. One whose stage leaves is placed as a new one is.
-fn Trial.has_stage(self, next: Show, terms: Terms) -> Bool {
+fn Harness.has_stage(self, next: Show, terms: Terms) -> Bool {
   @plan.shows.has(next) and stage_for(@plan, next) < terms.stages
 }
 
 // The stages that could take the new one of these shows, if there is one, while each of the others
 // keeps the stage that it has.
-fn Trial.free_stages(self, shows: [Show], terms: Terms, so_far: [Diary]) -> List<Int> {
+fn Harness.free_stages(self, shows: [Show], terms: Terms, so_far: [Diary]) -> List<Int> {
   var free = List<Int>()
   for stage in 0..terms.stages {
     stage_of =
@@ -230,7 +229,7 @@ fn days_away(plan: Plan, terms: Terms, stage: Int, new: Show) -> Int {
 }
 
 // Expects no show to change its stage unless one has to, and a new one to get the nearest.
-fn Trial.check_choice(self, changed: Plan, terms: Terms, so_far: [Diary]) {
+fn Harness.check_choice(self, changed: Plan, terms: Terms, so_far: [Diary]) {
   kept = changed.shows.filter(next => @has_stage(next, terms))
   fixed = Map.of(kept, next => (next.day, stage_for(@plan, next)))
   if model.can_play(terms, bookings_of(changed.shows), so_far, @today, fixed) {
@@ -252,7 +251,7 @@ fn Trial.check_choice(self, changed: Plan, terms: Terms, so_far: [Diary]) {
 }
 
 // Expects several new shows to get the stages that they would one at a time, if that moves no show.
-fn Trial.check_as_if_booked_in_order(self, changed: Plan, kept: List<Show>) {
+fn Harness.check_as_if_booked_in_order(self, changed: Plan, kept: List<Show>) {
   var plan = @plan.replanned(changed.fleet, kept, @today) catch _ { return }
   if kept.any(next => stage_for(plan, next) != stage_for(@plan, next)) { return }
   for new in changed.shows.filter(next => not kept.has(next)) {
@@ -265,7 +264,7 @@ fn Trial.check_as_if_booked_in_order(self, changed: Plan, kept: List<Show>) {
 }
 
 // Expects the planner's `answer` to a request for these shows and terms to be the model's.
-fn Trial.settle(edit self, shows: [Show], terms: Terms, answer: Plan?) {
+fn Harness.settle(edit self, shows: [Show], terms: Terms, answer: Plan?) {
   so_far = @so_far(terms) else {
     expect answer is none
     return
@@ -280,11 +279,11 @@ fn Trial.settle(edit self, shows: [Show], terms: Terms, answer: Plan?) {
   @terms = terms
 }
 
-fn Trial.book(edit self, next: Show) {
+fn Harness.book(edit self, next: Show) {
   @settle(@plan.shows + [next], @terms, some(@plan.with_show(next, @today)) catch _ { none })
 }
 
-fn Trial.cancel(edit self, day: Day) {
+fn Harness.cancel(edit self, day: Day) {
   left = @plan.shows.filter(other => other.day != day)
   @settle(left, @terms, some(@plan.without_show(day, @today)) catch _ { none })
 }
@@ -297,7 +296,7 @@ fn days_of(haul: Haul) -> HaulDays {
   HaulDays { stage: haul.stage, sound: haul.sound, band: haul.band }
 }
 
-fn Trial.set_haul(edit self, haul: Haul) {
+fn Harness.set_haul(edit self, haul: Haul) {
   (from, to) = (from_id(haul), site(haul.to).id)
   answer = some(@plan.with_haul(from, to, days_of(haul), @today)) catch _ { none }
   hauls = @terms.hauls + [Haul { ..haul, given_on: @today }]
@@ -320,7 +319,7 @@ fn any_haul(edit rng: random.Rng) -> Haul {
 }
 
 // Books, cancels and sets hauls at random, while about five weeks pass.
-fn Trial.play(edit self, edit rng: random.Rng) {
+fn Harness.play(edit self, edit rng: random.Rng) {
   for _ in 0..70 {
     @today += rng.below(2)
     @book(show(any_venue(edit rng), @today + 1 + rng.below(1 + rng.below(30))))
@@ -342,15 +341,15 @@ test "as the days pass, a change is accepted exactly when the result can be play
   dismantle: FewWorkDays,
   seed: u64,
 ) {
-  var rng = random.new(seed), trial = Trial(Terms { stages, build, setup, dismantle })
+  var rng = random.new(seed), harness = Harness(Terms { stages, build, setup, dismantle })
 
   // Once the convoys have left the depot, it's too late for most hauls from there to matter.
-  for _ in 0..rng.below(8) { trial.set_haul(any_haul(edit rng)) }
-  trial.play(edit rng)
+  for _ in 0..rng.below(8) { harness.set_haul(any_haul(edit rng)) }
+  harness.play(edit rng)
 }
 
 // Makes several changes at once. They often add a night beside a show, or move one.
-fn Trial.reroute(edit self, edit rng: random.Rng, stages: StageCount) {
+fn Harness.reroute(edit self, edit rng: random.Rng, stages: StageCount) {
   var shows = @plan.shows.filter(other => other.day <= @today or rng.below(5) > 0)
   for _ in 0..rng.below(4) {
     near = rng.choice(@plan.shows) else show(0, 0)
@@ -385,7 +384,7 @@ fn Trial.reroute(edit self, edit rng: random.Rng, stages: StageCount) {
 
 // Returns what's wrong with a routing that leads to these shows and terms, and expects the model to
 // find just the same.
-fn Trial.checked_problems(self, routing: Routing, shows: [Show], terms: Terms) -> List<Problem> {
+fn Harness.checked_problems(self, routing: Routing, shows: [Show], terms: Terms) -> List<Problem> {
   (bookings, so_far) = (bookings_of(shows), checked_diaries(@plan, @terms))
   stages = so_far[..@terms.stages]
   is_too_late = model.resized(stages, terms.stages, @today) is none
@@ -431,17 +430,17 @@ test "a routing has just the model's problems, and is accepted exactly when it h
   dismantle: FewWorkDays,
   seed: u64,
 ) {
-  var rng = random.new(seed), trial = Trial(Terms { stages, build, setup, dismantle })
+  var rng = random.new(seed), harness = Harness(Terms { stages, build, setup, dismantle })
   for _ in 0..70 {
-    trial.today += rng.below(2)
-    adds_stage = trial.terms.stages < 3 and rng.below(20) == 0
-    trial.reroute(edit rng, trial.terms.stages + if adds_stage { 1 } else { 0 })
+    harness.today += rng.below(2)
+    adds_stage = harness.terms.stages < 3 and rng.below(20) == 0
+    harness.reroute(edit rng, harness.terms.stages + if adds_stage { 1 } else { 0 })
   }
 }
 
 // Expects the tour to be playable with the stages that a trial says it needs, and not with fewer,
 // and to keep its shows and its held days.
-fn Trial.check_stages_needed(self) {
+fn Harness.check_stages_needed(self) {
   draft = Draft(@plan, Routing { stages: @plan.fleet.stages }, @today)
   needed = draft.travel(@plan, @today).stages_needed else panic("its own stages will do")
   for stages in 1..=4 {
@@ -460,11 +459,11 @@ test "routings that give back stages and add them again agree with the model" (
   dismantle: FewWorkDays,
   seed: u64,
 ) {
-  var rng = random.new(seed), trial = Trial(Terms { stages: 3, build, setup, dismantle })
+  var rng = random.new(seed), harness = Harness(Terms { stages: 3, build, setup, dismantle })
   for _ in 0..50 {
-    if rng.below(4) == 0 { trial.today += 1 }
-    trial.reroute(edit rng, 1 + rng.below(3))
-    trial.check_stages_needed()
+    if rng.below(4) == 0 { harness.today += 1 }
+    harness.reroute(edit rng, 1 + rng.below(3))
+    harness.check_stages_needed()
   }
 }
 
@@ -476,26 +475,26 @@ test "the quickest and the slowest fleets agree with the model on every day near
     dismantle: each(1, 30),
   }
 
-  var trial = Trial(terms)
-  trial.set_haul(Haul { from: none, to: 6, stage: 0, sound: 9, band: 4 })
-  trial.set_haul(Haul { from: 3, to: 6, stage: 2, sound: 0, band: 0 })
-  trial.book(show(3, 120))
+  var harness = Harness(terms)
+  harness.set_haul(Haul { from: none, to: 6, stage: 0, sound: 9, band: 4 })
+  harness.set_haul(Haul { from: 3, to: 6, stage: 2, sound: 0, band: 0 })
+  harness.book(show(3, 120))
   venue = each(3, 6)
   for day in 1..200 {
-    trial.book(show(venue, day))
-    if day != 120 { trial.cancel(day) }
-    expect trial.plan.shows.size == 1
+    harness.book(show(venue, day))
+    if day != 120 { harness.cancel(day) }
+    expect harness.plan.shows.size == 1
   }
 }
 
 test "a haul that has begun can't be made longer, even to end in time for a later show" {
-  var trial = Trial(Terms { stages: 2, build: 1, setup: 0, dismantle: 1 })
-  trial.set_haul(Haul { from: -3, to: 3, stage: 9, sound: 0, band: 0 })
-  for next in [show(-3, 8), show(3, 13), show(3, 17)] { trial.book(next) }
-  trial.set_haul(Haul { from: -3, to: 3, stage: 0, sound: 0, band: 0 })
+  var harness = Harness(Terms { stages: 2, build: 1, setup: 0, dismantle: 1 })
+  harness.set_haul(Haul { from: -3, to: 3, stage: 9, sound: 0, band: 0 })
+  for next in [show(-3, 8), show(3, 13), show(3, 17)] { harness.book(next) }
+  harness.set_haul(Haul { from: -3, to: 3, stage: 0, sound: 0, band: 0 })
 
   // The second stage left the depot on day 9, and the first could take its place on day 13.
-  trial.today = 11
-  trial.set_haul(Haul { from: none, to: 3, stage: 7, sound: 0, band: 0 })
-  expect shows_by_stage(trial.plan) == [[8], [13, 17]]
+  harness.today = 11
+  harness.set_haul(Haul { from: none, to: 3, stage: 7, sound: 0, band: 0 })
+  expect shows_by_stage(harness.plan) == [[8], [13, 17]]
 }

@@ -1,11 +1,15 @@
-// Values that the planning tests share.
+// Values that the tests share.
+import ./dates { Day }
 import ./fleet { Fleet, Site, Speeds, StageCount }
 import ./geography { Place }
+import ./itinerary { Show }
 
 // The sites are on the equator, where a degree is a little over 111 km.
 pub fn site(longitude: Int) -> Site {
   Site { id: "venue {longitude}", place: Place { latitude: 0.0, longitude: F64(longitude) } }
 }
+
+pub fn show(longitude: Int, day: Day) -> Show { Show { site: site(longitude), day } }
 
 // In a day, a stage goes one degree, the sound goes two and the band goes ten. A stage arrives
 // three days before a show, and is gone one day after it.

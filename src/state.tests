@@ -68,9 +68,9 @@ test "only its manager changes a venue's list, and it stays theirs" {
   }
 }
 
-fn new_tour(promoter: Str) -> Private<Tour> {
-  Private(promoter, Tour { name: "Tour", plan: Plan(fleet_of(1)) })
-}
+fn tour_of(plan: Plan) -> Tour { Tour { name: "Tour", plan } }
+
+fn new_tour(promoter: Str) -> Private<Tour> { Private(promoter, tour_of(Plan(fleet_of(1)))) }
 
 test "only its promoter changes a tour, and it stays theirs" {
   expect is_allowed(State {}, "ann", state => state.tours.put(("ann", "t"), new_tour("ann")))
@@ -91,7 +91,7 @@ const anns_tour: TourKey = ("ann", "t")
 fn with_booking() -> State {
   var state = with_arena()
   for day in 1..=20 { state.slots.put(("arena", day), :free) }
-  tour = Tour { name: "Tour", plan: Plan(fleet_of(1)) }
+  tour = tour_of(Plan(fleet_of(1)))
   booking.save(edit state, anns_tour, tour, plan_for(10))
   state
 }
@@ -104,7 +104,7 @@ fn plan_for(day: Day) -> Plan {
 // Gives the promoter a new tour with one show, and holds these days for it, whatever they were.
 fn force(edit state: State, promoter: Str, show_day: Day, first: Day, last: Day) {
   key: TourKey = (promoter, "new")
-  state.tours.put(key, Private(promoter, Tour { name: "Tour", plan: plan_for(show_day) }))
+  state.tours.put(key, Private(promoter, tour_of(plan_for(show_day))))
   for day in first..=last { state.slots.put(("arena", day), :held(key)) }
 }
 
@@ -128,7 +128,7 @@ test "a tour holds every day that it needs, and no other" {
 
 test "what a convoy has done stays done" {
   today = each(6, 7)  // The stage arrives on day 7, from a depot next door.
-  tour = Tour { name: "Tour", plan: plan_for(10) }
+  tour = tour_of(plan_for(10))
   expect (today == 6) == is_allowed_on(today, with_booking(), "ann", state => {
     booking.save(edit state, anns_tour, tour, Plan(fleet_of(1)))
   })
@@ -139,7 +139,7 @@ test "a trip isn't finished until it arrives" {
   days = fleet.HaulDays { stage: 1, sound: 1, band: 1 }
   plan = plan_for(10).with_haul("a", "b", days, planned_on)
   expect (planned_on == 5) == is_allowed_on(5, with_booking(), "ann", state => {
-    state.tours.put(anns_tour, Private("ann", Tour { name: "Tour", plan }))
+    state.tours.put(anns_tour, Private("ann", tour_of(plan)))
   })
 }
 
@@ -149,41 +149,42 @@ test "a new tour has no past" {
     == is_allowed_on(today, with_booking(), "bo", state => force(edit state, "bo", 15, 12, 16))
 }
 
+// Adds the bowl, and returns Ann's plan with a second stage, which sets out for it on day 9.
+fn plan_second_stage(edit state: State) -> Plan {
+  state.venues.put("bowl", venue_of("meg", 1.0))
+  for day in 1..=20 { state.slots.put(("bowl", day), :free) }
+  bowl = site_of(state.venues, "bowl") else panic("it has a bowl")
+  booked = plan_for(10)
+  booked.replanned(fleet_of(2), booked.shows + [Show { site: bowl, day: 13 }], 0)
+}
+
 test "an added stage has no past" {
   var before = with_booking()
-  before.venues.put("bowl", venue_of("meg", 1.0))
-  for day in 1..=20 { before.slots.put(("bowl", day), :free) }
-  bowl = site_of(before.venues, "bowl") else panic("it has a bowl")
-  booked = Tour { name: "Tour", plan: plan_for(10) }
-  plan = booked.plan.replanned(fleet_of(2), booked.plan.shows + [Show { site: bowl, day: 13 }], 0)
-  today = each(8, 9)  // The second stage would set out on day 9.
+  (one_stage, two_stages) = (plan_for(10), plan_second_stage(edit before))
+  today = each(8, 9)
   expect (today == 8) == is_allowed_on(today, before, "ann", state => {
-    booking.save(edit state, anns_tour, booked, plan)
+    booking.save(edit state, anns_tour, tour_of(one_stage), two_stages)
   })
 }
 
 test "a stage that's given back has no past" {
   var before = with_booking()
-  before.venues.put("bowl", venue_of("meg", 1.0))
-  for day in 1..=20 { before.slots.put(("bowl", day), :free) }
-  bowl = site_of(before.venues, "bowl") else panic("it has a bowl")
-  booked = Tour { name: "Tour", plan: plan_for(10) }
-  plan = booked.plan.replanned(fleet_of(2), booked.plan.shows + [Show { site: bowl, day: 13 }], 0)
-  booking.save(edit before, anns_tour, booked, plan)
-  today = each(8, 9)  // The second stage would set out on day 9.
+  (one_stage, two_stages) = (plan_for(10), plan_second_stage(edit before))
+  booking.save(edit before, anns_tour, tour_of(one_stage), two_stages)
+  today = each(8, 9)
   expect (today == 8) == is_allowed_on(today, before, "ann", state => {
-    booking.save(edit state, anns_tour, Tour { name: "Tour", plan }, booked.plan)
+    booking.save(edit state, anns_tour, tour_of(two_stages), one_stage)
   })
 }
 
 test "a tour keeps its fleet, apart from its own times for hauls and its number of stages" {
   var before = State {}, hauled = fleet_of(2)
-  before.tours.put(anns_tour, Private("ann", Tour { name: "Tour", plan: Plan(fleet_of(2)) }))
+  before.tours.put(anns_tour, Private("ann", tour_of(Plan(fleet_of(2)))))
   hauled.known_hauls[("a", "b")] = fleet.HaulDays { stage: 1, sound: 1, band: 1 }
   slower = Fleet { ..fleet_of(each(1, 2, 3)), dismantle_days: 2 }
   changed = each(hauled, fleet_of(3), fleet_of(1), slower)
   expect (changed != slower) == is_allowed(before, "ann", state => {
-    state.tours.put(anns_tour, Private("ann", Tour { name: "Tour", plan: Plan(changed) }))
+    state.tours.put(anns_tour, Private("ann", tour_of(Plan(changed))))
   })
 }
 
@@ -194,7 +195,7 @@ test "changing a list takes away no show and no day" {
   expect changes_list != is_allowed(before, "meg", state => {
     if changes_list { state.approvals.put("arena", closed_by("meg")) }
     if cancels {
-      own = Tour { name: "Tour", plan: plan_for(15) }
+      own = tour_of(plan_for(15))
       booking.save(edit state, ("meg", "new"), own, Plan(fleet_of(1)))
     } else {
       state.slots.remove(("arena", 1))
@@ -210,7 +211,7 @@ test "a new show is at a venue that allows its promoter, and an old one may stay
     == (promoter == "meg" or promoter == "bo")
 
   // Ann's tour can change, but not by another night.
-  tour = Tour { name: "Tour", plan: plan_for(10) }
+  tour = tour_of(plan_for(10))
   hauled = tour.plan.with_haul("a", "b", fleet.HaulDays { stage: 1, sound: 1, band: 1 }, 0)
   longer = tour.plan.with_show(Show { site: tour.plan.shows[0].site, day: 11 }, 0)
   expect is_allowed(before, "ann", state => booking.save(edit state, anns_tour, tour, hauled))
