@@ -1,5 +1,5 @@
-// Takes the largest tour through each route of the built server, on real sockets and files.
-// PROGRAM is the server's path, and URL is its address.
+// Runs the largest tours, routings and lists through the built server, on real sockets and files,
+// and logs how long they take. PROGRAM is the server's path, and URL is its address.
 import exec
 import json { Json }
 import settings
@@ -18,27 +18,6 @@ const max_names = 100
 const max_entries = 200
 const max_venues = 100  // for one manager, and on one page
 
-// With a show every three days, this keeps eleven of the stages busy.
-const largest_tour = `
-  {"name": "Largest", "fleet": {"depot": {"latitude": 50, "longitude": 0},
-  "stages": 12, "build_days": 20, "sound_setup_days": 0, "dismantle_days": 10,
-  "km_per_day": {"stage": 500, "sound": 700, "band": 5000}}}
-  `
-
-// Each of its shows holds its venue for 68 days.
-const slowest_tour = `
-  {"name": "Slowest", "fleet": {"depot": {"latitude": 50, "longitude": 0},
-  "stages": 12, "build_days": 30, "sound_setup_days": 7, "dismantle_days": 30,
-  "km_per_day": {"stage": 500, "sound": 700, "band": 5000}}}
-  `
-
-// Each of its shows holds its venue for 3 days.
-const quickest_tour = `
-  {"name": "Quickest", "fleet": {"depot": {"latitude": 50, "longitude": 0},
-  "stages": 12, "build_days": 1, "sound_setup_days": 0, "dismantle_days": 1,
-  "km_per_day": {"stage": 500, "sound": 700, "band": 5000}}}
-  `
-
 data Show is Json { venue: Text, date: Date }
 data HaulDays is Json { stage: Int = 1, sound: Int = 0, band: Int = 0 }
 data Haul is Json { from: Text, to: Text, days: HaulDays = HaulDays {} }
@@ -53,9 +32,9 @@ fn start() -> exec.Child {
   server
 }
 
-fn after(days: Int) -> Date {
-  time.date(Clock.now()).plus_days(days) else panic("it's a date")
-}
+fn later(date: Date, days: Int) -> Date { date.plus_days(days) else panic("it's a date") }
+
+fn after(days: Int) -> Date { later(time.date(Clock.now()), days) }
 
 fn post(api: web.Client, path: Url, body: Str) {
   _ = api.post(path, :bytes("application/json", body))
@@ -81,6 +60,20 @@ fn add_venue(api: web.Client, number: Int) -> Text {
   }
 
   id
+}
+
+// Adds a tour with 12 stages, and these days of work.
+fn add_tour(api: web.Client, name: Str, build: Int, setup: Int, dismantle: Int) -> Text {
+  fleet = json
+    .object()
+    .object("depot", json.object().put("latitude", 50).put("longitude", 0))
+    .put("stages", 12)
+    .put("build_days", build)
+    .put("sound_setup_days", setup)
+    .put("dismantle_days", dismantle)
+    .object("km_per_day", json.object().put("stage", 500).put("sound", 700).put("band", 5_000))
+
+  api.post_json<Added>("/tours", json.object().put("name", name).object("fleet", fleet).finish()).id
 }
 
 // Closes the venues to all but the longest list of the longest names.
@@ -117,16 +110,63 @@ fn reroute(api: web.Client, tour: Str, routing: Routing, size: Int) {
   }
 }
 
+// ## The checks, in the order in which `main` runs them
+
+// A tour with as many shows and hauls as there can be.
+data FullTour { id: Text, venues: List<Text>, shows: List<Show> }
+
+// Books it a haul and a show at a time, at closed venues.
+fn book_full_tour(api: web.Client) -> FullTour {
+  var venues = List<Text>()
+  for number in 0..venue_count { venues.push(add_venue(api, number)) }
+  close(api, venues)
+
+  // With a show every three days, this keeps eleven of the stages busy.
+  id = add_tour(api, "Largest", build: 20, setup: 0, dismantle: 10)
+  for haul in hauls_between(venues, max_hauls) { post(api, "/tours/{id}/hauls", json.encode(haul)) }
+
+  (began, first_show) = (Clock.monotonic(), after(30))
+  shows = List.filled_by(max_shows, i => {
+    Show { venue: venues[i % venue_count], date: later(first_show, 3 * i) }
+  })
+
+  for show in shows { post(api, "/tours/{id}/shows", json.encode(show)) }
+  Log.line("confirmed {max_shows} shows in {Clock.monotonic() - began}")
+  FullTour { id, venues, shows }
+}
+
+fn FullTour.read_back(self, api: web.Client) {
+  read_list(api, "/tours/{@id}/shows", "shows", max_shows)
+  read_list(api, "/tours/{@id}/itinerary", "band", max_shows)
+  read_list(api, "/tours/{@id}/hauls", "hauls", max_hauls)
+  read_list(api, "/venues/{@venues[0]}/promoters", "promoters", max_names)
+  read_list(api, "/venues/{@venues[0]}/holds?from={after(1)}&through={after(366)}", "holds", 3)
+}
+
+// Moves every other one of the last 400 shows on by a day.
+fn FullTour.move_shows(self, api: web.Client, hauls: [Haul]) {
+  cancel = List.filled_by(max_entries, i => @shows[max_shows - 2 * max_entries + 2 * i])
+  add = cancel.map(show => Show { ..show, date: later(show.date, 1) })
+  reroute(api, @id, Routing { cancel, add, hauls: copy hauls }, max_shows)
+}
+
+fn FullTour.find_extra_dates(self, api: web.Client) {
+  // A full tour has no extra dates, so this makes room for one.
+  _ = api.request("/tours/{@id}/shows/{@shows[0].date}", web.Request { method: "DELETE" })
+  read_list(api, "/tours/{@id}/extra-dates?from={after(1)}&through={after(366)}", "venues", 3)
+}
+
 // Moves as many held days as a routing can, from ten new venues to ten others.
 fn move_slowest_tour(api: web.Client, hauls: [Haul]) {
-  tour = api.post_json<Added>("/tours", slowest_tour).id
+  // Each of its shows holds its venue for 68 days.
+  tour = add_tour(api, "Slowest", build: 30, setup: 7, dismantle: 30)
   first_show = after(45)
   var cancel = List<Show>()
   for _ in 0..2 {
     var venues = List<Text>()
     for _ in 0..10 { venues.push(add_venue(api, 0)) }
     add = List.filled_by(max_entries, i => {
-      Show { venue: venues[i % 10], date: first_show.plus_days(8 * i) else panic("it's a date") }
+      Show { venue: venues[i % 10], date: later(first_show, 8 * i) }
     })
 
     reroute(api, tour, Routing { cancel, add, hauls: copy hauls }, max_entries)
@@ -136,7 +176,8 @@ fn move_slowest_tour(api: web.Client, hauls: [Haul]) {
 
 // Gives back a stage that has all but one of a full tour's shows, and ten idle ones.
 fn give_back_stages(api: web.Client, hauls: [Haul]) {
-  tour = api.post_json<Added>("/tours", quickest_tour).id
+  // Each of its shows holds its venue for 3 days.
+  tour = add_tour(api, "Quickest", build: 1, setup: 0, dismantle: 1)
   (opening, residency) = (add_venue(api, 0), add_venue(api, 1))
   first = Show { venue: opening, date: after(28) }
   post(api, "/tours/{tour}/shows", json.encode(first))
@@ -167,52 +208,19 @@ fn main() {
   token = api.post_json<Joined>("/join", `{"name": "ann", "password": "a long password"}`).token
   api.auth = web.bearer_from_secret(copy token, url)
 
-  var venues = List<Text>()
-  for number in 0..venue_count { venues.push(add_venue(api, number)) }
-  close(api, venues)
-  tour = api.post_json<Added>("/tours", largest_tour).id
-  for haul in hauls_between(venues, max_hauls) {
-    post(api, "/tours/{tour}/hauls", json.encode(haul))
-  }
-
-  (began, first_show) = (Clock.monotonic(), after(30))
-  for i in 0..max_shows {
-    date = first_show.plus_days(3 * i) else panic("it's a date")
-    show = json.object().put("venue", venues[i % venue_count]).put("date", date)
-    post(api, "/tours/{tour}/shows", show.finish())
-  }
-
-  Log.line("confirmed {max_shows} shows in {Clock.monotonic() - began}")
+  tour = book_full_tour(api)
 
   // The shows are really on the disk.
   _ = exec.stop(server, :kill, 0s)
   server = start()
-  read_list(api, "/tours/{tour}/shows", "shows", max_shows)
-  read_list(api, "/tours/{tour}/itinerary", "band", max_shows)
-  read_list(api, "/tours/{tour}/hauls", "hauls", max_hauls)
-  read_list(api, "/venues/{venues[0]}/promoters", "promoters", max_names)
-  (from, through) = (after(1), after(366))
-  read_list(api, "/venues/{venues[0]}/holds?from={from}&through={through}", "holds", 3)
+  tour.read_back(api)
 
-  // This moves every other one of the last 400 shows on by a day.
-  var routing = Routing { cancel: [], add: [], hauls: hauls_between(venues, max_entries) }
-  for i in max_shows - 2 * max_entries..max_shows by 2 {
-    date = first_show.plus_days(3 * i) else panic("it's a date")
-    routing.cancel.push(Show { venue: venues[i % venue_count], date })
-    routing.add.push(Show {
-      venue: venues[i % venue_count],
-      date: date.plus_days(1) else panic("it's a date"),
-    })
-  }
-
-  reroute(api, tour, routing, max_shows)
-
-  // A full tour has no extra dates, so this makes room for one.
-  _ = api.request("/tours/{tour}/shows/{first_show}", web.Request { method: "DELETE" })
-  read_list(api, "/tours/{tour}/extra-dates?from={from}&through={through}", "venues", 3)
-
-  move_slowest_tour(api, routing.hauls)
-  give_back_stages(api, routing.hauls)
+  // Each routing has as many hauls as it may.
+  hauls = hauls_between(tour.venues, max_entries)
+  tour.move_shows(api, hauls)
+  tour.find_extra_dates(api)
+  move_slowest_tour(api, hauls)
+  give_back_stages(api, hauls)
   list_full_pages(api)
 
   // On Windows, :term is a kill.
