@@ -54,18 +54,18 @@ None.
 - Added stages take the next numbers, and start at the depot.
 
 ### Changing a tour
-- A show can't be canceled once a convoy has set out for it. But later nights on the same stage can
-  be added or canceled until the dismantling would have begun. The exception is that one can't be
-  canceled if the sound would then have been packed already.
+- Even after a stage has set out for a venue, later nights there can be added or canceled until the
+  dismantling would have begun. But one can't be canceled if the sound would then have been packed
+  already.
 - A cancellation or a new travel time is refused if the remaining shows couldn't then be played.
 - At a closed venue, even a night beside a confirmed one is a new show, and needs approval.
 - A show that a routing cancels and adds again is left alone, even at a closed venue or in the past.
   A show that it moves is a new one, and the days that the tour already holds count as free.
 - In a trial, `too_late` is about the trips and stays that have begun. If a convoy that's waiting
   would have had to set out by today, it can't arrive, and `days_short` counts from tomorrow.
-- A single request may be refused differently from a routing with the same change. For a new show it
-  asks the calendar first, so `venue_unavailable` comes ahead of `date_taken` and `too_late`. It may
-  also get `too_late` where a trial says that a convoy can't arrive.
+- A single request may be refused differently from a routing with the same change. For a new show,
+  `not_approved` and then `venue_unavailable` come ahead of any other 409. It may also get
+  `too_late` where a trial says that a convoy can't arrive.
 - A problem's `days` leave out any after the year 9999.
 - Each extra date can be added by itself, and booking one may rule out others. A page of them may
   be empty and still have a `next`.
@@ -77,7 +77,3 @@ None.
   with each name as its member signed up with it, in Unicode's order, so "Zoe" comes before "ann".
 - Venues, tours and accounts can't be removed, and a venue's place is fixed. So is a tour's fleet,
   apart from its hauls and its number of stages.
-- A period has at most 366 days, and free days go from today to five years ahead.
-- A member has at most 100 venues and 1,000 tours. A tour has at most 500 shows and 1,000 hauls with
-  its own times. Building and dismantling each take 1 to 30 days, setting up the sound 0 to 7, and a
-  haul with its own times 0 to 366.
