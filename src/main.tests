@@ -6,8 +6,8 @@ import server/scenarios { kill, start }
 import server/verbs { Verbs }
 import ./samples { fleet_of }
 import ./scenes/client {
-  add_tour, all_june, at, book_all, cancel, free_in_june, haul, log_in, offer, on, post_routing,
-  post_venue, routing, set_haul, set_promoters, sign_up, try_routing, withdraw,
+  add_tour, add_venue, all_june, at, book_all, cancel, free_in_june, haul, log_in, on, post_routing,
+  routing, set_haul, set_promoters, sign_up, try_routing, withdraw,
 }
 
 with scenarios
@@ -45,8 +45,7 @@ pub fn with_old_members(names: [Text], scenario: fn()) {
 
 fn set_up_customer(name: Str) -> Customer {
   (owner, spare) = (sign_up(name), log_in(name))
-  venue = post_venue(owner, "{name} arena", 0).text_at("id")
-  expect offer(owner, venue, "2027-06-01", "2027-06-30").status() == 204
+  venue = add_venue(owner, "{name} arena", 0)
   expect withdraw(owner, venue, "2027-06-30", "2027-06-30").status() == 204
   expect free_in_june(owner, venue).status() == 200
   for is_open in [false, true] {
